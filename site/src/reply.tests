@@ -1,0 +1,27 @@
+import ./syllable { Sound, Vowel }
+
+fn sung(vowel: Vowel, first: Pitch, last: Pitch) -> Syllable {
+  tune = Tune { first, middle: (first + last) / 2, last }
+  Syllable { sound: Sound { consonant: :b, vowel }, tune, length: 300 }
+}
+
+test "the reply is spelled like what was said" (said: List<Syllable>, mood: Mood) {
+  expect reply_to(said, mood).map(it => it.sound.spelling()) == said.map(it => it.sound.spelling())
+}
+
+test "the reply goes down where the line went up" {
+  reply = reply_to([sung(:ah, 0, 0), sung(:oh, 100, 100), sung(:ee, 50, 50)], each(Mood.all))
+  expect reply[0].tune.middle == 70 and reply[1].tune.middle == 25
+}
+
+test "a question hurries and a complaint drags" {
+  said = [sung(:ah, 50, 50), sung(:oh, 50, 50)]
+  expect reply_to(said, :question)[0].length == 255
+  expect reply_to(said, :complaint)[0].length == 360
+}
+
+test "only the ending decides the contrary mood" {
+  expect contrary_mood([sung(:ah, 90, 10), sung(:ah, 10, 20)]) == :complaint
+  expect contrary_mood([sung(:ah, 10, 90), sung(:ah, 90, 80)]) == :question
+  expect contrary_mood([sung(:ah, 50, 50)]) == :question
+}
