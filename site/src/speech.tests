@@ -1,0 +1,86 @@
+import random
+import ./shapes { curls, wave, zigzag }
+
+fn spelled(dots: [Dot]) -> Text {
+  read_line(dots).map(piece => piece.syllable.sound.spelling()).join(" ")
+}
+
+fn consonants(dots: [Dot]) -> List<Consonant> {
+  read_line(dots).filter_map(piece => piece.syllable.sound.consonant)
+}
+
+fn vowel_changes(dots: [Dot]) -> Int {
+  var changes = 0, vowel = Vowel.ah
+  for piece in read_line(dots) {
+    if piece.syllable.sound.vowel != vowel { changes += 1 }
+    vowel = piece.syllable.sound.vowel
+  }
+
+  changes
+}
+
+// The line as a slow, unsteady hand would draw it.
+fn shaken(dots: [Dot], seed: Int) -> List<Dot> {
+  var dice = random.new(seed)
+  evenly_spaced(points_of(dots), 5.0).map(point => {
+    (point + Point { x: 3.0 * dice.float() - 1.5, y: 3.0 * dice.float() - 1.5 }).nearest_dot()
+  })
+}
+
+test "height sets the pitch" {
+  climb = read_line(zigzag([(100, 330), (100, 0)])).map(piece => piece.syllable.tune)
+  expect climb
+    == [Tune { first: 0, middle: 25, last: 50 }, Tune { first: 50, middle: 75, last: 100 }]
+}
+
+test "a smooth wave is all one vowel, with no consonants" {
+  expect spelled(wave(50.0, 750.0, 165.0, 70.0, 3.0)) == "ah ah ah ah ah ah ah ah"
+}
+
+test "each loop moves on to the next vowel, and they go round" {
+  expect spelled(curls(50.0, 650.0, 250.0, 110.0, 6)) == "ah oh ee oo eh ah oh"
+}
+
+test "a vowel lasts until the next loop" {
+  expect spelled(curls(50.0, 150.0, 250.0, 110.0, 1) + zigzag([(550, 250)])) == "ah oh oh oh"
+}
+
+test "a corner's consonant depends on where it points and how sharp it is" {
+  expect spelled(zigzag([(100, 200), (200, 100), (300, 200)])) == "ah pah"
+  expect spelled(zigzag([(140, 200), (200, 100), (260, 200)])) == "ah tah"
+  expect spelled(zigzag([(180, 200), (200, 100), (220, 200)])) == "ah kah"
+  expect spelled(zigzag([(100, 100), (200, 200), (300, 100)])) == "ah mah"
+  expect spelled(zigzag([(140, 100), (200, 200), (260, 100)])) == "ah bah"
+  expect spelled(zigzag([(180, 100), (200, 200), (220, 100)])) == "ah dah"
+  expect spelled(zigzag([(100, 100), (200, 200), (100, 300)])) == "ah shah"
+  expect spelled(zigzag([(100, 140), (200, 200), (100, 260)])) == "ah sah"
+  expect spelled(zigzag([(100, 180), (200, 200), (100, 220)])) == "ah zah"
+}
+
+test "a star has corners as well as a loop" {
+  star = zigzag([(100, 260), (160, 80), (220, 260), (65, 150), (255, 150), (110, 255)])
+  expect consonants(star).size == 4 and vowel_changes(star) == 1
+}
+
+test "a shaky hand adds nothing and loses nothing" {
+  seed = each(0..20)
+  waves = shaken(wave(50.0, 750.0, 165.0, 60.0, 3.0), seed)
+  expect consonants(waves) == [] and vowel_changes(waves) == 0
+  loops = shaken(curls(50.0, 650.0, 250.0, 130.0, 4), seed)
+  expect consonants(loops) == [] and vowel_changes(loops) == 4
+  spikes = shaken(zigzag([(50, 250), (120, 80), (190, 250), (260, 80), (330, 250)]), seed)
+  expect consonants(spikes).size == 3 and vowel_changes(spikes) == 0
+}
+
+test "any line says something, and its pieces join up" (dots: List<Dot>) {
+  pieces = read_line(dots)
+  expect pieces.is_empty() == dots.is_empty()
+  for i in 1..pieces.size {
+    expect pieces[i - 1].points.last() == pieces[i].points.first()
+  }
+}
+
+test "an endless scribble is read for one breath" {
+  scribble = List.filled_by(2000, i => Dot { x: i % 2 * 800, y: i % 300 })
+  expect read_line(scribble).sum(piece => piece.points.size - 1) == 1665
+}
