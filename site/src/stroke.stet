@@ -1,0 +1,22 @@
+// One mark of a crayon on the face's paper.
+import json { Json }
+import ./geometry { Line }
+
+pub table Crayon | color: Literal {
+  black          | "#2f2a3d"
+  red            | "#e5383b"
+  orange         | "#f5891f"
+  green          | "#2a9d54"
+  blue           | "#2878d8"
+  purple         | "#8e4ad1"
+  pink           | "#f266a5"
+}
+
+pub Crayon is Json
+
+pub type Part = mouth | eye | brow | other
+pub Part is Json
+
+// `correction` is what the child has said that it is. That's kept on the stroke itself, so it can't
+// slip to another when the drawing changes.
+pub data Stroke is Json { line: Line, crayon: Crayon = :black, correction: Part? = none }
