@@ -1,0 +1,35 @@
+// Steps and questions that the page tests share.
+import test_tabs { BrowserTab, css, open_tab }
+
+pub fn open_blank_page() -> BrowserTab { open_tab("/") }
+
+// Presses on the paper and drags through the corners, without letting go.
+pub fn begin_line(tab: BrowserTab, paper: Str, corners: [(Int, Int)]) {
+  for i, (x, y) in corners {
+    tab.point_at(css(paper), F64(x), F64(y))
+    if i == 0 { tab.pointer_down() }
+  }
+}
+
+pub fn draw(tab: BrowserTab, corners: [(Int, Int)]) {
+  begin_line(tab, "#face", corners)
+  tab.pointer_up()
+}
+
+// Two eyes, a nose and a mouth, in that order.
+pub fn draw_face(tab: BrowserTab) {
+  draw(tab, [(220, 200)])
+  draw(tab, [(380, 200)])
+  draw(tab, [(300, 260), (280, 320), (320, 320)])
+  draw(tab, [(200, 420), (400, 420)])
+}
+
+// An attribute of each match, all of which are siblings.
+pub fn attributes(tab: BrowserTab, selector: Str, name: Str) -> List<Text> {
+  List.filled_by(tab.count(css(selector)), i => {
+    tab.attribute(css("{selector}:nth-child({i + 1})"), name) else panic("there's no {name}")
+  })
+}
+
+// What the page takes each stroke for.
+pub fn parts(tab: BrowserTab) -> Text { attributes(tab, ".stroke", "data-part").join(" ") }

@@ -1,0 +1,63 @@
+// A sheet to draw on with a mouse, a finger or a stylus.
+import ./geometry { Dot, Line, Point }
+import ./pen { Pen }
+
+// `draft` holds the line so far, for the caller to show. One pointer draws at a time, so a second
+// finger can't drag the line about.
+pub view Paper(
+  width: F64,
+  height: F64,
+  edit draft: List<Dot>,
+  on.begin,
+  on.finish: Line,
+  children: view(),
+  ...svg,
+) {
+  var pen: Pen? = none
+
+  fn place_of(event: PointerEvent) -> Point {
+    Point {
+      x: (event.x * width / event.width).clamp(0.0, width),
+      y: (event.y * height / event.height).clamp(0.0, height),
+    }
+  }
+
+  fn press(event: PointerEvent) {
+    if event.button != 0 or (@pen?.pointer else event.id) != event.id { return }
+    on.begin()
+    @pen = Pen(event.id, place_of(event))
+    drag(event)
+  }
+
+  fn drag(event: PointerEvent) {
+    place = place_of(event)
+    if edit @pen is some(held) and held.pointer == event.id { held.move_to(place) }
+    @draft = @pen?.line else []
+  }
+
+  fn lift(event: PointerEvent) -> Line? {
+    if @pen?.pointer != event.id { return none }
+    @draft = []
+    @pen.take()?.line
+  }
+
+  <svg
+    class="paper"
+    viewBox="0 0 {width} {height}"
+    on.pointerdown={press(event)}
+    on.pointermove={drag(event)}
+    on.pointerup={if lift(event) is some(line) { on.finish(line) }}
+    on.pointercancel={_ = lift(event)}
+    ...
+  >
+    children()
+  </svg>
+}
+
+// The `d` of an SVG path. The first point is there twice, so that a line of one point shows as a
+// dot.
+pub fn path_of(points: [Point]) -> Text {
+  pairs = points.map(point => "{point.x.round_to(1)} {point.y.round_to(1)}")
+  first = pairs.first() else return ""
+  "M{first}L{pairs.join("L")}"
+}

@@ -1,0 +1,13 @@
+// The drawing that's on the page.
+import ./face { Face }
+import ./geometry { Line }
+import ./stroke { Crayon }
+
+pub var face = Face()
+pub live parts = @face.parts()
+
+pub fn add_stroke(line: Line, crayon: Crayon) {
+  if not @face.is_full() { @face.add(line, crayon) }
+}
+
+pub fn clear_face() { @face = Face() }
