@@ -95,3 +95,8 @@ button[aria-pressed="true"]:enabled {
 
 .ink { fill: none; stroke-width: 8; stroke-linecap: round; stroke-linejoin: round }
 .prompt { fill: #7c7588; font-size: 28px; text-anchor: middle }
+
+/* A part has the same color on the paper as on its button. */
+[data-part="mouth"] { --part: #ff7d9c }
+[data-part="eye"] { --part: #58b7ff }
+[data-part="brow"] { --part: #5ed37f }

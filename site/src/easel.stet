@@ -1,24 +1,42 @@
 // The side of the page where the face is drawn.
 import icons { Icon }
-import ./geometry { Dot, points_of }
+import ./geometry { Dot, bounds_of, points_of }
 import ./paper { Paper, path_of }
-import ./stroke { Crayon }
+import ./stroke { Stroke }
 import ./studio
+import ./toolbox
 
 const paper_size = 600.0
 
-var crayon = Crayon.black
 var draft: List<Dot> = []
 
+live advice: Text = match toolbox.tool {
+  :eraser => "Tap a line to rub it out."
+  :label(:mouth) => "Tap the line that's my mouth."
+  :label(:eye) => "Tap a line that's an eye."
+  :label(:brow) => "Tap a line that's a brow."
+  :label(:other) => "Tap a line that isn't a mouth, eye or brow."
+  :crayon if studio.face.is_full() => "The paper is full! Rub something out."
+  :crayon => sighting()
+}
+
+fn sighting() -> Text {
+  (has_eyes, has_brows) = (studio.parts.has(:eye), studio.parts.has(:brow))
+  if not studio.parts.has(:mouth) { return "I need a mouth to talk with." }
+  if has_eyes and has_brows { return "I spy a mouth, eyes and brows." }
+  if has_eyes { return "I spy a mouth and eyes." }
+  if has_brows { "I spy a mouth and brows." } else { "I spy a mouth." }
+}
+
 pub view Easel() {
-  <section class="act">
+  <section class="act easel">
     <div class="bar">
       <h2><span class="step">"1"</span>"Draw a face"</h2>
       <button disabled={studio.face.strokes.is_empty()} on.click={studio.clear_face()}>
         <Icon name={icons.file}/>"Blank page"
       </button>
     </div>
-    <div class="mount">
+    <div class="mount" class.picking={toolbox.tool != :crayon}>
       <Paper
         id="face"
         role="group"
@@ -26,38 +44,70 @@ pub view Easel() {
         width={paper_size}
         height={paper_size}
         draft={edit @draft}
-        on.finish={studio.add_stroke(value, @crayon)}
+        on.finish={toolbox.use_along(value)}
       >
         if studio.face.strokes.is_empty() and @draft.is_empty() {
           <text class="prompt" x="300" y="305">"Draw any face you like!"</text>
         }
-        for i, stroke in studio.face.strokes key i {
-          <path
-            class="ink stroke"
-            data-part={studio.parts[i].name}
-            stroke={stroke.crayon.color}
-            d={path_of(points_of(stroke.line))}
-          />
+        <Highlights/>
+        <g>
+          for i, stroke in studio.face.strokes key i {
+            <path
+              class="ink stroke"
+              data-part={studio.parts[i].name}
+              stroke={stroke.crayon.color}
+              d={path_of(points_of(stroke.line))}
+            />
+          }
+        </g>
+        if studio.mouth is some(mouth) { <MouthTag mouth={studio.face.strokes[mouth]}/> }
+        if toolbox.tool == :crayon {
+          <path class="ink" stroke={toolbox.crayon.color} d={path_of(points_of(@draft))}/>
+        } else {
+          <KeyboardTargets/>
         }
-        <path class="ink" stroke={@crayon.color} d={path_of(points_of(@draft))}/>
       </Paper>
+      <p class="advice" role="status">{@advice}</p>
     </div>
-    <Crayons/>
+    <toolbox.Crayons/>
+    <toolbox.Labels/>
   </section>
 }
 
-view Crayons() {
-  <div class="bar" role="group" aria-label="Crayons">
-    for choice in Crayon.all {
-      <button
-        class="crayon"
-        aria-label="{choice.name} crayon"
-        aria-pressed={@crayon == choice}
-        style.background-color={choice.color}
-        on.click={@crayon = choice}
-      >
-        if @crayon == choice { <Icon name={icons.pencil}/> }
-      </button>
+// Shows the guess, as if with highlighter pens.
+view Highlights() {
+  <g class="highlights">
+    for i, stroke in studio.face.strokes key i {
+      if studio.parts[i] == :other { continue }
+      <path class="ink" data-part={studio.parts[i].name} d={path_of(points_of(stroke.line))}/>
     }
-  </div>
+  </g>
+}
+
+view MouthTag(mouth: Stroke) {
+  bounds = bounds_of(points_of(mouth.line))
+  x = bounds.center().x.clamp(60.0, paper_size - 60.0)
+  y = min(bounds.bottom + 32.0, paper_size - 60.0)
+
+  <g class="tag" data-part="mouth" transform="translate({x} {y})">
+    <rect x="-52" y="-14" width="104" height="28" rx="14"/>
+    <text y="6">
+      if mouth.correction == :mouth { "mouth ✓" } else { "mouth?" }
+    </text>
+  </g>
+}
+
+// Lets Tab and Enter pick a stroke too.
+view KeyboardTargets() {
+  for i, stroke in studio.face.strokes key i {
+    <path
+      class="ink target"
+      role="button"
+      tabindex="0"
+      aria-label="Line {i + 1}, {studio.parts[i].name}"
+      d={path_of(points_of(stroke.line))}
+      on.keydown.enter={toolbox.use_on(i)}
+      on.keydown.space.prevent={toolbox.use_on(i)}
+    />
+  }
 }

@@ -1,0 +1,91 @@
+// What's in the child's hand: a crayon, the eraser, or a label to put on a stroke.
+import icons { Icon }
+import ./geometry { Line }
+import ./picking { stroke_under }
+import ./stroke { Crayon, Part }
+import ./studio
+
+pub type Tool = crayon | eraser | label(Part)
+
+pub var crayon = Crayon.black
+var chosen = Tool.crayon
+
+// There's nothing to erase or label on a blank page.
+pub live tool = if studio.face.strokes.is_empty() { Tool.crayon } else { @chosen }
+
+fn draw_with(color: Crayon) {
+  @crayon = color
+  @chosen = :crayon
+}
+
+pub fn use_along(line: Line) {
+  if @tool == :crayon {
+    // An eraser that emptied the page mustn't come back once there's a stroke again.
+    @chosen = :crayon
+    studio.add_stroke(line, @crayon)
+  } else if stroke_under(line, studio.face.strokes) is some(index) {
+    use_on(index)
+  }
+}
+
+// A label is used once, so that the next stroke isn't taken for another correction.
+pub fn use_on(index: Int) {
+  match @tool {
+    :crayon => {}
+    :eraser => studio.erase(index)
+    :label(part) => {
+      studio.correct(index, part)
+      @chosen = :crayon
+    }
+  }
+}
+
+pub view Crayons() {
+  <div class="bar crayons" role="group" aria-label="Crayons">
+    for color in Crayon.all {
+      is_held = @tool == :crayon and @crayon == color
+      <button
+        class="crayon"
+        aria-label="{color.name} crayon"
+        aria-pressed={is_held}
+        style.background-color={color.color}
+        on.click={draw_with(color)}
+      >
+        if is_held { <Icon name={icons.pencil}/> }
+      </button>
+    }
+    <ToolButton choice={:eraser}>
+      <Icon name={icons.eraser}/><span class="caption">"Eraser"</span>
+    </ToolButton>
+  </div>
+}
+
+pub view Labels() {
+  <div class="bar labels" role="group" aria-label="Correct the guess">
+    <strong>"Wrong guess?"</strong>
+    for part in Part.all {
+      <ToolButton choice={:label(part)}>
+        if part != :other { <span class="swatch" data-part={part.name}></span> }
+        {label_of(part)}
+      </ToolButton>
+    }
+  </div>
+}
+
+table label_of(part: Part) -> Str {
+  :mouth => "Mouth"
+  :eye   => "Eye"
+  :brow  => "Brow"
+  :other => "Other"
+}
+
+// Pressing it again puts the tool down.
+view ToolButton(choice: Tool, children: view()) {
+  <button
+    aria-pressed={@tool == choice}
+    disabled={studio.face.strokes.is_empty()}
+    on.click={@chosen = if @tool == choice { :crayon } else { choice }}
+  >
+    children()
+  </button>
+}

@@ -1,0 +1,50 @@
+import test_tabs { css }
+import ./helpers { attributes, draw, draw_face, open_blank_page, parts }
+
+with test_tabs
+
+test "the mouth can be corrected, and that outlasts more drawing and erasing" {
+  tab = open_blank_page()
+  draw_face(tab)
+  expect tab.is_visible("mouth?") and tab.is_visible("I spy a mouth and eyes.")
+  tab.click("Mouth")
+  draw(tab, [(295, 325)])
+  expect parts(tab) == "eye eye mouth other" and tab.is_visible("mouth ✓")
+  expect tab.attribute(css(".tag"), "transform") == "translate(300 352)"
+  expect attributes(tab, ".highlights path", "d")[2] == "M300 260L300 260L280 320L320 320"
+
+  draw(tab, [(180, 480), (420, 480)])
+  expect parts(tab) == "eye eye mouth other other"
+  tab.click("Eraser")
+  draw(tab, [(220, 200)])
+  expect parts(tab) == "eye mouth other other"
+}
+
+test "a tap that misses changes nothing, and the label stays in hand until it's put down" {
+  tab = open_blank_page()
+  draw_face(tab)
+  tab.click("Mouth")
+  draw(tab, [(50, 50)])
+  expect parts(tab) == "eye eye other mouth" and tab.is_visible("Tap the line that's my mouth.")
+  tab.click("Mouth")
+  draw(tab, [(300, 100), (300, 140)])
+  expect tab.count(css(".stroke")) == 5
+}
+
+test "the keyboard can correct a part" {
+  tab = open_blank_page()
+  draw_face(tab)
+  tab.click("Brow")
+  tab.press_in("Line 3, other", "enter")
+  expect parts(tab) == "eye eye brow mouth" and tab.is_visible("I spy a mouth, eyes and brows.")
+}
+
+test "after erasing everything, the crayon is back in hand" {
+  tab = open_blank_page()
+  draw(tab, [(100, 100)])
+  tab.click("Eraser")
+  draw(tab, [(100, 100)])
+  expect tab.is_disabled("Eraser") and tab.is_visible("I need a mouth to talk with.")
+  draw_face(tab)
+  expect parts(tab) == "eye eye other mouth"
+}
