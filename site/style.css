@@ -100,3 +100,29 @@ button[aria-pressed="true"]:enabled {
 [data-part="mouth"] { --part: #ff7d9c }
 [data-part="eye"] { --part: #58b7ff }
 [data-part="brow"] { --part: #5ed37f }
+
+/* A vowel has the same color in the line, in the words and in the reply. */
+[data-vowel="ah"] { --vowel: #d62f4b }
+[data-vowel="oh"] { --vowel: #1d6fd0 }
+[data-vowel="ee"] { --vowel: #17853f }
+[data-vowel="oo"] { --vowel: #8a3fd0 }
+[data-vowel="eh"] { --vowel: #c05e00 }
+
+.piece { stroke: var(--vowel) }
+.bubble { border-radius: 2rem }
+
+/* The bubble's tail points at the face. */
+.bubble::before {
+  content: "";
+  position: absolute;
+  top: 45%;
+  left: -16px;
+  width: 28px;
+  height: 28px;
+  border: var(--outline);
+  border-width: 0 0 3px 3px;
+  background: inherit;
+  transform: scaleX(1.7) rotate(45deg);
+  clip-path: polygon(0 0, 12% 0, 100% 88%, 100% 100%, 0 100%);
+  pointer-events: none;
+}

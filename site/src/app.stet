@@ -1,4 +1,6 @@
 // A child draws a face and a line of speech. The face says the line, and then answers back.
+import ./answer { Answer }
+import ./bubble { Bubble }
 import ./easel { Easel }
 
 view Page() {
@@ -8,6 +10,10 @@ view Page() {
     </header>
     <div class="acts">
       <Easel/>
+      <section class="act">
+        <Bubble/>
+        <Answer/>
+      </section>
     </div>
   </main>
 }

@@ -33,3 +33,13 @@ pub fn attributes(tab: BrowserTab, selector: Str, name: Str) -> List<Text> {
 
 // What the page takes each stroke for.
 pub fn parts(tab: BrowserTab) -> Text { attributes(tab, ".stroke", "data-part").join(" ") }
+
+pub fn draw_speech(tab: BrowserTab, corners: [(Int, Int)]) {
+  begin_line(tab, "#speech", corners)
+  tab.pointer_up()
+}
+
+// Three slopes of 130, which go up, down and up, and are read as "ah kah dah".
+pub const spikes: List<(Int, Int)> = [(100, 250), (132, 124), (164, 250), (196, 124)]
+
+pub fn words(tab: BrowserTab, bubble: Str) -> Text { tab.texts(css("{bubble} > span")).join(" ") }

@@ -7,6 +7,7 @@ import ./pen { Pen }
 pub view Paper(
   width: F64,
   height: F64,
+  ink: F64 = F64.infinity(),
   edit draft: List<Dot>,
   on.begin,
   on.finish: Line,
@@ -25,7 +26,7 @@ pub view Paper(
   fn press(event: PointerEvent) {
     if event.button != 0 or (@pen?.pointer else event.id) != event.id { return }
     on.begin()
-    @pen = Pen(event.id, place_of(event))
+    @pen = Pen(event.id, place_of(event), ink)
     drag(event)
   }
 

@@ -67,3 +67,5 @@ pub fn Score.length(self) -> Int {
   ending = @cues.last() else return 0
   ending.end() + last_look
 }
+
+pub fn Score.reply(self) -> List<Syllable> { @cues[@cues.size / 2..].map(cue => cue.syllable) }

@@ -1,0 +1,5 @@
+.guides line { stroke: #dde8f3; stroke-width: 2 }
+.guides text { fill: #6a7890; font-size: 18px }
+
+.corner circle { fill: var(--ink) }
+.corner text { fill: white; font-size: 17px; font-weight: 700; text-anchor: middle }

@@ -1,0 +1,53 @@
+import test_tabs { css }
+import ./helpers { attributes, begin_line, draw_speech, open_blank_page, spikes, words }
+import ./shapes { curls }
+
+with test_tabs
+
+test "a line is read as it's drawn, and answered once it's finished" {
+  tab = open_blank_page()
+  begin_line(tab, "#speech", spikes)
+  expect words(tab, "#said") == "ah kah dah ." and words(tab, "#reply") == ""
+  expect tab.texts(css(".corner")) == ["k", "d"]
+  tab.pointer_up()
+  expect words(tab, "#reply") == "ah kah dah !"
+}
+
+test "loops change the vowel in the line, the words and the reply" {
+  tab = open_blank_page()
+  draw_speech(tab, curls(50.0, 250.0, 250.0, 110.0, 2).map(dot => (Int(dot.x), Int(dot.y))))
+  expect words(tab, "#said") == "ah oh ee ." and words(tab, "#reply") == "ah oh ee ?"
+  expect attributes(tab, "#speech .piece", "data-vowel") == ["ah", "oh", "ee"]
+  expect attributes(tab, "#melody .piece", "data-vowel") == ["ah", "oh", "ee"]
+}
+
+test "the tone can be chosen, and the reply's picture rises or sinks with it" {
+  tab = open_blank_page()
+  draw_speech(tab, [(100, 100), (200, 150)])
+  expect words(tab, "#reply") == "ah ?"
+  expect attributes(tab, "#melody .piece", "d") == ["M40 83Q370 95.5 700 18"]
+  tab.click("Complaint")
+  expect words(tab, "#reply") == "ah !"
+  expect attributes(tab, "#melody .piece", "d") == ["M40 50Q370 48 700 118"]
+  tab.click("Contrary")
+  expect words(tab, "#reply") == "ah ?"
+}
+
+test "a tap or an interrupted line leaves the last line alone" {
+  tab = open_blank_page()
+  draw_speech(tab, spikes)
+  draw_speech(tab, [(500, 100)])
+  tab.finger_down(css("#speech"), 400.0, 100.0)
+  tab.finger_move(css("#speech"), 500.0, 100.0)
+  expect words(tab, "#said") == "ah ."
+  tab.cancel_touch()
+  expect words(tab, "#said") == "ah kah dah ."
+}
+
+test "a line that goes on too long runs out of breath" {
+  tab = open_blank_page()
+  begin_line(tab, "#speech", List.filled_by(12, i => (50 + i % 2 * 700, 40 + 20 * i)))
+  expect tab.is_visible("Phew! I'm out of breath.")
+  tab.pointer_up()
+  expect tab.count(css(".corner")) == 7 and not tab.is_visible("Phew! I'm out of breath.")
+}

@@ -1,0 +1,16 @@
+.words {
+  display: flex;
+  flex-wrap: wrap;
+  align-items: baseline;
+  align-content: center;
+  justify-content: center;
+  min-height: 3.6rem;
+  margin: 0;
+  padding: 0.2rem 1rem 0.4rem;
+  font-size: 1.2rem;
+  font-weight: 800;
+  line-height: 1.25;
+}
+
+.many { font-size: 0.9rem }
+.word { padding: 0.05em 0.25em; border-radius: 0.5em; color: var(--vowel) }
