@@ -11,7 +11,9 @@
   --font-heading: var(--font-sans);
 }
 
-body {
+.theater {
+  min-height: 100dvh;
+  padding: 0.9rem max(1.6rem, 50vw - 44rem) 0.7rem;
   color: var(--ink);
   background: radial-gradient(#f5c543 2px, transparent 2.5px) 0 0 / 26px 26px, var(--wall);
 }
@@ -40,7 +42,6 @@ button[aria-pressed="true"]:enabled {
   translate: 0 3px;
 }
 
-.theater { max-width: 86rem; margin-inline: auto; padding: 0.8rem 1.6rem 1rem }
 .theater h1 { font-size: clamp(1.15rem, 4vw, 2rem); font-weight: 800; margin-inline-end: auto }
 
 .theater h1 span {

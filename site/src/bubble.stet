@@ -1,4 +1,5 @@
 // The speech bubble, where the line is drawn.
+import icons { Icon }
 import ./geometry { Dot, length_of, points_of }
 import ./paper { Paper, path_of }
 import ./speech { Piece, one_breath, paper_height, paper_width, read_line }
@@ -16,6 +17,9 @@ live is_out_of_breath = length_of(points_of(@draft)) > 0.99 * one_breath
 pub view Bubble() {
   <div class="bar">
     <h2><span class="step">"2"</span>"Draw what it says"</h2>
+    <button on.click={studio.next_sample_line()}>
+      <Icon name={icons.dices}/><span class="caption">"Another line"</span>
+    </button>
   </div>
   <div class="mount bubble">
     // A stray tap isn't a line, and mustn't wipe out the last one.

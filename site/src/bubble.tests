@@ -6,8 +6,9 @@ with test_tabs
 
 test "a line is read as it's drawn, and answered once it's finished" {
   tab = open_blank_page()
+  draw_speech(tab, [(100, 100), (200, 150)])
   begin_line(tab, "#speech", spikes)
-  expect words(tab, "#said") == "ah kah dah ." and words(tab, "#reply") == ""
+  expect words(tab, "#said") == "ah kah dah ." and words(tab, "#reply") == "ah ?"
   expect tab.texts(css(".corner")) == ["k", "d"]
   tab.pointer_up()
   expect words(tab, "#reply") == "ah kah dah !"

@@ -32,6 +32,9 @@ pub view Easel() {
   <section class="act easel">
     <div class="bar">
       <h2><span class="step">"1"</span>"Draw a face"</h2>
+      <button on.click={studio.next_sample_face()}>
+        <Icon name={icons.dices}/><span class="caption">"Another face"</span>
+      </button>
       <button disabled={studio.face.strokes.is_empty()} on.click={studio.clear_face()}>
         <Icon name={icons.file}/>"Blank page"
       </button>

@@ -1,7 +1,11 @@
 // Steps and questions that the page tests share.
 import test_tabs { BrowserTab, css, open_tab }
 
-pub fn open_blank_page() -> BrowserTab { open_tab("/") }
+pub fn open_blank_page() -> BrowserTab {
+  tab = open_tab("/")
+  tab.click("Blank page")
+  tab
+}
 
 // Presses on the paper and drags through the corners, without letting go.
 pub fn begin_line(tab: BrowserTab, paper: Str, corners: [(Int, Int)]) {

@@ -7,7 +7,7 @@ pub fn zigzag(corners: [(Int, Int)]) -> Line { corners.map(((x, y)) => Dot { x, 
 
 // An oval with a little wobble, as a hand would draw it.
 pub fn oval(x: F64, y: F64, width: F64, height: F64) -> Line {
-  traced(12 + ((width + height) / 12.0).to_int_clamped(0, 100), share => {
+  traced(20 + ((width + height) / 12.0).to_int_clamped(0, 100), share => {
     angle = tau * (share - 0.3)
     radius = 0.5 + 0.008 * (3.0 * angle + x).sin()
     Point { x: x + width * radius * angle.cos(), y: y + height * radius * angle.sin() }

@@ -1,14 +1,15 @@
 // The drawing that's on the page.
 import ./face { Face }
 import ./geometry { Line }
+import ./samples
 import ./speech { read_line }
 import ./stroke { Crayon, Part }
 
-pub var face = Face()
+pub var face = samples.faces[0]
 pub live parts = @face.parts()
 pub live mouth = @face.mouth()
 
-var speech: Line? = none
+var speech: Line? = samples.lines[0]
 pub live pieces = if @speech is some(line) { read_line(line) } else { [] }
 pub live said = @pieces.map(piece => piece.syllable)
 
@@ -20,3 +21,13 @@ pub fn clear_face() { @face = Face() }
 pub fn erase(index: Int) { @face.erase(index) }
 pub fn correct(index: Int, part: Part) { @face.correct(index, part) }
 pub fn set_speech(line: Line) { @speech = line }
+
+pub fn next_sample_face() {
+  @face = sample_after(samples.faces, samples.faces.find(@face))
+}
+
+pub fn next_sample_line() {
+  @speech = sample_after(samples.lines, samples.lines.find_where(line => line == @speech))
+}
+
+fn sample_after<T: Copy>(all: [T], shown: Int?) -> T { all[((shown else -1) + 1) % all.size] }
