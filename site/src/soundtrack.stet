@@ -1,0 +1,58 @@
+// All the sound of one performance, as samples.
+import ./phonetics { Voice }
+import ./score { Cue, Score }
+import ./synth { samples_per_ms, sing }
+
+pub fn record(score: Score, voice: Voice) -> List<i16> {
+  // Each syllable is heard from the start of its cue to the end, with nothing else over it.
+  claim every cue in score.cues { is_heard(cue, voice, result) }
+
+  // Nothing is ever heard outside a cue, when the mouth is shut.
+  claim every i, sample in result { sample == 0 or is_cued(score, i) }
+
+  var samples = List<i16>()
+  for done, cue in score.cues {
+    invariant every earlier in 0..done { is_heard(score.cues[earlier], voice, samples) }
+    invariant every i, sample in samples { sample == 0 or is_cued(score, i) }
+
+    spec before = samples
+    add_at(edit samples, cue.start * samples_per_ms, sing(cue.syllable, voice))
+    prove is_heard(cue, voice, samples)
+    prove every earlier in 0..done { is_heard(score.cues[earlier], voice, samples) } by {
+      stays_heard(score.cues[earlier], voice, before, samples)
+    }
+
+    prove every i in cue.start * samples_per_ms..samples.size { is_cued(score, i) }
+  }
+
+  samples
+}
+
+// Adds silence up to `start`, and then the sound.
+fn add_at(edit samples: List<i16>, start: Int, sound: [i16]) {
+  require start >= samples.size
+  claim samples.size == start + sound.size
+  claim samples[..old samples.size] == old samples and samples[start..] == sound
+  claim every i in old samples.size..start { samples[i] == 0 }
+
+  samples.grow_by(start - samples.size, 0)
+  samples.extend(sound)
+}
+
+proof fn stays_heard(cue: Cue, voice: Voice, before: [i16], after: [i16]) {
+  require is_heard(cue, voice, before)
+  require before.size <= after.size and after[..before.size] == before
+  claim is_heard(cue, voice, after)
+}
+
+spec fn is_heard(cue: Cue, voice: Voice, samples: [i16]) -> Bool {
+  from = cue.start * samples_per_ms
+  to = (cue.start + cue.syllable.length) * samples_per_ms
+  0 <= from and to <= samples.size and samples[from..to] == sing(cue.syllable, voice)
+}
+
+spec fn is_cued(score: Score, sample: Int) -> Bool {
+  any cue in score.cues {
+    cue.start <= sample / samples_per_ms < cue.start + cue.syllable.length
+  }
+}
