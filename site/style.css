@@ -110,6 +110,7 @@ button[aria-pressed="true"]:enabled {
 [data-vowel="eh"] { --vowel: #c05e00 }
 
 .piece { stroke: var(--vowel) }
+.piece.heard { stroke-width: 20 }
 .bubble { border-radius: 2rem }
 
 /* The bubble's tail points at the face. */

@@ -19,15 +19,21 @@ pub view Answer() {
   <div class="mount bubble answer" data-mood={performance.score.mood.name}>
     <svg id="melody" viewBox="0 0 800 130" role="img" aria-label="The tune of the reply">
       for i, curve in melody_of(@reply) key i {
-        <path class="ink piece" data-vowel={@reply[i].sound.vowel.name} d={curve}/>
+        <path
+          class="ink piece"
+          class.heard={performance.reply_index == i}
+          data-vowel={@reply[i].sound.vowel.name}
+          d={curve}
+        />
       }
-      if @reply.is_empty() {
-        <text class="prompt" x="400" y="105">"I always have the last word."</text>
-      } else {
-        <text class="big-mark" x="750" y="100">{performance.score.mood.mark}</text>
-      }
+      <text class="big-mark" x="750" y="100">{performance.score.mood.mark}</text>
     </svg>
-    <Words id="reply" syllables={@reply} mark={performance.score.mood.mark}/>
+    <Words
+      id="reply"
+      syllables={@reply}
+      heard={performance.reply_index}
+      mark={performance.score.mood.mark}
+    />
   </div>
 }
 

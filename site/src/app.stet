@@ -1,7 +1,11 @@
 // A child draws a face and a line of speech. The face says the line, and then answers back.
 import ./answer { Answer }
 import ./bubble { Bubble }
+import ./controls { Controls }
 import ./easel { Easel }
+import ./speaker { BrowserSpeaker, Speaker }
+
+with Speaker = BrowserSpeaker {}
 
 view Page() {
   <main class="theater light">
@@ -13,6 +17,7 @@ view Page() {
       <section class="act">
         <Bubble/>
         <Answer/>
+        <Controls/>
       </section>
     </div>
   </main>

@@ -1,7 +1,8 @@
 // The speech bubble, where the line is drawn.
 import icons { Icon }
-import ./geometry { Dot, length_of, points_of }
+import ./geometry { Dot, Line, length_of, points_of }
 import ./paper { Paper, path_of }
+import ./performance
 import ./speech { Piece, one_breath, paper_height, paper_width, read_line }
 import ./studio
 import ./words { Words }
@@ -9,20 +10,32 @@ import ./words { Words }
 var draft: List<Dot> = []
 
 // The line is read as it's drawn, so that a child sees what each loop and corner does.
-live pieces = if @draft.size > 1 { read_line(@draft) } else { studio.pieces }
+live pieces = if is_line(@draft) { read_line(@draft) } else { studio.pieces }
 
 // Rounding the dots can shorten a line a little.
 live is_out_of_breath = length_of(points_of(@draft)) > 0.99 * one_breath
 
+// A stray tap isn't a line, and mustn't wipe out the last one, so it just has that said again.
+fn say(line: Line) {
+  if is_line(line) { studio.set_speech(line) }
+  performance.perform()
+}
+
+fn is_line(dots: [Dot]) -> Bool { length_of(points_of(dots)) >= 20.0 }
+
 pub view Bubble() {
   <div class="bar">
     <h2><span class="step">"2"</span>"Draw what it says"</h2>
-    <button on.click={studio.next_sample_line()}>
+    <button
+      on.click={
+        studio.next_sample_line()
+        performance.perform()
+      }
+    >
       <Icon name={icons.dices}/><span class="caption">"Another line"</span>
     </button>
   </div>
   <div class="mount bubble">
-    // A stray tap isn't a line, and mustn't wipe out the last one.
     <Paper
       id="speech"
       role="group"
@@ -31,13 +44,15 @@ pub view Bubble() {
       height={paper_height}
       ink={one_breath}
       draft={edit @draft}
-      on.finish={if value.size > 1 { studio.set_speech(value) }}
+      on.begin={performance.stop()}
+      on.finish={say(value)}
     >
       <Guides/>
       <g>
         for i, piece in @pieces key i {
           <path
             class="ink piece"
+            class.heard={performance.said_index == i}
             data-vowel={piece.syllable.sound.vowel.name}
             d={path_of(piece.points)}
           />
@@ -46,14 +61,16 @@ pub view Bubble() {
       <g>
         for i, piece in @pieces key i { <CornerBadge piece={piece}/> }
       </g>
-      if @pieces.is_empty() {
-        <text class="prompt" x="400" y="150">"Draw one wiggly line, with loops and spikes!"</text>
-      }
       if @is_out_of_breath {
         <text class="prompt" x="400" y="36">"Phew! I'm out of breath."</text>
       }
     </Paper>
-    <Words id="said" syllables={@pieces.map(piece => piece.syllable)} mark="."/>
+    <Words
+      id="said"
+      syllables={@pieces.map(piece => piece.syllable)}
+      heard={performance.said_index}
+      mark="."
+    />
   </div>
 }
 

@@ -1,5 +1,6 @@
 // Steps and questions that the page tests share.
-import test_tabs { BrowserTab, css, open_tab }
+import test_tabs { BrowserTab, css, open_tab, wait }
+import ./speaker { Speaker }
 
 pub fn open_blank_page() -> BrowserTab {
   tab = open_tab("/")
@@ -47,3 +48,27 @@ pub fn draw_speech(tab: BrowserTab, corners: [(Int, Int)]) {
 pub const spikes: List<(Int, Int)> = [(100, 250), (132, 124), (164, 250), (196, 124)]
 
 pub fn words(tab: BrowserTab, bubble: Str) -> Text { tab.texts(css("{bubble} > span")).join(" ") }
+
+// A speaker that runs on the test's clock, and is heard `delay` late.
+pub shared type FakeSpeaker { pub delay: Duration = 0s, pub started_at: Moment? = none }
+
+pub FakeSpeaker is Speaker {
+  fn play(edit self, _samples: [i16]) -> Speaker.play {
+    @started_at = Clock.now()
+    :playing
+  }
+
+  // It's -1 when nothing is playing, which lets a test ask.
+  fn position(self) -> Int {
+    start = @started_at else return -1
+    max((Clock.now() - start - @delay).ms(), 0)
+  }
+
+  fn stop(edit self) { @started_at = none }
+}
+
+// A fake's clock stands still during a wait, so the page needs one more frame to catch up with it.
+pub fn listen(time: Duration) {
+  wait(time)
+  wait(20ms)
+}

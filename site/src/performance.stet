@@ -1,11 +1,76 @@
-// How the face performs its line.
+// Plays the score, and keeps the page at the moment that's being heard.
+import ./phonetics { Voice }
 import ./reply { Mood, contrary_mood }
 import ./score { Score }
+import ./soundtrack { record }
+import ./speaker { Speaker }
 import ./studio
 
 // With none, the dummy picks whichever mood is contrary to the line.
 pub var chosen_mood: Mood? = none
+pub var voice = Voice.kid
+
+// How far into the score the performance is, if there is one.
+pub var time: Int? = none
+pub var has_sound = true
 
 pub live score = Score(studio.said, @chosen_mood else contrary_mood(studio.said))
+pub live is_ready = studio.mouth is not none
 
-pub fn choose_mood(mood: Mood?) { @chosen_mood = mood }
+// Which syllable is being heard, of the line or of the reply.
+live cue_index = @score.index_at(@time else 0)
+pub live said_index = if @score.is_replying(@time else 0) { none } else { @cue_index }
+
+pub live reply_index = if @said_index is none {
+  @cue_index.map(i => i - studio.said.size)
+} else {
+  none
+}
+
+pub fn choose_mood(mood: Mood?) {
+  @chosen_mood = mood
+  perform()
+}
+
+pub fn choose_voice(choice: Voice) {
+  @voice = choice
+  perform()
+}
+
+pub action perform() {
+  restart if running
+
+  fall_silent()
+  if not @is_ready { return }
+  playing = @score
+  @time = 0
+  @has_sound = await Speaker.play(record(playing, @voice)) is :playing
+
+  // The lips follow the speaker's own clock, so they can't drift from it. With no sound, they mime.
+  // A change of line or the loss of the mouth ends the performance.
+  start = await Window.next_frame()
+  while @is_ready and @score == playing and (@time else 0) < playing.length() {
+    frame = await Window.next_frame()
+    @time = if @has_sound { Speaker.position() } else { (frame - start).to_int_clamped(low: 0) }
+  }
+
+  fall_silent()
+}
+
+pub fn stop() {
+  perform.stop()
+  fall_silent()
+}
+
+fn fall_silent() {
+  Speaker.stop()
+  @time = none
+}
+
+// A hidden tab draws no frames, so the voice would go on without the lips.
+task stop_when_hidden {
+  loop {
+    await Window.wait_for(["visibilitychange"])
+    if not Window.is_visible() { stop() }
+  }
+}

@@ -9,8 +9,8 @@ pub var face = samples.faces[0]
 pub live parts = @face.parts()
 pub live mouth = @face.mouth()
 
-var speech: Line? = samples.lines[0]
-pub live pieces = if @speech is some(line) { read_line(line) } else { [] }
+var speech = samples.lines[0]
+pub live pieces = read_line(@speech)
 pub live said = @pieces.map(piece => piece.syllable)
 
 pub fn add_stroke(line: Line, crayon: Crayon) {
@@ -27,7 +27,7 @@ pub fn next_sample_face() {
 }
 
 pub fn next_sample_line() {
-  @speech = sample_after(samples.lines, samples.lines.find_where(line => line == @speech))
+  @speech = sample_after(samples.lines, samples.lines.find(@speech))
 }
 
 fn sample_after<T: Copy>(all: [T], shown: Int?) -> T { all[((shown else -1) + 1) % all.size] }

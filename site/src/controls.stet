@@ -1,0 +1,45 @@
+// The choice of voice, and the button that starts the show.
+import icons { Icon }
+import ./performance
+import ./phonetics { Voice }
+
+pub view Controls() {
+  <div class="bar controls">
+    <div class="bar" role="group" aria-label="Voice">
+      for voice in Voice.all {
+        <button
+          aria-pressed={performance.voice == voice}
+          on.click={performance.choose_voice(voice)}
+        >
+          <VoiceIcon voice={voice}/>
+          <span class="caption">{voice.title}</span>
+        </button>
+      }
+    </div>
+    <button
+      class="say"
+      disabled={not performance.is_ready}
+      on.click={if performance.time is none { performance.perform() } else { performance.stop() }}
+    >
+      if not performance.is_ready {
+        "Draw a mouth first"
+      } else if performance.time is none {
+        <Icon name={icons.play}/>"Say it!"
+      } else {
+        <Icon name={icons.square}/>"Shush!"
+      }
+    </button>
+  </div>
+  if not performance.has_sound {
+    <p role="alert">"This browser won't make a sound, so I'm miming."</p>
+  }
+}
+
+view VoiceIcon(voice: Voice) {
+  match voice {
+    :kid => <Icon name={icons.smile}/>
+    :mouse => <Icon name={icons.rat}/>
+    :giant => <Icon name={icons.mountain}/>
+    :robot => <Icon name={icons.bot}/>
+  }
+}

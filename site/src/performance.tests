@@ -1,0 +1,82 @@
+import test_tabs { BrowserTab, becomes_true, css, open_tab, wait }
+import ./helpers { FakeSpeaker, begin_line, draw_speech, listen, spikes }
+
+with test_tabs
+
+// Each of the three syllables lasts about 275 ms, from 150 ms on. The complaint's begin at about
+// 1675, 2005 and 2335 ms, and the last ends at about 3195.
+fn open_and_say_spikes() -> BrowserTab {
+  tab = open_tab("/")
+  draw_speech(tab, spikes)
+  tab
+}
+
+fn lit(tab: BrowserTab) -> Text {
+  "{tab.texts(css("#said .heard")).join(" ")}/{tab.texts(css("#reply .heard")).join(" ")}"
+}
+
+fn is_quiet(tab: BrowserTab) -> Bool { Speaker.position() == -1 and lit(tab) == "/" }
+
+test "a line is said as soon as it's drawn, and then answered" with Speaker = FakeSpeaker {} {
+  tab = open_and_say_spikes()
+  var seen: List<Text> = []
+  for _ in 0..20 {
+    now = lit(tab)
+    if seen.last() != now { seen.push(now) }
+    listen(180ms)
+  }
+
+  expect seen == ["/", "ah/", "kah/", "dah/", "/", "/ah", "/kah", "/dah", "/"]
+  expect Speaker.play.calls.size == 1 and tab.is_visible("Say it!")
+  expect (Speaker.play.calls[0].args.samples.size / 24 - 3195).abs() < 15
+}
+
+test "the page waits for a speaker that's late" with Speaker = FakeSpeaker { delay: 500ms } {
+  tab = open_and_say_spikes()
+  listen(600ms)
+  expect lit(tab) == "/"
+  listen(200ms)
+  expect lit(tab) == "ah/"
+}
+
+test "an interruption stops the sound and the show together" with Speaker = FakeSpeaker {} {
+  tab = open_and_say_spikes()
+  listen(300ms)
+  expect lit(tab) == "ah/"
+  match each("shush", "new line", "no mouth", "hidden") {
+    "shush" => tab.click("Shush!")
+    "new line" => begin_line(tab, "#speech", spikes)
+    "no mouth" => tab.click("Blank page")
+    else => tab.hide()
+  }
+
+  wait(40ms)
+  expect is_quiet(tab)
+}
+
+test "a new voice starts the line over, and sounds different" with Speaker = FakeSpeaker {} {
+  tab = open_and_say_spikes()
+  listen(800ms)
+  tab.click("Giant")
+  listen(300ms)
+  expect lit(tab) == "ah/"
+  expect Speaker.play.calls[0].args.samples != Speaker.play.calls[1].args.samples
+}
+
+test "nothing is heard without a mouth to say it" with Speaker = FakeSpeaker {} {
+  tab = open_tab("/")
+  tab.click("Blank page")
+  draw_speech(tab, spikes)
+  tab.click("Mouse")
+  expect Speaker.play.calls.is_empty() and tab.is_disabled("Draw a mouth first")
+}
+
+test "with no sound, the face mimes and says so" with Speaker = FakeSpeaker {} {
+  Speaker.play.answer_next(each(:no_sound, :timed_out))
+  tab = open_and_say_spikes()
+  expect becomes_true(4s, () => lit(tab) == "kah/")
+  expect tab.is_visible("This browser won't make a sound, so I'm miming.")
+  tab.click("Kid")
+  wait(100ms)
+  expect not tab.is_visible("This browser won't make a sound, so I'm miming.")
+}
