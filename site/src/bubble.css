@@ -3,3 +3,5 @@
 
 .corner circle { fill: var(--ink) }
 .corner text { fill: white; font-size: 17px; font-weight: 700; text-anchor: middle }
+
+.bead { fill: var(--wall); stroke: var(--ink); stroke-width: 4 }

@@ -61,6 +61,7 @@ pub view Bubble() {
       <g>
         for i, piece in @pieces key i { <CornerBadge piece={piece}/> }
       </g>
+      if performance.said_index is some(i) { <Bead index={i}/> }
       if @is_out_of_breath {
         <text class="prompt" x="400" y="36">"Phew! I'm out of breath."</text>
       }
@@ -92,4 +93,14 @@ view CornerBadge(piece: Piece) {
     <circle r="14"/>
     <text y="6">{consonant.name}</text>
   </g>
+}
+
+// Rides along the line at the point that's being said.
+view Bead(index: Int) {
+  cue = performance.score.cues[index]
+  points = studio.pieces[index].points
+  time = performance.time else return
+  place = points[points.size * (time - cue.start) / cue.syllable.length]
+
+  <circle class="bead" cx={place.x} cy={place.y} r="15"/>
 }

@@ -26,7 +26,7 @@ pub view Controls() {
       } else if performance.time is none {
         <Icon name={icons.play}/>"Say it!"
       } else {
-        <Icon name={icons.square}/>"Shush!"
+        <Icon name={icons.volume_x}/>"Shush!"
       }
     </button>
   </div>

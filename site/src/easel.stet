@@ -2,6 +2,8 @@
 import icons { Icon }
 import ./geometry { Dot, bounds_of, points_of }
 import ./paper { Paper, path_of }
+import ./performance
+import ./puppet { Puppet }
 import ./stroke { Stroke }
 import ./studio
 import ./toolbox
@@ -52,18 +54,11 @@ pub view Easel() {
         if studio.face.strokes.is_empty() and @draft.is_empty() {
           <text class="prompt" x="300" y="305">"Draw any face you like!"</text>
         }
-        <Highlights/>
-        <g>
-          for i, stroke in studio.face.strokes key i {
-            <path
-              class="ink stroke"
-              data-part={studio.parts[i].name}
-              stroke={stroke.crayon.color}
-              d={path_of(points_of(stroke.line))}
-            />
-          }
-        </g>
-        if studio.mouth is some(mouth) { <MouthTag mouth={studio.face.strokes[mouth]}/> }
+        if performance.time is none { <Highlights/> }
+        <Puppet/>
+        if performance.time is none and studio.mouth is some(mouth) {
+          <MouthTag mouth={studio.face.strokes[mouth]}/>
+        }
         if toolbox.tool == :crayon {
           <path class="ink" stroke={toolbox.crayon.color} d={path_of(points_of(@draft))}/>
         } else {

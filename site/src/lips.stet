@@ -67,8 +67,9 @@ fn depth_of(points: [Point], axis: Point) -> F64 {
   points.sum(point => axis.across(point)) / F64(points.size)
 }
 
-// `openness` runs from 0, when the lips are formed but together, to 1.
-pub data Opening { shape: MouthShape, openness: F64 }
+// `openness` runs from 0, when the lips are formed but together, to 1. A grumpy mouth turns its
+// corners down.
+pub data Opening { shape: MouthShape, openness: F64, is_grumpy: Bool = false }
 
 // The upper lip, and the lower one going back the other way.
 pub fn Lips.opened(self, opening: Opening) -> (List<Point>, List<Point>) {
@@ -86,11 +87,12 @@ fn Lips.moved(self, points: [Point], opening: Opening, share: F64) -> List<Point
   form = form_of(opening.shape)
   down = Point { x: -@axis.y, y: @axis.x }
   reach = form.width * max(@half_width, narrowest / 2.0)
+  droop = if opening.is_grumpy { 0.6 * min(reach, widest / 2.0) } else { 0.0 }
   points.map(point => {
     place = (point - @center).along(@axis) / @half_width
     bulge = max(1.0 - place * place, 0.0).pow(form.taper)
     depth = form.curve * (point - @center).along(down) + share * @gap(opening) * bulge
-    @center + @axis * (place * reach) + down * depth
+    @center + @axis * (place * reach) + down * (depth + droop * (min(place * place, 1.0) - 0.3))
   })
 }
 

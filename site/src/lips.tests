@@ -12,6 +12,13 @@ test "a straight mouth gapes to the size that its form gives" {
   expect bounds.top.is_near(380.2, 0.1) and bounds.bottom.is_near(442.2, 0.1)
 }
 
+test "a grumpy grin has its corners below its middle, even if it was drawn as a smile" {
+  lips = Lips(points_of(bow((200.0, 400.0), (400.0, 400.0), 40.0)))
+  is_grumpy = each(false, true)
+  (upper, _) = lips.opened(Opening { shape: :grin, openness: 1.0, is_grumpy })
+  expect (upper[0].y > upper[upper.size / 2].y) == is_grumpy
+}
+
 test "a ring opens outward, whichever way round it was drawn" {
   ring = oval(300.0, 400.0, 100.0, 40.0)
   bounds = bounds_of(outline(each(ring, ring.reversed()), :gape))

@@ -14,4 +14,4 @@
 
 .many { font-size: 0.9rem }
 .word { padding: 0.05em 0.25em; border-radius: 0.5em; color: var(--vowel) }
-.heard { color: white; background: var(--vowel); scale: 1.25 }
+.heard { color: white; background: var(--vowel); scale: 1.12 }

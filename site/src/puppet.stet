@@ -1,0 +1,82 @@
+// The face as it's shown, at rest or talking.
+import ./geometry { bounds_of, points_of }
+import ./lips { Lips, Opening }
+import ./paper { path_of }
+import ./performance
+import ./rig { limbs_of, opening_at }
+import ./studio
+
+live limbs = limbs_of(studio.face)
+live lips = studio.mouth.map(index => Lips(points_of(studio.face.strokes[index].line)))
+
+live opening = if performance.time is some(time) {
+  opening_at(performance.score, time)
+} else {
+  none
+}
+
+live paths = @limbs.map(limb => {
+  if @lips is some(lips) and @opening is some(opening) {
+    path_of(limb.posed(lips, opening))
+  } else {
+    path_of(limb.points)
+  }
+})
+
+live expression: Str = match performance.time {
+  none => "resting"
+  some(time) if performance.score.is_replying(time) => performance.score.mood.name
+  some(_) => "talking"
+}
+
+// The head bobs up for a high note.
+live lift = if performance.said_index is some(i) {
+  (studio.said[i].tune.middle - 40) / 4
+} else {
+  0
+}
+
+pub view Puppet() {
+  <g class="puppet" data-expression={@expression} style.translate="0 {-@lift}px">
+    // The tints all go underneath, so that an eye can't hide a pupil that was drawn before it.
+    <g>
+      for i, limb in @limbs key i {
+        if not limb.is_ring { continue }
+        <path class="tint" data-motion={limb.motion.name} fill={limb.crayon.color} d={@paths[i]}/>
+      }
+    </g>
+    if @lips is some(lips) and @opening is some(opening) {
+      <InsideOfMouth lips={lips} opening={opening}/>
+    }
+    <g>
+      for i, limb in @limbs key i {
+        <path
+          class="ink stroke"
+          data-part={limb.part.name}
+          data-motion={limb.motion.name}
+          stroke={limb.crayon.color}
+          d={@paths[i]}
+        />
+      }
+    </g>
+  </g>
+}
+
+view InsideOfMouth(lips: Lips, opening: Opening) {
+  (upper, lower) = lips.opened(opening)
+  outline = path_of(upper + lower)
+  bounds = bounds_of(upper + lower)
+
+  <clipPath id="between-lips"><path d={outline}/></clipPath>
+  <g class="inside" data-shape={opening.shape.name} clip-path="url(#between-lips)">
+    <path class="throat" d={outline}/>
+    <ellipse
+      class="tongue"
+      cx={bounds.center().x}
+      cy={bounds.bottom}
+      rx={0.32 * bounds.width()}
+      ry={0.32 * bounds.height()}
+    />
+    <path class="teeth" d={path_of(upper)}/>
+  </g>
+}

@@ -1,0 +1,80 @@
+// Turns a drawing into a puppet, by working out how each stroke moves when the face talks.
+import ./face { Face }
+import ./geometry { Bounds, Point, bounds_of, is_ring, points_of }
+import ./lips { Lips, Opening }
+import ./phonetics { onset_of }
+import ./score { Cue, Score }
+import ./stroke { Crayon, Part }
+
+pub type Motion = lips | with_lips | with_chin | eyeball | pupil | left_brow | right_brow
+
+pub data Limb { points: List<Point>, crayon: Crayon, part: Part, motion: Motion, is_ring: Bool }
+
+pub fn limbs_of(face: Face) -> List<Limb> {
+  parts = face.parts()
+  lines = face.strokes.map(stroke => points_of(stroke.line))
+  mouth = if face.mouth() is some(index) { lines[index] } else { [] }
+  var eyes = List<Bounds>()
+  for i, part in parts {
+    if part == :eye { eyes.push(bounds_of(lines[i])) }
+  }
+
+  List.filled_by(lines.size, i => Limb {
+    points: lines[i],
+    crayon: face.strokes[i].crayon,
+    part: parts[i],
+    motion: motion_of(lines[i], parts[i], mouth, eyes),
+    is_ring: is_ring(lines[i]),
+  })
+}
+
+fn motion_of(points: [Point], part: Part, mouth: [Point], eyes: [Bounds]) -> Motion {
+  bounds = bounds_of(points)
+  match part {
+    :mouth => :lips
+    :eye if eyes.any(eye => eye.has(bounds.center()) and eye.span() > 1.5 * bounds.span()) => :pupil
+    :eye => :eyeball
+    :brow if bounds.center().x < bounds_of(mouth).center().x => :left_brow
+    :brow => :right_brow
+    :other if is_attached(points, mouth) => :with_lips
+    :other => :with_chin
+  }
+}
+
+// A tooth lies within the mouth, and a second lip or a tongue has both its ends on it.
+fn is_attached(points: [Point], mouth: [Point]) -> Bool {
+  (bounds, room) = (bounds_of(points), bounds_of(mouth))
+  if mouth.is_empty() or bounds.span() > 1.3 * room.span() { return false }
+  ends = [points[0], points[points.size - 1]]
+  room.has(bounds.center()) or ends.all(end => mouth.any(point => point.distance_to(end) < 20.0))
+}
+
+// Eyes and brows move as wholes, which is left to the style sheet.
+pub fn Limb.posed(self, lips: Lips, opening: Opening) -> List<Point> {
+  match @motion {
+    :lips => {
+      (upper, lower) = lips.opened(opening)
+      upper + lower
+    }
+    :with_lips => lips.carry(@points, opening)
+    :with_chin => lips.push_chin(@points, opening)
+    else => @points
+  }
+}
+
+pub fn opening_at(score: Score, time: Int) -> Opening? {
+  claim result?.shape == score.shape_at(time)
+
+  cue = score.cues[try score.index_at(time)]
+  is_grumpy = score.mood == :complaint and score.is_replying(time)
+  Opening { shape: try score.shape_at(time), openness: openness_at(cue, time), is_grumpy }
+}
+
+// The lips wait out a consonant, pop open, and ease back before the next syllable. They never quite
+// shut while there's sound.
+fn openness_at(cue: Cue, time: Int) -> F64 {
+  hold = cue.syllable.sound.consonant.map(consonant => onset_of(consonant).hold) else 0.0
+  opened = (F64(time - cue.start) - hold + 10.0) / 45.0
+  unclosed = F64(cue.end() - time + 20) / 70.0
+  min(opened, unclosed).clamp(0.2, 1.0)
+}

@@ -1,0 +1,19 @@
+import ./samples
+import ./shapes { zigzag }
+import ./syllable { Sound, Syllable, Tune }
+
+test "each stroke of a face moves in its own way" {
+  var face = samples.faces[0]
+  face.add(zigzag([(205, 385), (398, 378)]), :red)
+  motions = limbs_of(face).map(limb => limb.motion.name)
+  expect motions[3..].join(" ")
+    == "with_chin eyeball eyeball pupil pupil left_brow right_brow with_chin lips with_lips"
+}
+
+test "the lips stay close for a consonant, and are wide open for its vowel" {
+  tune = Tune { first: 0, middle: 0, last: 0 }
+  syllable = Syllable { sound: Sound { consonant: :m, vowel: :ah }, tune, length: 300 }
+  cue = Cue { start: 1000, syllable }
+  expect [1000, 1070, 1120, 1250, 1299].map(time => openness_at(cue, time))
+    == [0.2, 0.2, 1.0, 1.0, 0.3]
+}
