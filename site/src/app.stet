@@ -1,16 +1,42 @@
 // A child draws a face and a line of speech. The face says the line, and then answers back.
+import icons { Icon }
+import widgets/shortcuts
 import ./answer { Answer }
 import ./bubble { Bubble }
 import ./controls { Controls }
 import ./easel { Easel }
 import ./speaker { BrowserSpeaker, Speaker }
+import ./studio
 
 with Speaker = BrowserSpeaker {}
 
+type Command = undo | redo
+
+const commands: List<shortcuts.Command<Command>> = [
+  shortcuts.Command { id: :undo, label: "Undo", keys: "mod+z" },
+  shortcuts.Command { id: :redo, label: "Redo", keys: "mod+shift+z" },
+]
+
+var keyboard = shortcuts.Listener()
+
+fn press_key(event: KeyEvent) {
+  match @keyboard.press(event, commands) {
+    some(:undo) => studio.step_back()
+    some(:redo) => studio.step_forward()
+    none => {}
+  }
+}
+
 view Page() {
-  <main class="theater light">
+  <main class="theater light" on.keydown={press_key(event)}>
     <header class="bar">
       <h1>"The Doodle " <span>"Talks Back"</span></h1>
+      <button disabled={not studio.history.can_undo()} on.click={studio.step_back()}>
+        <Icon name={icons.undo_2}/><span class="caption">"Undo"</span>
+      </button>
+      <button disabled={not studio.history.can_redo()} on.click={studio.step_forward()}>
+        <Icon name={icons.redo_2}/><span class="caption">"Redo"</span>
+      </button>
     </header>
     <div class="acts">
       <Easel/>

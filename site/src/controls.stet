@@ -2,13 +2,14 @@
 import icons { Icon }
 import ./performance
 import ./phonetics { Voice }
+import ./studio
 
 pub view Controls() {
   <div class="bar controls">
     <div class="bar" role="group" aria-label="Voice">
       for voice in Voice.all {
         <button
-          aria-pressed={performance.voice == voice}
+          aria-pressed={studio.doodle.voice == voice}
           on.click={performance.choose_voice(voice)}
         >
           <VoiceIcon voice={voice}/>

@@ -1,11 +1,10 @@
 // Lines as they're drawn, and ways to measure them. The y axis points down the paper.
-import json { Json }
 
 pub const widest_paper = 800
 
 // A drawing is kept in whole numbers, so that nothing in it can be infinite or far off the paper.
 pub type Coordinate = Int where 0 <= it <= widest_paper
-pub data Dot is Json { x: Coordinate, y: Coordinate }
+pub data Dot { x: Coordinate, y: Coordinate }
 
 pub const most_dots = 2000
 pub type Line = List<Dot> where 1 <= it.size <= most_dots

@@ -8,7 +8,6 @@ import ./studio
 
 // With none, the dummy picks whichever mood is contrary to the line.
 pub var chosen_mood: Mood? = none
-pub var voice = Voice.kid
 
 // How far into the score the performance is, if there is one.
 pub var time: Int? = none
@@ -33,7 +32,7 @@ pub fn choose_mood(mood: Mood?) {
 }
 
 pub fn choose_voice(choice: Voice) {
-  @voice = choice
+  studio.set_voice(choice)
   perform()
 }
 
@@ -44,7 +43,7 @@ pub action perform() {
   if not @is_ready { return }
   playing = @score
   @time = 0
-  @has_sound = await Speaker.play(record(playing, @voice)) is :playing
+  @has_sound = await Speaker.play(record(playing, studio.doodle.voice)) is :playing
 
   // The lips follow the speaker's own clock, so they can't drift from it. With no sound, they mime.
   // A change of line or the loss of the mouth ends the performance.

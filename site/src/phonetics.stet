@@ -1,5 +1,4 @@
 // What each voice, vowel and consonant sounds like. Frequencies are in hertz.
-import json { Json }
 import ./syllable { Consonant, Vowel }
 
 // `throat` scales the resonances, so it's higher for a smaller creature.
@@ -9,8 +8,6 @@ pub table Voice | title: Str | lowest_note: F64 | throat: F64 {
   giant         | "Giant"    | 68.0             | 0.88
   robot         | "Robot"    | 110.0            | 1.0
 }
-
-pub Voice is Json
 
 // Every voice spans an octave and a half. The robot can only jump between whole tones.
 pub fn Voice.hertz(self, pitch: F64) -> F64 {

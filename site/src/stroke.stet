@@ -1,5 +1,4 @@
 // One mark of a crayon on the face's paper.
-import json { Json }
 import ./geometry { Line }
 
 pub table Crayon | color: Literal {
@@ -12,11 +11,8 @@ pub table Crayon | color: Literal {
   pink           | "#f266a5"
 }
 
-pub Crayon is Json
-
 pub type Part = mouth | eye | brow | other
-pub Part is Json
 
 // `correction` is what the child has said that it is. That's kept on the stroke itself, so it can't
 // slip to another when the drawing changes.
-pub data Stroke is Json { line: Line, crayon: Crayon = :black, correction: Part? = none }
+pub data Stroke { line: Line, crayon: Crayon = :black, correction: Part? = none }

@@ -1,33 +1,64 @@
-// The drawing that's on the page.
+// The doodle that's on the page. Each change to it is saved in the browser, and can be undone.
+import storage
+import extra/undo
+import ./doodle { Doodle }
 import ./face { Face }
 import ./geometry { Line }
+import ./phonetics { Voice }
 import ./samples
 import ./speech { read_line }
 import ./stroke { Crayon, Part }
 
-pub var face = samples.faces[0]
+const first_doodle = Doodle { face: samples.faces[0], speech: samples.lines[0] }
+
+pub var history = undo.History<Doodle>.new(max_steps: 100)
+
+// Undoing past another tab's change would throw that tab's work away.
+live saved = storage.slot("doodle", first_doodle, on.outside_change: @history.clear())
+
+pub live doodle = @saved.value
+pub live face = @doodle.face
 pub live parts = @face.parts()
 pub live mouth = @face.mouth()
-
-var speech = samples.lines[0]
-pub live pieces = read_line(@speech)
+pub live pieces = read_line(@doodle.speech)
 pub live said = @pieces.map(piece => piece.syllable)
 
+fn change(make_change: fn(edit Doodle)) {
+  var changed = copy @doodle
+  make_change(edit changed)
+  if changed == @doodle { return }
+  before = @doodle
+  @history.record(before)
+  @saved.set(changed)
+}
+
+pub fn step_back() {
+  var shown = copy @doodle
+  if @history.undo(edit shown) { @saved.set(shown) }
+}
+
+pub fn step_forward() {
+  var shown = copy @doodle
+  if @history.redo(edit shown) { @saved.set(shown) }
+}
+
 pub fn add_stroke(line: Line, crayon: Crayon) {
-  if not @face.is_full() { @face.add(line, crayon) }
+  if not @face.is_full() { change(it => it.face.add(line, crayon)) }
 }
 
-pub fn clear_face() { @face = Face() }
-pub fn erase(index: Int) { @face.erase(index) }
-pub fn correct(index: Int, part: Part) { @face.correct(index, part) }
-pub fn set_speech(line: Line) { @speech = line }
+pub fn clear_face() { change(it => it.face = Face()) }
+pub fn erase(index: Int) { change(it => it.face.erase(index)) }
+pub fn correct(index: Int, part: Part) { change(it => it.face.correct(index, part)) }
+pub fn set_speech(line: Line) { change(it => it.speech = line) }
+pub fn set_voice(voice: Voice) { change(it => it.voice = voice) }
 
-pub fn next_sample_face() {
-  @face = sample_after(samples.faces, samples.faces.find(@face))
-}
+pub fn next_sample_face() { change(it => it.face = sample_after(it.face, samples.faces)) }
 
 pub fn next_sample_line() {
-  @speech = sample_after(samples.lines, samples.lines.find(@speech))
+  change(it => it.speech = sample_after(it.speech, samples.lines))
 }
 
-fn sample_after<T: Copy>(all: [T], shown: Int?) -> T { all[((shown else -1) + 1) % all.size] }
+// After a drawing of the child's own comes the first sample.
+fn sample_after<T: Copy + Equal>(shown: T, all: [T]) -> T {
+  all[((all.find(shown) else -1) + 1) % all.size]
+}

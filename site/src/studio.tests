@@ -1,0 +1,70 @@
+import json
+import test_tabs { css, open_blank_tab, open_tab, wait }
+import ./helpers { draw, draw_face, draw_speech, open_blank_page, spikes, words }
+import ./shapes { zigzag }
+
+with test_tabs
+
+test "the drawing, the correction, the line and the voice outlast a reload" {
+  tab = open_blank_page()
+  draw_face(tab)
+  tab.click("Mouth")
+  draw(tab, [(300, 320)])
+  draw_speech(tab, spikes)
+  tab.click("Robot")
+  tab.reload()
+  expect helpers.parts(tab) == "eye eye mouth other" and words(tab, "#said") == "ah kah dah ."
+  expect tab.attribute("Robot", "aria-pressed") == "true"
+}
+
+test "undoing a later stroke keeps the correction, which is a step of its own" {
+  tab = open_blank_page()
+  draw_face(tab)
+  tab.click("Mouth")
+  draw(tab, [(300, 320)])
+  draw(tab, [(180, 480), (420, 480)])
+  tab.click("Undo")
+  expect helpers.parts(tab) == "eye eye mouth other"
+  tab.press("ctrl+z")
+  expect helpers.parts(tab) == "eye eye other mouth"
+  tab.press("ctrl+shift+z")
+  tab.click("Redo")
+  expect helpers.parts(tab) == "eye eye mouth other other" and tab.is_disabled("Redo")
+}
+
+test "a page that was blanked by mistake comes back" {
+  tab = open_blank_page()
+  tab.click("Undo")
+  expect tab.count(css(".stroke")) == 12 and tab.is_disabled("Undo")
+}
+
+test "two tabs show one doodle, and neither can undo the other's work" {
+  (first, second) = (open_blank_page(), open_tab("/"))
+  second.click("Another face")
+  wait(100ms)
+  expect first.count(css(".stroke")) == 12 and first.is_disabled("Undo")
+}
+
+test "drawing goes on when what's saved is damaged, or nothing can be saved" {
+  tab = open_blank_tab()
+  tab.store(:local, "doodle", `{"face":{"strokes":[{"line":[]}]},"speech":[]}`)
+  tab.visit("/")
+  tab.set_storage_full(true)
+  draw(tab, [(30, 30)])
+  draw(tab, [(60, 30)])
+  expect tab.count(css(".stroke")) == 14
+}
+
+test "a full paper says so, and takes no more until something is rubbed out" {
+  var full = Face()
+  for i in 0..200 { full.add(zigzag([(100 + 2 * i, 100)]), :black) }
+  tab = open_blank_tab()
+  tab.store(:local, "doodle", json.encode(Doodle { ..first_doodle, face: full }))
+  tab.visit("/")
+  draw(tab, [(300, 400)])
+  expect tab.count(css(".stroke")) == 200
+    and tab.is_visible("The paper is full! Rub something out.")
+  tab.click("Eraser")
+  draw(tab, [(100, 100)])
+  expect tab.count(css(".stroke")) == 199
+}
