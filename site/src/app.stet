@@ -1,10 +1,13 @@
 // A child draws a face and a line of speech. The face says the line, and then answers back.
 import icons { Icon }
+import widgets/dialog
 import widgets/shortcuts
+import widgets/toasts
 import ./answer { Answer }
 import ./bubble { Bubble }
 import ./controls { Controls }
 import ./easel { Easel }
+import ./sharing { ShareButton }
 import ./speaker { BrowserSpeaker, Speaker }
 import ./studio
 
@@ -37,6 +40,7 @@ view Page() {
       <button disabled={not studio.history.can_redo()} on.click={studio.step_forward()}>
         <Icon name={icons.redo_2}/><span class="caption">"Redo"</span>
       </button>
+      <ShareButton/>
     </header>
     <div class="acts">
       <Easel/>
@@ -46,5 +50,7 @@ view Page() {
         <Controls/>
       </section>
     </div>
+    <dialog.ConfirmDialog/>
+    <toasts.ToastList/>
   </main>
 }

@@ -22,6 +22,7 @@ pub live parts = @face.parts()
 pub live mouth = @face.mouth()
 pub live pieces = read_line(@doodle.speech)
 pub live said = @pieces.map(piece => piece.syllable)
+pub live has_own_drawing = not (samples.faces.has(@face) and samples.lines.has(@doodle.speech))
 
 fn change(make_change: fn(edit Doodle)) {
   var changed = copy @doodle
@@ -50,6 +51,7 @@ pub fn clear_face() { change(it => it.face = Face()) }
 pub fn erase(index: Int) { change(it => it.face.erase(index)) }
 pub fn correct(index: Int, part: Part) { change(it => it.face.correct(index, part)) }
 pub fn set_speech(line: Line) { change(it => it.speech = line) }
+pub fn open(sent: Doodle) { change(it => it = sent) }
 pub fn set_voice(voice: Voice) { change(it => it.voice = voice) }
 
 pub fn next_sample_face() { change(it => it.face = sample_after(it.face, samples.faces)) }

@@ -1,0 +1,42 @@
+import test_tabs { css, open_tab, wait }
+import ./helpers { draw, draw_face, draw_speech, open_blank_page, parts, spikes, words }
+
+with test_tabs
+
+// The address of a face that talks through its nose.
+fn share_a_doodle() -> Text {
+  tab = open_blank_page()
+  draw_face(tab)
+  tab.click("Mouth")
+  draw(tab, [(300, 320)])
+  draw_speech(tab, spikes)
+  tab.click("Copy link")
+  expect tab.is_visible("Link copied. Send it to a friend!")
+  copied = tab.copied() else panic("nothing was copied")
+  tab.close()
+  "/#{copied.cut('#').1 else panic("the link has no doodle")}"
+}
+
+test "a friend gets the face, its correction and its line" {
+  friend = open_tab(share_a_doodle(), browser: "friend")
+  expect parts(friend) == "eye eye mouth other" and words(friend, "#said") == "ah kah dah ."
+  expect friend.address() == "/"
+}
+
+test "a friend who has a drawing of their own is asked first" {
+  (answer, strokes) = each(("Keep mine", 13), ("Open it", 4))
+  address = share_a_doodle()
+  friend = open_tab("/", browser: "friend")
+  draw(friend, [(30, 30)])
+  friend.visit(address)
+  wait(1s)
+  friend.click(answer)
+  friend.reload()
+  expect friend.count(css(".stroke")) == strokes and not friend.is_visible("Open it")
+}
+
+test "a broken link says so, and leaves the page as it was" {
+  tab = open_tab("/#doodle=abcd")
+  expect tab.is_visible("That link is broken. Was some of it cut off?")
+  expect tab.count(css(".stroke")) == 12
+}
