@@ -9,11 +9,15 @@
   --outline: 3px solid var(--ink);
   --font-sans: ui-rounded, "Chalkboard SE", "Comic Sans MS", "Comic Neue", system-ui, sans-serif;
   --font-heading: var(--font-sans);
+  --font-size: 0.875rem;
+
+  /* Everything is sized in rems, so this fits the whole theater to the window. */
+  font-size: clamp(0.68rem, min(1.25vw, 2svh), 1.5rem);
 }
 
 .theater {
   min-height: 100dvh;
-  padding: 0.9rem max(1.6rem, 50vw - 44rem) 0.7rem;
+  padding: 0.9rem max(1.6rem, 50vw - 38.4rem) 0.7rem;
   color: var(--ink);
   background: radial-gradient(#f5c543 2px, transparent 2.5px) 0 0 / 26px 26px, var(--wall);
 }
@@ -42,7 +46,7 @@ button[aria-pressed="true"]:enabled {
   translate: 0 3px;
 }
 
-.theater h1 { font-size: clamp(1.15rem, 4vw, 2rem); font-weight: 800; margin-inline-end: auto }
+.theater h1 { font-size: 2rem; font-weight: 800; margin-inline-end: auto }
 
 .theater h1 span {
   display: inline-block;
@@ -54,9 +58,11 @@ button[aria-pressed="true"]:enabled {
   rotate: -3deg;
 }
 
+.toasts { --toasts-inset: 4.2rem 1.6rem auto auto }
+
 .acts {
   display: grid;
-  grid-template-columns: clamp(26rem, 100dvh - 16rem, 44%) minmax(0, 1fr);
+  grid-template-columns: 44% minmax(0, 1fr);
   gap: 2.8rem;
   margin-top: 0.8rem;
 }
@@ -127,4 +133,24 @@ button[aria-pressed="true"]:enabled {
   transform: scaleX(1.7) rotate(45deg);
   clip-path: polygon(0 0, 12% 0, 100% 88%, 100% 100%, 0 100%);
   pointer-events: none;
+}
+
+/* In one column, the tools go above the face, so that it can be seen while its line is drawn. */
+@media (orientation: portrait), (max-width: 44rem) {
+  :root { font-size: clamp(0.8rem, 4.1vw, 1rem) }
+  .theater { padding-inline: max(0.8rem, 50vw - max(13rem, 22dvh)) }
+  .acts { grid-template-columns: minmax(0, 1fr); gap: 0.9rem }
+  .easel > .mount { order: 1 }
+
+  .bar { gap: 0.45rem 0.3rem }
+  .bar h2 { font-size: 1rem }
+  .theater h1 { font-size: 1.05rem }
+  button { padding-inline: 0.6rem }
+
+  .bubble { border-radius: 1.4rem }
+  .bubble::before { top: -16px; left: 68%; transform: scaleY(1.7) rotate(135deg) }
+  .bubble.answer::before { content: none }
+
+  /* A button that has an icon keeps its words only for screen readers. */
+  .caption { position: absolute; width: 1px; height: 1px; overflow: hidden; clip-path: inset(50%) }
 }

@@ -1,4 +1,4 @@
-import test_tabs { open_tab }
+import test_tabs { css, open_tab }
 import ./helpers { parts, words }
 
 with test_tabs
@@ -12,4 +12,21 @@ test "the page opens with a face and a line, and offers others" {
   expect parts(tab) == "other other other eye eye brow mouth" and words(tab, "#said") == first_line
   tab.click("Another line")
   expect words(tab, "#said") != first_line
+}
+
+test "the face and the button are in view on a phone, a tablet and a laptop" {
+  tab = open_tab("/")
+  for (width, height) in [(360, 700), (768, 1024), (1024, 768), (1366, 650), (1920, 1080)] {
+    tab.resize(width, height)
+    (face, button) = (tab.bounding_box(css("#face")), tab.bounding_box("Say it!"))
+    expect not tab.overflows_horizontally(css("html")) and not face.overlaps(button)
+    expect max(face.y + face.height, button.y + button.height) <= F64(height)
+  }
+}
+
+test "pressing things at random breaks nothing" {
+  set_time_limit(120s)
+  tab = open_tab("/")
+  tab.run_random_steps(40)
+  expect tab.count(css("#said .word")) == tab.count(css("#reply .word"))
 }

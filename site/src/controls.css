@@ -5,3 +5,17 @@
 .say:hover:enabled { background: #b92440 }
 
 p { margin: 0; font-weight: 700; text-align: center }
+
+/* In one column, the button stays in reach while the face is in view. */
+@media (orientation: portrait), (max-width: 44rem) {
+  .controls {
+    position: sticky;
+    bottom: 0;
+    margin: 0 -0.4rem;
+    padding: 0.4rem 0.4rem 0.6rem;
+    background: var(--wall);
+  }
+
+  .say { min-height: 3rem }
+  .say:enabled { font-size: 1.2rem }
+}

@@ -1,5 +1,3 @@
-.highlights path { stroke: var(--part); stroke-width: 26; opacity: 0.4 }
-
 .tag rect { fill: var(--part) }
 .tag text { fill: var(--ink); font-size: 18px; font-weight: 700; text-anchor: middle }
 

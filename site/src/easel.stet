@@ -54,7 +54,6 @@ pub view Easel() {
         if studio.face.strokes.is_empty() and @draft.is_empty() {
           <text class="prompt" x="300" y="305">"Draw any face you like!"</text>
         }
-        if performance.time is none { <Highlights/> }
         <Puppet/>
         if performance.time is none and studio.mouth is some(mouth) {
           <MouthTag mouth={studio.face.strokes[mouth]}/>
@@ -70,16 +69,6 @@ pub view Easel() {
     <toolbox.Crayons/>
     <toolbox.Labels/>
   </section>
-}
-
-// Shows the guess, as if with highlighter pens.
-view Highlights() {
-  <g class="highlights">
-    for i, stroke in studio.face.strokes key i {
-      if studio.parts[i] == :other { continue }
-      <path class="ink" data-part={studio.parts[i].name} d={path_of(points_of(stroke.line))}/>
-    }
-  </g>
 }
 
 view MouthTag(mouth: Stroke) {

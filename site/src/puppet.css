@@ -4,6 +4,8 @@
 .tint[data-motion="eyeball"] { fill: white; fill-opacity: 1 }
 .tint[data-motion="pupil"] { fill-opacity: 1 }
 
+.highlights path { stroke: color-mix(in srgb, var(--part) 45%, white); stroke-width: 21 }
+
 .throat { fill: #571528 }
 .tongue { fill: #ff8199 }
 .teeth { fill: none; stroke: white; stroke-width: 34 }

@@ -45,6 +45,7 @@ pub view Puppet() {
         <path class="tint" data-motion={limb.motion.name} fill={limb.crayon.color} d={@paths[i]}/>
       }
     </g>
+    if performance.time is none { <Highlights/> }
     if @lips is some(lips) and @opening is some(opening) {
       <InsideOfMouth lips={lips} opening={opening}/>
     }
@@ -59,6 +60,16 @@ pub view Puppet() {
         />
       }
     </g>
+  </g>
+}
+
+// Shows the guess, as if with highlighter pens.
+view Highlights() {
+  <g class="highlights">
+    for i, limb in @limbs key i {
+      if limb.part == :other or limb.motion == :pupil { continue }
+      <path class="ink" data-part={limb.part.name} data-motion={limb.motion.name} d={@paths[i]}/>
+    }
   </g>
 }
 

@@ -12,6 +12,13 @@
   line-height: 1.25;
 }
 
+/* With no width of its own, it never wraps onto a line by itself. */
+.mark { width: 0 }
+
 .many { font-size: 0.9rem }
 .word { padding: 0.05em 0.25em; border-radius: 0.5em; color: var(--vowel) }
 .heard { color: white; background: var(--vowel); scale: 1.12 }
+
+@media (max-width: 38rem) {
+  .words { min-height: 2rem; padding-inline: 0.7rem; font-size: 0.95rem }
+}
