@@ -14,7 +14,7 @@
 [data-motion] {
   transform-box: fill-box;
   transform-origin: center;
-  transition: translate 200ms, rotate 200ms, scale 200ms;
+  transition: translate 200ms, rotate 200ms, scale 200ms, transform 80ms;
 }
 
 /* It reads the line from the bubble. */
@@ -34,15 +34,10 @@
 [data-expression="complaint"] [data-motion="left_brow"] { translate: 8px 18px; rotate: 22deg }
 [data-expression="complaint"] [data-motion="right_brow"] { translate: -8px 18px; rotate: -22deg }
 
-[data-motion="eyeball"], [data-motion="pupil"] { transform: scaleY(var(--eyelids)) }
+.blinking :is([data-motion="eyeball"], [data-motion="pupil"]) { transform: scaleY(0.1) }
 
-/* The blink is timed on a parent, so that eyes drawn at different moments blink together. */
-@property --eyelids { syntax: "<number>"; inherits: true; initial-value: 1 }
-.puppet > g { animation: blink 4.5s infinite }
-
-@keyframes blink { 94%, 100% { --eyelids: 1 } 97% { --eyelids: 0.1 } }
 @keyframes shake { 25% { rotate: -3deg } 75% { rotate: 3deg } }
 
 @media (prefers-reduced-motion: reduce) {
-  .puppet, .puppet > g { animation: none; translate: none !important }
+  .puppet { animation: none; translate: none !important }
 }

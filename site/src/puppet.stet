@@ -36,8 +36,24 @@ live lift = if performance.said_index is some(i) {
   0
 }
 
+var is_blinking = false
+
+task blink {
+  loop {
+    await sleep(4s)
+    @is_blinking = true
+    await sleep(130ms)
+    @is_blinking = false
+  }
+}
+
 pub view Puppet() {
-  <g class="puppet" data-expression={@expression} style.translate="0 {-@lift}px">
+  <g
+    class="puppet"
+    class.blinking={@is_blinking}
+    data-expression={@expression}
+    style.translate="0 {-@lift}px"
+  >
     // The tints all go underneath, so that an eye can't hide a pupil that was drawn before it.
     <g>
       for i, limb in @limbs key i {
@@ -46,9 +62,6 @@ pub view Puppet() {
       }
     </g>
     if performance.time is none { <Highlights/> }
-    if @lips is some(lips) and @opening is some(opening) {
-      <InsideOfMouth lips={lips} opening={opening}/>
-    }
     <g>
       for i, limb in @limbs key i {
         <path
@@ -60,6 +73,11 @@ pub view Puppet() {
         />
       }
     </g>
+    // The open mouth goes on top, so that it shows even if it has been colored over.
+    if @lips is some(lips) and @opening is some(opening) and studio.mouth is some(mouth) {
+      <InsideOfMouth lips={lips} opening={opening}/>
+      <path class="ink" stroke={@limbs[mouth].crayon.color} d={@paths[mouth]}/>
+    }
   </g>
 }
 

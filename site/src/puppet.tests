@@ -45,6 +45,7 @@ test "it's the corrected mouth that opens, and it goes back as it was drawn" {
     and mouth.contains("L300 80.2L")
     and mouth.contains("L300 142.2L")
   expect tab.attribute(css(".throat"), "d") == mouth
+  expect tab.count(css("g:has(.stroke) ~ .inside")) == 1
   tab.click("Shush!")
   expect attributes(tab, ".stroke", "d") == at_rest
 }
