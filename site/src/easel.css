@@ -10,7 +10,8 @@
   margin: 0;
   padding: 0.35rem;
   border-radius: 0 0 0.9rem 0.9rem;
-  color: #6a6377;
+  color: #5c556a;
+  background: rgb(255 253 247 / 0.8);
   text-align: center;
   pointer-events: none;
 }

@@ -3,7 +3,7 @@ import ./geometry { Dot, Line, Point }
 import ./pen { Pen }
 
 // `draft` holds the line so far, for the caller to show. One pointer draws at a time, so a second
-// finger can't drag the line about.
+// finger can't drag the line about. There's no context menu, which would swallow the pen's lift.
 pub view Paper(
   width: F64,
   height: F64,
@@ -49,6 +49,7 @@ pub view Paper(
     on.pointermove={drag(event)}
     on.pointerup={if lift(event) is some(line) { on.finish(line) }}
     on.pointercancel={_ = lift(event)}
+    on.contextmenu={event.prevent_default()}
     ...
   >
     children()
