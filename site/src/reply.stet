@@ -41,7 +41,7 @@ pub proof fn is_never_an_echo(said: [Syllable]) {
 // The tune goes down where it went up. A question hurries along with a lift on each syllable, and a
 // complaint drags and droops.
 fn mimic(said: Syllable, mood: Mood) -> Syllable {
-  note = 25 + (100 - said.tune.middle) * 45 / 100
+  note = 15 + (100 - said.tune.middle) * 70 / 100
   match mood {
     :question => Syllable { ..said, tune: glide(note, 6), length: stretch(said.length, 85) }
     :complaint => Syllable { ..said, tune: glide(note, -12), length: stretch(said.length, 120) }

@@ -11,7 +11,7 @@ test "the reply is spelled like what was said" (said: List<Syllable>, mood: Mood
 
 test "the reply goes down where the line went up" {
   reply = reply_to([sung(:ah, 0, 0), sung(:oh, 100, 100), sung(:ee, 50, 50)], each(Mood.all))
-  expect reply[0].tune.middle == 70 and reply[1].tune.middle == 25
+  expect reply[0].tune.middle == 85 and reply[1].tune.middle == 15
 }
 
 test "a question hurries and a complaint drags" {

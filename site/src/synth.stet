@@ -65,8 +65,12 @@ fn sawtooth(phase: F64, step: F64) -> F64 {
 }
 
 fn shape_into_vowel(edit wave: [F64], sound: Sound, voice: Voice) {
-  var first = Resonator {}, second = Resonator {}, third = Resonator {}, fourth = Resonator {}
-  fourth.tune(3700.0 * voice.throat, 300.0)
+  var first = Resonator {}, second = Resonator {}, third = Resonator {}
+
+  // These two are the same for every vowel, and keep the voice from sounding muffled.
+  var fourth = Resonator {}, fifth = Resonator {}
+  fourth.tune(3600.0 * voice.throat, 300.0)
+  fifth.tune(4400.0 * voice.throat, 400.0)
   for i in 0..wave.size {
     if i % samples_per_ms == 0 {
       formants = formants_at(sound, ms_at(i)) * voice.throat
@@ -75,7 +79,7 @@ fn shape_into_vowel(edit wave: [F64], sound: Sound, voice: Voice) {
       third.tune(formants.third, 170.0 * voice.throat)
     }
 
-    wave[i] = fourth.pass(third.pass(second.pass(first.pass(wave[i]))))
+    wave[i] = fifth.pass(fourth.pass(third.pass(second.pass(first.pass(wave[i])))))
   }
 }
 
