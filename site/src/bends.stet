@@ -11,7 +11,7 @@ const longest_loop = 400
 const near = 3
 const far = 7
 
-const gentlest_corner = 62.0
+const gentlest_corner = 52.0
 
 // Positions are indexes of the line's points.
 pub data Loop { from: Int, to: Int }

@@ -57,6 +57,12 @@ test "a corner's consonant depends on where it points and how sharp it is" {
   expect spelled(zigzag([(100, 180), (200, 200), (100, 220)])) == "ah zah"
 }
 
+test "a turn of 60 degrees is a corner, and one of 40 isn't" {
+  start = each(100, 101, 102)
+  expect consonants(zigzag([(start, 200), (200, 200), (250, 113)])).size == 1
+  expect consonants(zigzag([(start, 200), (200, 200), (277, 136)])).size == 0
+}
+
 test "a star has corners as well as a loop" {
   star = zigzag([(100, 260), (160, 80), (220, 260), (65, 150), (255, 150), (110, 255)])
   expect consonants(star).size == 4 and vowel_changes(star) == 1
