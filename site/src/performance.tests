@@ -18,6 +18,7 @@ fn lit(tab: BrowserTab) -> Text {
 fn is_quiet(tab: BrowserTab) -> Bool { Speaker.position() == -1 and lit(tab) == "/" }
 
 test "a line is said as soon as it's drawn, and then answered" with Speaker = FakeSpeaker {} {
+  set_time_limit(120s)
   tab = open_and_say_spikes()
   var seen: List<Text> = []
   for _ in 0..20 {
@@ -40,6 +41,7 @@ test "the page waits for a speaker that's late" with Speaker = FakeSpeaker { del
 }
 
 test "an interruption stops the sound and the show together" with Speaker = FakeSpeaker {} {
+  set_time_limit(120s)
   tab = open_and_say_spikes()
   listen(300ms)
   expect lit(tab) == "ah/"

@@ -4,6 +4,9 @@
 .tint[data-motion="eyeball"] { fill: white; fill-opacity: 1 }
 .tint[data-motion="pupil"] { fill-opacity: 1 }
 
+/* A tint of the black crayon would be a gloomy gray. */
+.tint.warm { fill: #ffc400 }
+
 .highlights path { stroke: color-mix(in srgb, var(--part) 45%, white); stroke-width: 21 }
 
 .throat { fill: #571528 }

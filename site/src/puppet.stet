@@ -58,7 +58,13 @@ pub view Puppet() {
     <g>
       for i, limb in @limbs key i {
         if not limb.is_ring { continue }
-        <path class="tint" data-motion={limb.motion.name} fill={limb.crayon.color} d={@paths[i]}/>
+        <path
+          class="tint"
+          class.warm={limb.crayon == :black and limb.part == :other}
+          data-motion={limb.motion.name}
+          fill={limb.crayon.color}
+          d={@paths[i]}
+        />
       }
     </g>
     if performance.time is none { <Highlights/> }

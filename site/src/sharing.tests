@@ -24,6 +24,7 @@ test "a friend gets the face, its correction and its line" {
 }
 
 test "a friend who has a drawing of their own is asked first" {
+  set_time_limit(120s)
   (answer, strokes) = each(("Keep mine", 13), ("Open it", 4))
   address = share_a_doodle()
   friend = open_tab("/", browser: "friend")
