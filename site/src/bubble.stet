@@ -88,8 +88,9 @@ view Guides() {
 
 view CornerBadge(piece: Piece) {
   consonant = piece.syllable.sound.consonant else return
+  corner = piece.points[0].nearest_dot()
 
-  <g class="corner" transform="translate({piece.points[0].x} {piece.points[0].y})">
+  <g class="corner" transform="translate({corner.x} {corner.y})">
     <circle r="14"/>
     <text y="6">{consonant.name}</text>
   </g>

@@ -10,6 +10,7 @@ test "a line is read as it's drawn, and answered once it's finished" {
   begin_line(tab, "#speech", spikes)
   expect words(tab, "#said") == "ah kah dah ." and words(tab, "#reply") == "ah ?"
   expect tab.texts(css(".corner")) == ["k", "d"]
+  expect attributes(tab, ".corner", "transform") == ["translate(132 125)", "translate(164 249)"]
   tab.pointer_up()
   expect words(tab, "#reply") == "ah kah dah !"
 }

@@ -45,9 +45,10 @@ test "an interruption stops the sound and the show together" with Speaker = Fake
   tab = open_and_say_spikes()
   listen(300ms)
   expect lit(tab) == "ah/"
-  match each("shush", "new line", "no mouth", "hidden") {
+  match each("shush", "new line", "undo", "no mouth", "hidden") {
     "shush" => tab.click("Shush!")
     "new line" => begin_line(tab, "#speech", spikes)
+    "undo" => tab.click("Undo")
     "no mouth" => tab.click("Blank page")
     else => tab.hide()
   }

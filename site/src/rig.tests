@@ -17,3 +17,11 @@ test "the lips stay close for a consonant, and are wide open for its vowel" {
   expect [1000, 1070, 1120, 1250, 1299].map(time => openness_at(cue, time))
     == [0.2, 0.2, 1.0, 1.0, 0.3]
 }
+
+test "the mouth turns down only for a complaint, and not for the line before it" {
+  tune = Tune { first: 0, middle: 0, last: 0 }
+  said = [Syllable { sound: Sound { vowel: :ee }, tune, length: 300 }]
+  expect opening_at(Score(said, :complaint), 200)?.is_grumpy == false
+  expect opening_at(Score(said, :complaint), 1200)?.is_grumpy == true
+  expect opening_at(Score(said, :question), 1200)?.is_grumpy == false
+}
