@@ -10,7 +10,13 @@ const last_look = 600
 pub data Cue { start: Int, syllable: Syllable }
 
 pub fn Cue.end(self) -> Int { @start + @syllable.length }
-pub fn Cue.covers(self, time: Int) -> Bool { @start <= time < @end() }
+
+pub fn Cue.covers(self, time: Int) -> Bool {
+  // These are the same milliseconds that the soundtrack gives to the syllable.
+  claim result == (0 <= time - @start < @syllable.length)
+
+  @start <= time < @end()
+}
 
 // The first half of the cues say the line, and the second half answer it.
 pub type Score { pub readonly cues: List<Cue>, pub readonly mood: Mood }

@@ -38,8 +38,17 @@ pub type Pitch = Int where 0 <= it <= 100
 // The three notes that a syllable glides through.
 pub data Tune { first: Pitch, middle: Pitch, last: Pitch }
 
-pub fn Tune.highest(self) -> Pitch { max(@first, max(@middle, @last)) }
-pub fn Tune.lowest(self) -> Pitch { min(@first, min(@middle, @last)) }
+pub fn Tune.highest(self) -> Pitch {
+  claim @first <= result and @middle <= result and @last <= result
+
+  max(@first, max(@middle, @last))
+}
+
+pub fn Tune.lowest(self) -> Pitch {
+  claim result <= @first and result <= @middle and result <= @last
+
+  min(@first, min(@middle, @last))
+}
 
 // In milliseconds. The shortest has room for any consonant and then a vowel, and lasts for ten
 // frames, so that its mouth shape can be seen.
