@@ -1,4 +1,5 @@
 // Steps and questions that the page tests share.
+import math { tau }
 import test_tabs { BrowserTab, css, open_tab, wait }
 import ./speaker { Speaker }
 
@@ -46,6 +47,14 @@ pub fn draw_speech(tab: BrowserTab, corners: [(Int, Int)]) {
 
 // Three slopes of 130, which go up, down and up, and are read as "ah kah dah".
 pub const spikes: List<(Int, Int)> = [(100, 250), (132, 124), (164, 250), (196, 124)]
+
+// With a swing of 90, it ends by climbing 34 out of a dip, and with -90 by falling 34 from a crest.
+pub fn sine_wave(swing: F64) -> List<(Int, Int)> {
+  List.filled_by(64, i => {
+    x = 40 + 10 * i
+    (x, (165.0 + swing * (tau * F64(x) / 280.0).sin()).round().to_int() else panic("no height"))
+  })
+}
 
 pub fn words(tab: BrowserTab, bubble: Str) -> Text { tab.texts(css("{bubble} > span")).join(" ") }
 

@@ -1,0 +1,31 @@
+import test_tabs { css, open_tab }
+import ./helpers { FakeSpeaker, attributes, draw_speech, listen, sine_wave, words }
+import ./speaker { Speaker }
+
+with test_tabs, Speaker = FakeSpeaker {}
+
+test "the mark, the picture, the face and the sound are all contrary to how a wave ends" {
+  set_time_limit(120s)
+  (swing, tone, mark, last_note) =
+    each((90.0, "Complaint", "!", " 700 118"), (-90.0, "Question", "?", " 700 18"))
+
+  tab = open_tab("/")
+  draw_speech(tab, sine_wave(swing))
+  expect words(tab, "#reply") == "ah ah ah ah ah ah ah {mark}"
+  expect tab.texts(css(".big-mark")) == [mark]
+  expect attributes(tab, "#melody .piece", "d")[6].ends_with(last_note)
+  listen(2500ms)
+  expect tab.attribute(css(".puppet"), "data-expression") == tone.lower_ascii()
+  tab.click(tone)
+  expect Speaker.play.calls[0].args.samples == Speaker.play.calls[1].args.samples
+}
+
+test "a chosen tone overrules the wave, and keeps its syllables" {
+  set_time_limit(120s)
+  (swing, tone, mark) = each((90.0, "Question", "?"), (-90.0, "Complaint", "!"))
+  tab = open_tab("/")
+  tab.click(tone)
+  draw_speech(tab, sine_wave(swing))
+  expect words(tab, "#said") == "ah ah ah ah ah ah ah ."
+  expect words(tab, "#reply") == "ah ah ah ah ah ah ah {mark}"
+}
