@@ -28,6 +28,14 @@ The doodle is saved in the browser. Copy link puts all of it in an address, to s
 - Proved: it has the same consonants and vowels in the same order, and the score is the line and then that reply. A question's tune ends by rising above all its earlier syllables, and a complaint's by sinking below them. A contrary reply never ends on the line's own tune.
 - Only tested: the words and the tune that the second bubble shows.
 
+**Contrary complains about a line that ends going up, and questions any other.** Distances are in the bubble's own units, in which it's 800 wide and 330 high.
+
+1. Follow the line backward from where the pen lifted, for at most 100 along the line, to the first place that's 12 or more higher or lower than the end.
+2. If that place is lower than the end, the line ends going up, and gets a complaint.
+3. If it's higher, or there's no such place, the line gets a question.
+
+Within 3 of either number, either answer will do. It makes no difference whether the line runs left or right, or how it's split into syllables. The reply's sound, its picture, its mark and the face's expression all follow that one tone. Choosing Question or Complaint overrules the line.
+
 **The guess about the mouth can be corrected, and the correction sticks.**
 
 - Proved: a correction always beats the guess, and at most one stroke is the mouth. The chosen stroke stays the mouth when others are added, erased or labeled as other parts.

@@ -1,6 +1,7 @@
-import ./geometry { Line }
+import random
+import ./geometry { Dot, Line }
 import ./helpers { sine_wave }
-import ./shapes { zigzag }
+import ./shapes { curls, wave, zigzag }
 import ./speech { read_line }
 import ./syllable { Sound, Vowel }
 
@@ -50,4 +51,71 @@ test "a line that ends level, or as level as a hand draws, gets a question" {
 
 test "a line that climbs leftward gets a complaint" {
   expect answer_to(zigzag([(700, 280), (100, 80)])) == :complaint
+}
+
+// The rule as README.md words it, followed backward a tenth of a unit at a time.
+fn walked_mood(line: Line, height: F64, reach: F64) -> Mood {
+  end = line[line.size - 1]
+  var walked = 0.0
+  for i in reverse 1..line.size {
+    (across, down) = (F64(line[i - 1].x - line[i].x), F64(line[i - 1].y - line[i].y))
+    length = (across * across + down * down).sqrt()
+    steps = (10.0 * length).ceil().to_int() else panic("the line has no length")
+    for step in 1..=steps {
+      walked += length / F64(steps)
+      below_end = F64(line[i].y - end.y) + down * F64(step) / F64(steps)
+      if walked > reach or below_end <= -height { return :question }
+      if below_end >= height { return :complaint }
+    }
+  }
+
+  :question
+}
+
+// Within 3 of the rule's 12 or its 100, either answer will do.
+fn fair_answers(line: Line) -> Set<Mood> {
+  var moods = Set<Mood>()
+  for height in 9..=15 {
+    for reach in [97.0, 103.0] { moods.add(walked_mood(line, F64(height), reach)) }
+  }
+
+  moods
+}
+
+test "a wave or a row of loops gets the rule's mood, wherever it stops" {
+  drawn = each(
+    wave(40.0, 760.0, 165.0, 90.0, 2.5),
+    wave(40.0, 760.0, 165.0, -30.0, 4.0),
+    wave(40.0, 760.0, 165.0, 20.0, 1.0),
+    curls(50.0, 650.0, 250.0, 110.0, 3),
+  )
+
+  whole = each(drawn, drawn.reversed())
+  for stop in 1..=whole.size {
+    line: Line = whole[..stop]
+    expect fair_answers(line).has(answer_to(line))
+  }
+}
+
+// Its moves range from a tremble to a long sweep, and from steep to nearly level.
+fn scribble(edit dice: random.Rng) -> Line {
+  var line: Line = [Dot { x: dice.below(801), y: dice.below(331) }]
+  for _ in 0..dice.below(30) {
+    from = line[line.size - 1]
+    (wide, tall) = ([4, 30, 300][dice.below(3)], [4, 20, 150][dice.below(3)])
+    line.push(Dot {
+      x: (from.x + dice.between(-wide, wide)).clamp(0, 800),
+      y: (from.y + dice.between(-tall, tall)).clamp(0, 330),
+    })
+  }
+
+  line
+}
+
+test "any scribble gets the rule's mood" (seed: Int) {
+  var dice = random.new(seed)
+  for _ in 0..10 {
+    line = scribble(edit dice)
+    expect fair_answers(line).has(answer_to(line))
+  }
 }
