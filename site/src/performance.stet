@@ -13,7 +13,8 @@ pub var chosen_mood: Mood? = none
 pub var time: Int? = none
 pub var has_sound = true
 
-pub live score = Score(studio.said, @chosen_mood else contrary_mood(studio.said))
+live reply_mood = @chosen_mood else contrary_mood(studio.doodle.speech, studio.said)
+pub live score = Score(studio.said, @reply_mood)
 pub live is_ready = studio.mouth is not none
 
 // Which syllable is being heard, of the line or of the reply.

@@ -1,4 +1,5 @@
 // How the dummy answers back: with the same syllables, to a tune of its own.
+import ./geometry { Line, length_of, points_of }
 import ./syllable { Length, Pitch, Syllable, Tune, longest, shortest }
 
 pub table Mood | mark: Str {
@@ -6,10 +7,47 @@ pub table Mood | mark: Str {
   complaint    | "!"
 }
 
+// In the bubble's units. A smaller climb is just the hand slipping as it lets go, and one that
+// takes more of the line is as good as level.
+const least_climb = 12
+const longest_climb = 100.0
+
 // A line that ends on the way up already sounds like a question, so it gets a complaint.
-pub fn contrary_mood(said: [Syllable]) -> Mood {
-  ending = said.last() else return :question
-  if ending.tune.last > ending.tune.first { :complaint } else { :question }
+pub fn contrary_mood(line: Line, said: [Syllable]) -> Mood {
+  claim if not echoes(said, :question) and not echoes(said, :complaint) {
+    (result == :complaint) == ends_going_up(line)
+  }
+
+  // A link can hold a line whose end is never heard, being below the bubble or past one breath.
+  // What is heard of it mustn't be parroted either.
+  if echoes(said, :question) { return :complaint }
+  if echoes(said, :complaint) { return :question }
+  if ends_going_up(line) { :complaint } else { :question }
+}
+
+fn ends_going_up(line: Line) -> Bool {
+  // A slip is never a climb, and nor is a climb that the line has since fallen from.
+  spec end_y = line[line.size - 1].y
+  claim if result {
+    any low in 0..line.size {
+      line[low].y - end_y >= 12 and every i in low..line.size { end_y - line[i].y < 12 }
+    }
+  }
+
+  end = line[line.size - 1]
+  at = line.find_last_where(dot => (dot.y - end.y).abs() >= least_climb) else return false
+  (from, to) = (line[at], line[at + 1])
+  if from.y < end.y { return false }
+
+  // A quick hand leaves its dots far apart, so the climb is measured from a place between two.
+  share = F64(end.y + least_climb - to.y) / F64(from.y - to.y)
+  lead_in = share * from.point().distance_to(to.point())
+  lead_in + length_of(points_of(line[at + 1..])) <= longest_climb
+}
+
+fn echoes(said: [Syllable], mood: Mood) -> Bool {
+  ending = said.last() else return false
+  punchline(ending, mood).tune == ending.tune
 }
 
 pub fn reply_to(said: [Syllable], mood: Mood) -> List<Syllable> {
@@ -33,9 +71,9 @@ pub fn reply_to(said: [Syllable], mood: Mood) -> List<Syllable> {
 }
 
 // Left to choose its mood, the dummy never merely parrots what was said.
-pub proof fn is_never_an_echo(said: [Syllable]) {
+pub proof fn is_never_an_echo(line: Line, said: [Syllable]) {
   require said.size > 0
-  claim reply_to(said, contrary_mood(said))[said.size - 1].tune != said[said.size - 1].tune
+  claim reply_to(said, contrary_mood(line, said))[said.size - 1].tune != said[said.size - 1].tune
 }
 
 // The tune goes down where it went up. A question hurries along with a lift on each syllable, and a

@@ -1,5 +1,6 @@
+import math { tau }
 import random
-import ./geometry { Dot, Line }
+import ./geometry { Dot, Line, Point }
 import ./helpers { sine_wave }
 import ./shapes { curls, wave, zigzag }
 import ./speech { read_line }
@@ -25,14 +26,14 @@ test "a question hurries and a complaint drags" {
   expect reply_to(said, :complaint)[0].length == 360
 }
 
-test "only the ending decides the contrary mood" {
-  expect contrary_mood([sung(:ah, 90, 10), sung(:ah, 10, 20)]) == :complaint
-  expect contrary_mood([sung(:ah, 10, 90), sung(:ah, 90, 80)]) == :question
-  expect contrary_mood([sung(:ah, 50, 50)]) == :question
-}
-
 fn syllables_of(line: Line) -> List<Syllable> { read_line(line).map(piece => piece.syllable) }
-fn answer_to(line: Line) -> Mood { contrary_mood(syllables_of(line)) }
+fn answer_to(line: Line) -> Mood { contrary_mood(line, syllables_of(line)) }
+
+test "only the ending decides the contrary mood" {
+  expect answer_to(zigzag([(100, 33), (200, 297), (300, 264)])) == :complaint
+  expect answer_to(zigzag([(100, 297), (200, 33), (300, 66)])) == :question
+  expect answer_to(zigzag([(100, 165), (300, 165)])) == :question
+}
 
 test "a wave that climbs out of its last dip gets a complaint, and upside down a question" {
   (swing, mood) = each((90.0, Mood.complaint), (-90.0, Mood.question))
@@ -118,4 +119,23 @@ test "any scribble gets the rule's mood" (seed: Int) {
     line = scribble(edit dice)
     expect fair_answers(line).has(answer_to(line))
   }
+}
+
+// A small loop, entered from the right, and then straight up to the top of the bubble. That's one
+// syllable, and can be the very tune that a question ends on.
+fn loop_and_soar() -> Line {
+  ring = List.filled_by(25, i => {
+    angle = tau * (0.75 - F64(i) / 32.0)
+    Point { x: 300.0 + 22.0 * angle.cos(), y: 236.0 + 22.0 * angle.sin() }.nearest_dot()
+  })
+
+  ring + zigzag([(322, 0)])
+}
+
+test "a line that runs out of breath on a question's tune isn't echoed, though it falls unheard" {
+  ramble = zigzag([(532, 330), (0, 330), (800, 320), (0, 310), (800, 300), (0, 290), (600, 280)])
+  line: Line = ramble + zigzag([(500, 214)]) + loop_and_soar() + zigzag([(500, 100)])
+  said = syllables_of(line)
+  expect not ends_going_up(line) and reply_to(said, :question).last()?.tune == said.last()?.tune
+  expect answer_to(line) == :complaint
 }
