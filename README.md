@@ -36,6 +36,9 @@ The doodle is saved in the browser. Copy link puts all of it in an address, to s
 
 Within 3 of either number, either answer will do. It makes no difference whether the line runs left or right, or how it's split into syllables. The reply's sound, its picture, its mark and the face's expression all follow that one tone. Choosing Question or Complaint overrules the line.
 
+- Proved: a line is taken to end going up only if it has a place 12 or more lower than its end, and none 12 or more higher after that. Contrary complains about just the lines that are taken so, unless the line's last syllable has the very tune that one of the replies ends on. Then it picks the other reply.
+- Only tested: the 100 along the line, that every line which does end going up is taken so, that avoiding an echo doesn't change the tone of a line that fits the bubble and one breath, and that the page follows the tone.
+
 **The guess about the mouth can be corrected, and the correction sticks.**
 
 - Proved: a correction always beats the guess, and at most one stroke is the mouth. The chosen stroke stays the mouth when others are added, erased or labeled as other parts.
@@ -48,6 +51,8 @@ The proofs are about calls that return, and don't rule out a panic. The guess it
 - A correction ends only when its stroke is erased or labeled again, another mouth is chosen, the face is replaced, or the correction itself is undone.
 - A face with no mouth makes no sound. A browser with no sound gets a mime, and a notice.
 - A new line replaces the last one, and a tap in the bubble has the last one said again.
+- Contrary judges the line as it's inked. That leaves out a move of less than 4, and ends where the breath runs out, even if the hand goes on.
+- A link can hold a line that goes below the bubble or past one breath. If the rule's tone would echo what's heard of it, Contrary takes the other.
 - A long smooth stretch is several syllables. The one tight end of a loop isn't a corner.
 - A line can be about six bubbles long. A face can have 200 strokes, of 2,000 points each.
 - A performance stops if its line changes, its mouth goes or its tab is hidden.

@@ -46,6 +46,8 @@ fn ends_going_up(line: Line) -> Bool {
 }
 
 fn echoes(said: [Syllable], mood: Mood) -> Bool {
+  claim result == (said.size > 0 and reply_to(said, mood).last()?.tune == said.last()?.tune)
+
   ending = said.last() else return false
   punchline(ending, mood).tune == ending.tune
 }

@@ -132,6 +132,12 @@ fn loop_and_soar() -> Line {
   ring + zigzag([(322, 0)])
 }
 
+test "avoiding an echo doesn't overrule a line that soars and then levels off or falls" {
+  (start, end) = (each(400..403), each((0, 0), (20, 20), (50, 0), (110, 0)))
+  line: Line = zigzag([(start, 214)]) + loop_and_soar() + zigzag([(322 + end.0, end.1)])
+  expect fair_answers(line).has(answer_to(line))
+}
+
 test "a line that runs out of breath on a question's tune isn't echoed, though it falls unheard" {
   ramble = zigzag([(532, 330), (0, 330), (800, 320), (0, 310), (800, 300), (0, 290), (600, 280)])
   line: Line = ramble + zigzag([(500, 214)]) + loop_and_soar() + zigzag([(500, 100)])
