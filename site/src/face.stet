@@ -16,6 +16,12 @@ pub type Face { pub readonly strokes: List<Stroke> }
       @strokes[i].correction != :mouth or @strokes[j].correction != :mouth
     }
   }
+  // No other method, even one that's added later, loses a stroke or changes a correction.
+  claim every method except [erase, correct] {
+    every i, before in old @strokes {
+      i < @strokes.size and @strokes[i].correction == before.correction
+    }
+  }
 
 pub Face is Json
 
@@ -53,16 +59,30 @@ pub fn Face.correct(edit self, index: Int, part: Part) {
     @chosen_mouth() == old @chosen_mouth()
   }
 
-  // The only other stroke that changes is a former mouth, and only when there's a new one.
+  // The only other stroke that changes is a former mouth, which loses its label to a new one.
   claim every i, before in old @strokes {
-    i == index or @strokes[i] == before or (part == :mouth and before.correction == :mouth)
+    if i != index and part == :mouth and before.correction == :mouth {
+      @strokes[i] == Stroke { ..before, correction: none }
+    } else {
+      i == index or @strokes[i] == before
+    }
+  }
+
+  // Labeling never spoils the drawing.
+  claim every i, before in old @strokes {
+    @strokes[i].line == before.line and @strokes[i].crayon == before.crayon
   }
 
   if part == :mouth and @chosen_mouth() is some(former) { @strokes[former].correction = none }
   @strokes[index].correction = part
 }
 
-fn Face.chosen_mouth(self) -> Int? { @strokes.find_where(stroke => stroke.correction == :mouth) }
+fn Face.chosen_mouth(self) -> Int? {
+  claim if result is some(chosen) { 0 <= chosen < @strokes.size }
+  claim every i, stroke in @strokes { (result == i) == (stroke.correction == :mouth) }
+
+  @strokes.find_where(stroke => stroke.correction == :mouth)
+}
 
 // What each stroke is.
 pub fn Face.parts(self) -> List<Part> {
@@ -71,6 +91,15 @@ pub fn Face.parts(self) -> List<Part> {
   // A correction always beats the guess.
   claim every i, stroke in @strokes {
     if stroke.correction is some(part) { result[i] == part }
+  }
+
+  // Any other stroke is what it's guessed to be, but a guessed mouth gives way to a chosen one.
+  spec guessed = guess_parts(@strokes)
+  spec has_chosen_mouth = any stroke in @strokes { stroke.correction == :mouth }
+  claim every i, stroke in @strokes {
+    if stroke.correction is none {
+      result[i] == if guessed[i] == :mouth and has_chosen_mouth { :other } else { guessed[i] }
+    }
   }
 
   // Two strokes never talk at once.
@@ -90,6 +119,15 @@ pub fn Face.parts(self) -> List<Part> {
 pub fn Face.mouth(self) -> Int? {
   claim every i, stroke in @strokes {
     if stroke.correction == :mouth { result == i }
+  }
+
+  // It's the one that's shown as the mouth, and there's none only if none is shown.
+  claim if result is some(talker) { 0 <= talker < @strokes.size }
+  claim every i, part in @parts() { (result == i) == (part == :mouth) }
+
+  // A stroke that the child has called an eye, a brow or something else never talks.
+  claim every i, stroke in @strokes {
+    if stroke.correction is some(:eye | :brow | :other) { result != i }
   }
 
   @parts().find(:mouth)

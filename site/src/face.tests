@@ -34,6 +34,14 @@ test "saying that the mouth isn't one makes the page guess again" {
   expect face.mouth() == 3
 }
 
+test "a face whose only mouth is called something else has none" {
+  var face = Face()
+  face.add(bow((210.0, 390.0), (390.0, 390.0), 50.0), :red)
+  expect face.mouth() == 0
+  face.correct(0, each(Part.eye, :brow, :other))
+  expect face.mouth() is none
+}
+
 test "erasing the chosen mouth brings back the guess" {
   var face = smiley()
   face.correct(3, :mouth)

@@ -10,6 +10,16 @@ data Figure { index: Int, bounds: Bounds, is_ring: Bool, correction: Part? }
 pub fn guess_parts(strokes: [Stroke]) -> List<Part> {
   claim result.size == strokes.size
 
+  // There's one guess at the mouth, and it isn't wasted on a stroke that's known to be something
+  // else.
+  claim every i in 0..result.size {
+    every j in 0..i { result[i] != :mouth or result[j] != :mouth }
+  }
+
+  claim every i, stroke in strokes {
+    if stroke.correction is some(:eye | :brow | :other) { result[i] != :mouth }
+  }
+
   figures = List.filled_by(strokes.size, i => figure_of(i, strokes[i]))
   head = find_head(figures)
   frame = head else bounds_of(strokes.flat_map(stroke => points_of(stroke.line)))
@@ -27,11 +37,18 @@ pub fn guess_parts(strokes: [Stroke]) -> List<Part> {
     if find_brow(features, eye[0].bounds, frame) is some(brow) { parts[brow] = :brow }
   }
 
+  prove every figure in features {
+    0 <= figure.index < strokes.size and figure.correction == strokes[figure.index].correction
+  }
+
+  prove every part in parts { part != :mouth }
   if find_mouth(features, eyes, frame) is some(mouth) { parts[mouth] = :mouth }
   parts
 }
 
 fn figure_of(index: Int, stroke: Stroke) -> Figure {
+  claim result.index == index and result.correction == stroke.correction
+
   points = points_of(stroke.line)
   Figure {
     index,
@@ -148,6 +165,10 @@ fn find_brow(features: [Figure], eye: Bounds, frame: Bounds) -> Int? {
 }
 
 fn find_mouth(features: [Figure], eyes: [List<Figure>], frame: Bounds) -> Int? {
+  claim if result is some(index) {
+    any figure in features { figure.index == index and figure.may_be(:mouth) }
+  }
+
   low = features.filter(it => {
     it.may_be(:mouth)
       and it.place_in(frame).y >= 0.5

@@ -11,6 +11,14 @@ pub type Motion = lips | with_lips | with_chin | eyeball | pupil | left_brow | r
 pub data Limb { points: List<Point>, crayon: Crayon, part: Part, motion: Motion, is_ring: Bool }
 
 pub fn limbs_of(face: Face) -> List<Limb> {
+  claim result.size == face.strokes.size
+  claim every i, stroke in face.strokes {
+    result[i].points == points_of(stroke.line) and result[i].part == face.parts()[i]
+  }
+
+  // The stroke that talks moves as lips, and no other does.
+  claim every i, limb in result { (limb.motion == :lips) == (face.mouth() == i) }
+
   parts = face.parts()
   lines = face.strokes.map(stroke => points_of(stroke.line))
   mouth = if face.mouth() is some(index) { lines[index] } else { [] }
