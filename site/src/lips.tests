@@ -1,5 +1,6 @@
 import ./geometry { Bounds, Line, area_of, points_of }
 import ./shapes { bow, oval, zigzag }
+import ./syllable { Vowel }
 
 fn outline(line: Line, shape: MouthShape) -> List<Point> {
   (upper, lower) = Lips(points_of(line)).opened(Opening { shape, openness: 1.0 })
@@ -44,4 +45,40 @@ test "every kind of mouth opens, and looks different for each shape" {
 
 test "any scribble can be drawn open" (line: Line, shape: MouthShape) {
   expect outline(line, shape).all(point => point.x.is_finite() and point.y.is_finite())
+}
+
+// Its width and its height, for a straight mouth that was drawn 100 wide.
+fn size_for(vowel: Vowel) -> (F64, F64) {
+  bounds = bounds_of(outline(zigzag([(250, 400), (350, 400)]), vowel.shape))
+  (bounds.width(), bounds.height())
+}
+
+test "each vowel looks as it does on a real mouth" {
+  (ah, oh, ee, oo, eh) = (size_for(:ah), size_for(:oh), size_for(:ee), size_for(:oo), size_for(:eh))
+
+  // The lips draw in from ee to oo, and the jaw drops from ee to ah.
+  expect ee.0 > eh.0 > ah.0 > oh.0 > oo.0
+  expect ee.1 < oo.1 < eh.1 < oh.1 < ah.1
+
+  // These two are round.
+  expect oh.0.is_near(oh.1, 5.0) and oo.0.is_near(oo.1, 5.0)
+}
+
+test "a tooth rises with the upper lip, and a tongue drops with the lower" {
+  lips = Lips(points_of(zigzag([(250, 400), (350, 400)])))
+  opening = Opening { shape: :gape, openness: 1.0 }
+  expect lips.carry([Point { x: 300.0, y: 390.0 }], opening)[0].y.is_near(374.7, 0.1)
+  expect lips.carry([Point { x: 300.0, y: 410.0 }], opening)[0].y.is_near(447.7, 0.1)
+}
+
+// The least is an arch's grin, in which only the upper lip has a middle to move.
+test "the lips of any scribble are seen to move" (line: Line, shape: MouthShape) {
+  lips = Lips(points_of(line))
+  (shut, open) =
+    (lips.opened(Opening { shape, openness: 0.0 }), lips.opened(Opening { shape, openness: 1.0 }))
+  expect furthest_move(shut.0, open.0) + furthest_move(shut.1, open.1) >= 6.0
+}
+
+fn furthest_move(from: [Point], to: [Point]) -> F64 {
+  List.filled_by(from.size, i => from[i].distance_to(to[i])).max() else panic("a lip is missing")
 }

@@ -2,9 +2,11 @@
 import ./face { Face }
 import ./geometry { Bounds, Point, bounds_of, is_ring, points_of }
 import ./lips { Lips, Opening }
-import ./phonetics { onset_of }
+import ./phonetics { Voice, onset_of }
 import ./score { Cue, Score }
+import ./soundtrack { record }
 import ./stroke { Crayon, Part }
+import ./synth { samples_per_ms }
 
 pub type Motion = lips | with_lips | with_chin | eyeball | pupil | left_brow | right_brow
 
@@ -73,16 +75,41 @@ pub fn Limb.posed(self, lips: Lips, opening: Opening) -> List<Point> {
 pub fn opening_at(score: Score, time: Int) -> Opening? {
   claim result?.shape == score.shape_at(time)
 
+  // The mouth is never shut during a syllable, and is wide open for the middle of its vowel.
+  claim if result is some(opening) { 0.2 <= opening.openness <= 1.0 }
+  claim every cue in score.cues {
+    if cue.start + 120 <= time <= cue.start + cue.syllable.length - 50 {
+      result is some(opening) and opening.openness >= 0.99
+    }
+  }
+
   cue = score.cues[try score.index_at(time)]
   is_grumpy = score.mood == :complaint and score.is_replying(time)
   Opening { shape: try score.shape_at(time), openness: openness_at(cue, time), is_grumpy }
 }
 
+// No sound ever comes from a shut mouth.
+pub proof fn is_open_for_every_sound(score: Score, voice: Voice) {
+  claim every i, sample in record(score, voice) {
+    if sample != 0 and opening_at(score, i / samples_per_ms) returns shown {
+      shown is some(opening) and opening.openness >= 0.2
+    }
+  }
+}
+
 // The lips wait out a consonant, pop open, and ease back before the next syllable. They never quite
 // shut while there's sound.
 fn openness_at(cue: Cue, time: Int) -> F64 {
+  proved require cue.start >= 0 and 0 <= time - cue.start < cue.syllable.length
+  claim if 120 <= time - cue.start <= cue.syllable.length - 50 { result >= 0.99 }
+
   hold = cue.syllable.sound.consonant.map(consonant => onset_of(consonant).hold) else 0.0
   opened = (F64(time - cue.start) - hold + 10.0) / 45.0
   unclosed = F64(cue.end() - time + 20) / 70.0
+  prove 0.0 <= hold <= 85.0
+  prove if time - cue.start >= 120 { 120.0 <= F64(time - cue.start) <= 900.0 }
+  prove if time - cue.start >= 120 { opened >= 0.99 }
+  prove if cue.end() - time >= 50 { 70.0 <= F64(cue.end() - time + 20) <= 920.0 }
+  prove if cue.end() - time >= 50 { unclosed >= 0.99 }
   min(opened, unclosed).clamp(0.2, 1.0)
 }
