@@ -32,9 +32,28 @@ pub fn Point.along(self, other: Point) -> F64 { @x * other.x + @y * other.y }
 pub fn Point.across(self, other: Point) -> F64 { @x * other.y - @y * other.x }
 
 pub fn length_of(points: [Point]) -> F64 {
+  claim identical(result, path_length(points))
+
   var length = 0.0
-  for i in 1..points.size { length += points[i - 1].distance_to(points[i]) }
+  for i in 1..points.size {
+    invariant identical(length, path_length(points[..min(i, points.size)]))
+
+    length += points[i - 1].distance_to(points[i])
+  }
+
   length
+}
+
+// What claims mean by a distance, in a straight line and along a drawn one.
+pub spec fn straight_length(from: Point, to: Point) -> F64 {
+  (across, down) = (to.x - from.x, to.y - from.y)
+  (across * across + down * down).sqrt()
+}
+
+pub spec fn path_length(points: [Point]) -> F64 {
+  last = points.size - 1
+  if last < 1 { return 0.0 }
+  path_length(points[..last]) + straight_length(points[last - 1], points[last])
 }
 
 // The area inside the points, with the last joined to the first.

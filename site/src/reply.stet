@@ -1,5 +1,5 @@
 // How the dummy answers back: with the same syllables, to a tune of its own.
-import ./geometry { Line, length_of, points_of }
+import ./geometry { Dot, Line, length_of, path_length, points_of, straight_length }
 import ./syllable { Length, Pitch, Syllable, Tune, longest, shortest }
 
 pub table Mood | mark: Str {
@@ -26,8 +26,23 @@ pub fn contrary_mood(line: Line, said: [Syllable]) -> Mood {
 }
 
 fn ends_going_up(line: Line) -> Bool {
-  // A slip is never a climb, and nor is a climb that the line has since fallen from.
   spec end_y = line[line.size - 1].y
+
+  // The last place that's 12 above or below the end has to be below it, and within 100 of it.
+  claim every at in 0..line.size - 1 {
+    if (line[at].y - end_y).abs() >= 12
+        and every i in at + 1..line.size { (line[i].y - end_y).abs() < 12 } {
+      result == (line[at].y > end_y and climb_length(line, at) <= 100.0)
+    }
+  }
+
+  // A line whose last move is a plain climb, of 1 in 8 or steeper, is never missed.
+  claim if line.size > 1 {
+    (before, last) = (line[line.size - 2], line[line.size - 1])
+    if before.y - last.y >= 12 and (before.x - last.x).abs() <= 8 * (before.y - last.y) { result }
+  }
+
+  // A slip is never a climb, and nor is a climb that the line has since fallen from.
   claim if result {
     any low in 0..line.size {
       line[low].y - end_y >= 12 and every i in low..line.size { end_y - line[i].y < 12 }
@@ -42,7 +57,46 @@ fn ends_going_up(line: Line) -> Bool {
   // A quick hand leaves its dots far apart, so the climb is measured from a place between two.
   share = F64(end.y + least_climb - to.y) / F64(from.y - to.y)
   lead_in = share * from.point().distance_to(to.point())
+  prove if at == line.size - 2 { length_of(points_of(line[at + 1..])) == 0.0 }
+  prove if at == line.size - 2 { identical(share, 12.0 / F64(from.y - to.y)) }
+  prove if at == line.size - 2 and (from.x - to.x).abs() <= 8 * (from.y - to.y) {
+    lead_in <= 99.0
+  } by {
+    steep_climb_is_short(from, to)
+  }
+
   lead_in + length_of(points_of(line[at + 1..])) <= longest_climb
+}
+
+// How far it is along the line to its end, from the place after dot `at` that's 12 below that end.
+spec fn climb_length(line: Line, at: Int) -> F64 {
+  require 0 <= at < line.size - 1
+
+  (from, to, end) = (line[at], line[at + 1], line[line.size - 1])
+  share_left = F64(end.y + 12 - to.y) / F64(from.y - to.y)
+  share_left * straight_length(from.point(), to.point())
+    + path_length(line[at + 1..].map(dot => dot.point()))
+}
+
+// At 1 in 8, a climb of 12 takes just under 97 of the line. The steps leave room for rounding.
+proof fn steep_climb_is_short(from: Dot, to: Dot) {
+  require from.y - to.y >= 12 and (from.x - to.x).abs() <= 8 * (from.y - to.y)
+  claim 12.0 / F64(from.y - to.y) * straight_length(from.point(), to.point()) <= 99.0
+
+  rise = F64(from.y - to.y)
+  (across, down) = (F64(to.x) - F64(from.x), F64(to.y) - F64(from.y))
+  prove 12.0 <= rise <= 800.0
+  prove across.abs() <= 8.01 * rise
+  prove down.abs() <= 1.01 * rise
+  prove across * across <= 64.5 * (rise * rise)
+  prove down * down <= 1.1 * (rise * rise)
+  prove across * across + down * down <= 66.0 * (rise * rise)
+  length = (across * across + down * down).sqrt()
+  prove 0.0 <= length <= 1200.0
+  prove length * length <= 66.5 * (rise * rise)
+  prove if length > 8.2 * rise { length * length >= 8.19 * (rise * length) }
+  prove if length > 8.2 * rise { rise * length >= 8.19 * (rise * rise) }
+  prove length <= 8.2 * rise
 }
 
 fn echoes(said: [Syllable], mood: Mood) -> Bool {

@@ -54,6 +54,14 @@ test "a line that climbs leftward gets a complaint" {
   expect answer_to(zigzag([(700, 280), (100, 80)])) == :complaint
 }
 
+test "a climb counts only within 100 of the end, however many dots the line has" {
+  (level, mood) = each((84, Mood.complaint), (92, Mood.question))
+  ramble = List.filled_by(each(0, 1900), i => Dot { x: 100 + i % 2, y: 250 })
+  line: Line =
+    ramble + zigzag([(100, 250)]) + List.filled_by(level + 1, i => Dot { x: 100 + i, y: 100 })
+  expect answer_to(line) == mood
+}
+
 // The rule as README.md words it, followed backward a tenth of a unit at a time.
 fn walked_mood(line: Line, height: F64, reach: F64) -> Mood {
   end = line[line.size - 1]
