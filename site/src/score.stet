@@ -25,6 +25,10 @@ pub type Score { pub readonly cues: List<Cue>, pub readonly mood: Mood }
   claim every later in 0..@cues.size {
     every earlier in 0..later { @cues[earlier].end() <= @cues[later].start }
   }
+  // However a score is made, its reply keeps the number and the order of the syllables.
+  claim @cues.size % 2 == 0 and every i in 0..@cues.size / 2 {
+    @cues[@cues.size / 2 + i].syllable.sound == @cues[i].syllable.sound
+  }
 
 pub fn Score.new(said: [Syllable], mood: Mood) -> Score {
   claim result.cues.size == 2 * said.size and result.mood == mood
@@ -63,6 +67,10 @@ pub fn Score.shape_at(self, time: Int) -> MouthShape? {
 
 // The face pulls its expression as soon as the line is over, while it thinks of its answer.
 pub fn Score.is_replying(self, time: Int) -> Bool {
+  claim every i, cue in @cues {
+    if 0 <= time - cue.start < cue.syllable.length { result == (i >= @cues.size / 2) }
+  }
+
   @cues[..@cues.size / 2].all(cue => cue.end() <= time)
 }
 
@@ -75,3 +83,8 @@ pub fn Score.length(self) -> Int {
 }
 
 pub fn Score.reply(self) -> List<Syllable> { @cues[@cues.size / 2..].map(cue => cue.syllable) }
+
+// The second bubble is given just the reply that's in the score.
+pub proof fn shows_the_whole_reply(said: [Syllable], mood: Mood) {
+  claim Score(said, mood).reply() == reply_to(said, mood)
+}

@@ -21,6 +21,9 @@ pub data Piece { syllable: Syllable, points: List<Point> }
 data Mark { at: Int, whole_until: Int, consonant: Consonant? = none, is_loop: Bool = false }
 
 pub fn read_line(dots: [Dot]) -> List<Piece> {
+  // A browser refuses a sound with no samples, so even a dot has to say something.
+  claim result.is_empty() == dots.is_empty()
+
   var points = evenly_spaced(points_of(dots), step)
   points.truncate((one_breath / step).to_int_clamped(0, 10_000))
   if points.is_empty() { return [] }

@@ -33,6 +33,11 @@ test "height sets the pitch" {
     == [Tune { first: 0, middle: 25, last: 50 }, Tune { first: 50, middle: 75, last: 100 }]
 }
 
+test "a line that's 4 higher is a higher note, all the way up the bubble" {
+  notes = List.filled_by(331, y => read_line(zigzag([(100, y), (150, y)]))[0].syllable.tune.middle)
+  for y in 4..=330 { expect notes[y - 4] > notes[y] }
+}
+
 test "a smooth wave is all one vowel, with no consonants" {
   expect spelled(wave(50.0, 750.0, 165.0, 70.0, 3.0)) == "ah ah ah ah ah ah ah ah"
 }
