@@ -1,4 +1,5 @@
 import ./samples
+import ./shapes { zigzag }
 
 const sample = Doodle { face: samples.faces[0], speech: samples.lines[0], voice: :mouse }
 
@@ -16,4 +17,29 @@ test "a line that leaves the paper, or has half a move, is refused" {
   start = Dot { x: 5, y: 5 }
   expect unpack(PackedLine { start, moves: [-6, 0] }) is none
   expect unpack(PackedLine { start, moves: [1, 1, 1] }) is none
+}
+
+// Links that have been sent can't be changed, so this one mustn't be either.
+const sent_earlier: Text =
+  "g9tW5bFitoI0B_Rh7QLg_EoBgout-LIZIAMApwP8AVU-2f6CNAf0Ye0CLAH2_4KLrfiyABgywPn1wCsd"
+    + "gjQH9GHtAsgA9v-Ci634shhkGDLAsmbAKMCCNAf0YewCZPaCi634shjIGDLAbIDAXzaCNAf0YewCAPaC"
+    + "i634shksARgywIhFwKHtgjQH9GHsApz2gout-LIZkAEYMuDANneCNAf0Ye0COP_2_4KLrfiyGfQBGDLg"
+    + "wJGYgjQH9GHtAtT-9v-Ci634shlYAhgy4MAzIcBJ_w"
+
+test "a link that was sent earlier still opens, with every crayon and correction" {
+  sent = decode(sent_earlier) else panic("it was refused")
+  strokes = sent.face.strokes
+  expect strokes.map(it => it.correction?.name else "-").join(" ") == "mouth eye brow other - - -"
+  expect strokes.map(it => it.crayon.name).join(" ") == "black red orange green blue purple pink"
+  expect strokes[6].line == zigzag([(600, 50), (300, 40)])
+  expect sent.speech == zigzag([(800, 0), (0, 330)]) and sent.voice == :giant
+}
+
+test "a link may have 200 strokes and a line of 2,000 dots, and no more" {
+  (stroke_count, dot_count, is_allowed) = each((200, 2000, true), (201, 1, false), (1, 2001, false))
+  start = Dot { x: 5, y: 5 }
+  stroke = PackedStroke { line: PackedLine { start, moves: [] }, crayon: :red, correction: none }
+  speech = PackedLine { start, moves: List.filled(2 * (dot_count - 1), i16(0)) }
+  packed = PackedDoodle { strokes: List.filled(stroke_count, stroke), speech, voice: :kid }
+  expect (unpack_doodle(packed) is not none) == is_allowed
 }
