@@ -37,6 +37,7 @@ task open_links {
 fn open_link(text: Str) {
   sent = link.decode(text)
     else return toasts.show("That link is broken. Was some of it cut off?", kind: :error)
+  studio.catch_up()
   if sent == studio.doodle { return }
   if not studio.has_own_drawing or await agrees_to_replace() { studio.open(sent) }
 }

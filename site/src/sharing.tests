@@ -1,5 +1,9 @@
+import json
 import test_tabs { css, open_tab, wait }
+import ./doodle { Doodle }
 import ./helpers { draw, draw_face, draw_speech, open_blank_page, parts, spikes, words }
+import ./samples
+import ./shapes { zigzag }
 
 with test_tabs
 
@@ -34,6 +38,21 @@ test "a friend who has a drawing of their own is asked first" {
   friend.click(answer)
   friend.reload()
   expect friend.count(css(".stroke")) == strokes and not friend.is_visible("Open it")
+}
+
+test "a line or a correction is a drawing of your own, even one that this tab hasn't heard of" {
+  var mine = Doodle { face: samples.faces[0], speech: samples.lines[0] }
+  if each(true, false) { mine.speech = zigzag(spikes) } else { mine.face.correct(0, :mouth) }
+  tab = open_tab("/")
+
+  // This moves the test to Chromium. The simulated browser dismisses a question that's asked as the
+  // fragment changes, and a real one doesn't.
+  tab.point_at(css("#face"), 30.0, 30.0)
+  tab.store(:local, "doodle", json.encode(mine), is_heard: false)
+  tab.visit("/#doodle={link.encode(Doodle { face: samples.faces[1], speech: samples.lines[1] })}")
+  wait(1s)
+  tab.click("Keep mine")
+  expect tab.stored(:local, "doodle") == json.encode(mine)
 }
 
 test "a broken link says so, and leaves the page as it was" {

@@ -24,7 +24,11 @@ pub live pieces = read_line(@doodle.speech)
 pub live said = @pieces.map(piece => piece.syllable)
 pub live has_own_drawing = not (samples.faces.has(@face) and samples.lines.has(@doodle.speech))
 
+// A tab that was frozen, or kept for the Back button, may not have heard what another has saved.
+pub fn catch_up() { @saved.read_again() }
+
 fn change(make_change: fn(edit Doodle)) {
+  catch_up()
   var changed = copy @doodle
   make_change(edit changed)
   if changed == @doodle { return }
@@ -33,23 +37,32 @@ fn change(make_change: fn(edit Doodle)) {
   @saved.set(changed)
 }
 
+// A stroke is picked by its position in the face that's shown, which means nothing in a newer one.
+fn change_picked_stroke(make_change: fn(edit Face)) {
+  shown = @face
+  catch_up()
+  if @face == shown { change(it => make_change(edit it.face)) }
+}
+
 pub fn step_back() {
+  catch_up()
   var shown = copy @doodle
   if @history.undo(edit shown) { @saved.set(shown) }
 }
 
 pub fn step_forward() {
+  catch_up()
   var shown = copy @doodle
   if @history.redo(edit shown) { @saved.set(shown) }
 }
 
 pub fn add_stroke(line: Line, crayon: Crayon) {
-  if not @face.is_full() { change(it => it.face.add(line, crayon)) }
+  change(it => if not it.face.is_full() { it.face.add(line, crayon) })
 }
 
 pub fn clear_face() { change(it => it.face = Face()) }
-pub fn erase(index: Int) { change(it => it.face.erase(index)) }
-pub fn correct(index: Int, part: Part) { change(it => it.face.correct(index, part)) }
+pub fn erase(index: Int) { change_picked_stroke(it => it.erase(index)) }
+pub fn correct(index: Int, part: Part) { change_picked_stroke(it => it.correct(index, part)) }
 pub fn set_speech(line: Line) { change(it => it.speech = line) }
 pub fn open(sent: Doodle) { change(it => it = sent) }
 pub fn set_voice(voice: Voice) { change(it => it.voice = voice) }

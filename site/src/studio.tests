@@ -45,6 +45,31 @@ test "two tabs show one doodle, and neither can undo the other's work" {
   expect first.count(css(".stroke")) == 12 and first.is_disabled("Undo")
 }
 
+// A tab that's frozen, or kept for the Back button, doesn't hear what another tab saves.
+test "a tab that missed another's correction doesn't save over it" {
+  set_time_limit(120s)
+  tab = open_tab("/")
+  tab.click("Another face")
+  tab.click("Another face")
+  tab.click("Undo")
+  var corrected = first_doodle
+  corrected.face.correct(10, :mouth)
+  tab.store(:local, "doodle", json.encode(corrected), is_heard: false)
+  match each("draw", "Undo", "Redo", "Eraser", "Mouth") {
+    "draw" => draw(tab, [(30, 30)])
+    "Undo" => tab.click("Undo")
+    "Redo" => tab.click("Redo")
+    tool => {
+      tab.click(tool)
+      tab.press_in(each("Line 11, other", "Line 13, mouth"), "enter")
+    }
+  }
+
+  tab.reload()
+  expect helpers.parts(tab)
+    .starts_with("other other other other eye eye eye eye brow brow mouth other")
+}
+
 test "drawing goes on when what's saved is damaged, or nothing can be saved" {
   tab = open_blank_tab()
   tab.store(:local, "doodle", `{"face":{"strokes":[{"line":[]}]},"speech":[]}`)
@@ -53,6 +78,21 @@ test "drawing goes on when what's saved is damaged, or nothing can be saved" {
   draw(tab, [(30, 30)])
   draw(tab, [(60, 30)])
   expect tab.count(css(".stroke")) == 14
+  expect tab.is_visible("Your changes couldn't be saved on this device.")
+}
+
+test "a correction that couldn't be saved stays on the page, and is saved once there's room" {
+  tab = open_tab("/")
+  draw(tab, [(30, 30)])
+  tab.set_storage_full(true)
+  tab.click("Mouth")
+  tab.press_in("Line 1, other", "enter")
+  draw(tab, [(60, 30)])
+  tab.click("Undo")
+  tab.set_storage_full(false)
+  tab.click("Redo")
+  tab.reload()
+  expect helpers.parts(tab).starts_with("mouth") and tab.count(css(".stroke")) == 14
 }
 
 test "a full paper says so, and takes no more until something is rubbed out" {
