@@ -7,11 +7,15 @@ import ./answer { Answer }
 import ./bubble { Bubble }
 import ./controls { Controls }
 import ./easel { Easel }
+import ./performance
 import ./sharing { ShareButton }
 import ./speaker { BrowserSpeaker, Speaker }
 import ./studio
 
 with Speaker = BrowserSpeaker {}
+
+// Only a performance makes a sound, so no handler can make one behind the lips' back.
+claim never uses Speaker.play except [performance.perform]
 
 type Command = undo | redo
 

@@ -40,6 +40,9 @@ pub fn choose_voice(choice: Voice) {
 pub action perform() {
   restart if running
 
+  // What's played is a whole soundtrack, untouched. That it's this score's is left to the tests.
+  claim before Speaker.play(samples) { last record returned recorded and samples == recorded }
+
   fall_silent()
   if not @is_ready { return }
   playing = @score

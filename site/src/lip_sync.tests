@@ -1,0 +1,130 @@
+// Compares what the speaker is given with what the page draws, at chosen moments.
+import json
+import test_tabs { BrowserTab, css, open_blank_tab, wait }
+import ./doodle { Doodle }
+import ./face { Face }
+import ./geometry { Bounds, Line, Point, bounds_of }
+import ./helpers { attributes, words }
+import ./phonetics { Voice }
+import ./reply { Mood }
+import ./score { Score }
+import ./shapes { curls, zigzag }
+import ./soundtrack { record }
+import ./speaker { Speaker }
+import ./speech { read_line }
+import ./syllable { Vowel }
+
+with test_tabs
+with Speaker, Playhead = PausedSpeaker {}
+
+port Playhead {
+  skip_to(time: Int)
+}
+
+// A speaker that stays wherever the test puts it.
+shared type PausedSpeaker { at: Int = 0 }
+
+PausedSpeaker is Speaker {
+  fn play(edit self, _samples: [i16]) -> Speaker.play {
+    @at = 0
+    :playing
+  }
+
+  fn position(self) -> Int { @at }
+  fn stop(self) {}
+}
+
+PausedSpeaker is Playhead {
+  fn skip_to(edit self, time: Int) { @at = time }
+}
+
+// It ends by climbing from a corner.
+const every_vowel: Line = curls(50.0, 450.0, 250.0, 110.0, 4) + zigzag([(480, 250), (490, 150)])
+
+// Its face is just a straight mouth, 100 wide.
+fn open_doodle(voice: Voice) -> BrowserTab {
+  var face = Face()
+  face.add(zigzag([(250, 400), (350, 400)]), :red)
+  tab = open_blank_tab()
+  tab.store(:local, "doodle", json.encode(Doodle { face, speech: every_vowel, voice }))
+  tab.visit("/")
+  tab
+}
+
+fn score_in(mood: Mood) -> Score { Score(read_line(every_vowel).map(it => it.syllable), mood) }
+
+// The width and the height of that mouth when it's wide open.
+table size_for(vowel: Vowel) -> (F64, F64) {
+  :ah => (85.0, 62.0)
+  :oh => (52.0, 54.0)
+  :ee => (115.0, 22.0)
+  :oo => (28.0, 27.0)
+  :eh => (95.0, 38.0)
+}
+
+fn drawn_bounds(tab: BrowserTab, selector: Str) -> Bounds {
+  path = tab.attribute(css(selector), "d") else panic("it isn't a path")
+  bounds_of(
+    path[1..].split('L').list().map(pair => point_in(pair) else panic("{pair} isn't a point"))
+  )
+}
+
+fn point_in(pair: Str) -> Point? {
+  (x, some(y)) = pair.cut(' ') else return none
+  Point { x: try x.to_float(), y: try y.to_float() }
+}
+
+test "the speaker is given the line and the reply that are shown, in the voice that's shown" {
+  set_time_limit(120s)
+  (voice, button, mood) = each(
+    (Voice.kid, "Say it!", Mood.complaint),
+    (Voice.mouse, "Question", Mood.question),
+    (Voice.giant, "Complaint", Mood.complaint),
+    (Voice.robot, "Question", Mood.question),
+  )
+
+  tab = open_doodle(voice)
+  tab.click(button)
+  expect words(tab, "#said") == "ah oh ee oo eh meh ."
+  expect words(tab, "#reply") == "ah oh ee oo eh meh {mood.mark}"
+  expect tab.attribute(voice.title, "aria-pressed") == "true"
+  expect Speaker.play.calls.size == 1
+  expect Speaker.play.calls[0].args.samples == record(score_in(mood), voice)
+}
+
+test "each syllable's shape is drawn from its first millisecond to its last" {
+  set_time_limit(120s)
+  (button, mood) = each(("Question", Mood.question), ("Complaint", Mood.complaint))
+  tab = open_doodle(:kid)
+  tab.click(button)
+  for i, cue in score_in(mood).cues {
+    (width, height) = size_for(cue.syllable.sound.vowel)
+    word = css("{if i < 6 { "#said" } else { "#reply" }} .heard:nth-child({i % 6 + 1})")
+    for time in [cue.start, cue.start + 120, cue.end() - 1] {
+      Playhead.skip_to(time)
+      wait(40ms)
+      expect tab.count(css(".word.heard")) == 1 and tab.count(word) == 1
+      mouth = drawn_bounds(tab, ".stroke")
+      expect mouth == drawn_bounds(tab, ".throat") and mouth.width().is_near(width, 0.2)
+      expect mouth.height() > 0.19 * height
+
+      // A complaint also turns the corners down, which changes the height.
+      if time == cue.start + 120 and (i < 6 or mood == :question) {
+        expect mouth.height().is_near(height, 0.2)
+      }
+    }
+  }
+}
+
+test "the mouth is as it was drawn in the millisecond before and after each half" {
+  tab = open_doodle(:kid)
+  at_rest = attributes(tab, ".stroke", "d")
+  tab.click("Say it!")
+  cues = score_in(:complaint).cues
+  for time in [cues[0].start - 1, cues[5].end(), cues[6].start - 1, cues[11].end()] {
+    Playhead.skip_to(time)
+    wait(40ms)
+    expect attributes(tab, ".stroke", "d") == at_rest and tab.count(css(".throat, .heard")) == 0
+    expect tab.is_visible("Shush!")
+  }
+}
