@@ -45,7 +45,7 @@ pub action perform() {
 
   fall_silent()
   if not @is_ready { return }
-  playing = @score
+  (playing, line) = (@score, studio.doodle.speech)
   @time = 0
   @has_sound = await Speaker.play(record(playing, studio.doodle.voice)) is :playing
 
@@ -53,6 +53,7 @@ pub action perform() {
   // A change of line or the loss of the mouth ends the performance.
   start = await Window.next_frame()
   while @is_ready and @score == playing and (@time else 0) < playing.length() {
+    if studio.doodle.speech != line { break }
     frame = await Window.next_frame()
     @time = if @has_sound { Speaker.position() } else { (frame - start).to_int_clamped(low: 0) }
   }

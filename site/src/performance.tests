@@ -15,7 +15,11 @@ fn lit(tab: BrowserTab) -> Text {
   "{tab.texts(css("#said .heard")).join(" ")}/{tab.texts(css("#reply .heard")).join(" ")}"
 }
 
-fn is_quiet(tab: BrowserTab) -> Bool { Speaker.position() == -1 and lit(tab) == "/" }
+fn is_mouth_open(tab: BrowserTab) -> Bool { tab.count(css(".inside")) == 1 }
+
+fn is_quiet(tab: BrowserTab) -> Bool {
+  Speaker.position() == -1 and lit(tab) == "/" and not is_mouth_open(tab)
+}
 
 test "a line is said as soon as it's drawn, and then answered" with Speaker = FakeSpeaker {} {
   set_time_limit(120s)
@@ -44,7 +48,7 @@ test "an interruption stops the sound and the show together" with Speaker = Fake
   set_time_limit(120s)
   tab = open_and_say_spikes()
   listen(300ms)
-  expect lit(tab) == "ah/"
+  expect lit(tab) == "ah/" and is_mouth_open(tab)
   match each("shush", "new line", "undo", "no mouth", "hidden") {
     "shush" => tab.click("Shush!")
     "new line" => begin_line(tab, "#speech", spikes)
@@ -55,6 +59,26 @@ test "an interruption stops the sound and the show together" with Speaker = Fake
 
   wait(40ms)
   expect is_quiet(tab)
+}
+
+test "a change of line stops it, even if the other line says the same"
+    with Speaker = FakeSpeaker {} {
+  tab = open_tab("/")
+  draw_speech(tab, [(100, 100), (250, 100)])
+  draw_speech(tab, [(400, 100), (550, 100)])
+  listen(200ms)
+  expect lit(tab) == "ah/"
+  tab.click("Undo")
+  wait(40ms)
+  expect is_quiet(tab)
+}
+
+test "a tap in the bubble has the last line said again" with Speaker = FakeSpeaker {} {
+  tab = open_and_say_spikes()
+  draw_speech(tab, [(500, 100)])
+  listen(300ms)
+  expect lit(tab) == "ah/" and Speaker.play.calls.size == 2
+  expect Speaker.play.calls[0].args.samples == Speaker.play.calls[1].args.samples
 }
 
 test "a new voice starts the line over, and sounds different" with Speaker = FakeSpeaker {} {
@@ -77,7 +101,7 @@ test "nothing is heard without a mouth to say it" with Speaker = FakeSpeaker {} 
 test "with no sound, the face mimes and says so" with Speaker = FakeSpeaker {} {
   Speaker.play.answer_next(each(:no_sound, :timed_out))
   tab = open_and_say_spikes()
-  expect becomes_true(4s, () => lit(tab) == "kah/")
+  expect becomes_true(4s, () => lit(tab) == "kah/" and is_mouth_open(tab))
   expect tab.is_visible("This browser won't make a sound, so I'm miming.")
   tab.click("Kid")
   wait(100ms)

@@ -50,6 +50,17 @@ test "it's the corrected mouth that opens, and it goes back as it was drawn" {
   expect attributes(tab, ".stroke", "d") == at_rest
 }
 
+test "a mouth that's chosen in the middle of a syllable takes it over" {
+  tab = open_tab("/")
+  tab.click("Say it!")
+  listen(300ms)
+  expect tab.attribute(css(".throat"), "d") == attributes(tab, ".stroke", "d")[11]
+  tab.click("Mouth")
+  tab.press_in("Line 11, other", "enter")
+  expect heard_and_seen(tab) == "ah gape"
+  expect tab.attribute(css(".throat"), "d") == attributes(tab, ".stroke", "d")[10]
+}
+
 test "once the line is over, the face pulls the reply's expression" {
   (button, mood) = each(("Question", "question"), ("Complaint", "complaint"))
   tab = open_tab("/")
