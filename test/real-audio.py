@@ -102,6 +102,22 @@ async function interrupt() {
   await frame()
   return { playing, shushed: { shape: shape(), output: latestOutput() }, ...contentsOf(buffer) }
 }
+
+// Keeps the audio asleep until the page has been shushed, or has begun to mime.
+async function startsAfterGivingUp(isShushed) {
+  const { context } = tap
+  await context.suspend()
+  let wake, hasStarted = false
+  context.resume = () => new Promise(resolve => { wake = resolve })
+  startBy("Question").then(() => { hasStarted = true })
+  await frame()
+  if (isShushed) press("Shush!")
+  else while (!shape()) await frame()
+  delete context.resume
+  wake(await context.resume())
+  await sleep(200)
+  return hasStarted
+}
 """
 
 
@@ -254,6 +270,8 @@ def check_page(browser):
     assert set(shapes) == {None, *RESONANCES}, f"The mouth was only ever {set(shapes)}."
 
     check_output(browser)
+    assert not browser.run("startsAfterGivingUp(true)"), "A late sound started after Shush!"
+    assert not browser.run("startsAfterGivingUp(false)"), "A late sound started during the mime."
     print(f"The lips agreed with the sound all {len(shapes)} times.")
 
 
