@@ -38,6 +38,19 @@ test "a page that was blanked by mistake comes back" {
   expect tab.count(css(".stroke")) == 12 and tab.is_disabled("Undo")
 }
 
+test "undo goes back 100 steps, and not past a reload" {
+  set_time_limit(120s)
+  tab = open_tab("/")
+  for _ in 0..101 { tab.click("Another face") }
+  for _ in 0..99 { tab.click("Undo") }
+  expect tab.is_enabled("Undo")
+  tab.click("Undo")
+  expect tab.is_disabled("Undo") and tab.count(css(".stroke")) == 13
+  tab.click("Redo")
+  tab.reload()
+  expect tab.is_disabled("Undo") and tab.count(css(".stroke")) == 7
+}
+
 test "two tabs show one doodle, and neither can undo the other's work" {
   (first, second) = (open_blank_page(), open_tab("/"))
   second.click("Another face")
