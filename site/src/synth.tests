@@ -78,6 +78,16 @@ test "each vowel is strongest where a speaker's is" {
   expect (strongest(between(wave, 60, 105), low, high) - expected).abs() < 70
 }
 
+test "a vowel sounds the same after any consonant, as its mouth shape looks the same" {
+  vowel = each(Vowel.all)
+  alone = held(Sound { vowel }, 50)
+  for consonant in Consonant.all {
+    after = held(Sound { consonant, vowel }, 50)
+    difference = List.filled_by(alone.size, i => after[i] - alone[i])
+    expect loudness(between(difference, 155, 175)) < 0.01
+  }
+}
+
 test "s hisses above sh, and t clicks above k" {
   (consonant, low, high) = each(
     (Consonant.s, 5500, 8500),
