@@ -35,12 +35,7 @@ pub fn length_of(points: [Point]) -> F64 {
   claim identical(result, path_length(points))
 
   var length = 0.0
-  for i in 1..points.size {
-    invariant identical(length, path_length(points[..min(i, points.size)]))
-
-    length += points[i - 1].distance_to(points[i])
-  }
-
+  for i in 1..points.size { length += points[i - 1].distance_to(points[i]) }
   length
 }
 

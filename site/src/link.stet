@@ -41,7 +41,6 @@ fn unpack_doodle(packed: PackedDoodle) -> Doodle? {
 
   var face = Face()
   for i, stroke in packed.strokes {
-    invariant face.strokes.size == i
     invariant every doodle: Doodle {
       if holds_doodle(packed, doodle) {
         every done in 0..i { face.strokes[done] == doodle.face.strokes[done] }

@@ -57,6 +57,8 @@ fn ends_going_up(line: Line) -> Bool {
   // A quick hand leaves its dots far apart, so the climb is measured from a place between two.
   share = F64(end.y + least_climb - to.y) / F64(from.y - to.y)
   lead_in = share * from.point().distance_to(to.point())
+
+  // If the last move makes the whole climb, the lead-in is all that there is to measure.
   prove if at == line.size - 2 { length_of(points_of(line[at + 1..])) == 0.0 }
   prove if at == line.size - 2 { identical(share, 12.0 / F64(from.y - to.y)) }
   prove if at == line.size - 2 and (from.x - to.x).abs() <= 8 * (from.y - to.y) {

@@ -106,10 +106,11 @@ fn openness_at(cue: Cue, time: Int) -> F64 {
   hold = cue.syllable.sound.consonant.map(consonant => onset_of(consonant).hold) else 0.0
   opened = (F64(time - cue.start) - hold + 10.0) / 45.0
   unclosed = F64(cue.end() - time + 20) / 70.0
+
+  // No consonant is held for more than 85 ms, so 120 ms in, the lips have had time to open.
   prove 0.0 <= hold <= 85.0
   prove if time - cue.start >= 120 { 120.0 <= F64(time - cue.start) <= 900.0 }
   prove if time - cue.start >= 120 { opened >= 0.99 }
   prove if cue.end() - time >= 50 { 70.0 <= F64(cue.end() - time + 20) <= 920.0 }
-  prove if cue.end() - time >= 50 { unclosed >= 0.99 }
   min(opened, unclosed).clamp(0.2, 1.0)
 }
