@@ -21,12 +21,17 @@ The doodle is saved in the browser. Copy link puts all of it in an address, to s
 **Every syllable heard has exactly one mouth shape, shown at the same time.** The sound and the lips are made from one score.
 
 - Proved: no two syllables overlap. Each one's samples fill exactly its own time in the soundtrack, and the rest is silent. For all of that time the shape is its vowel's, and in a silence there's none. No two vowels share a shape.
+- Proved: for every sample that isn't silent, the lips are told to be at least a fifth open. They're told to be wide open from 120 ms into a syllable until 50 ms before its end.
+- Proved: only a performance has the speaker play, and it hands over a whole soundtrack, untouched.
+- Only tested: that it's the soundtrack of the score and the voice that are shown, that each vowel sounds like itself, that the page draws the lips as they're told, and that the five shapes look different and suit their vowels.
+- Only tested: that the sound reaches the output, that the lips follow the speaker's clock and its delay, and that an interruption stops both. The lips can only change once a frame.
 - Only tested: that the page draws that shape, that the five shapes look different, that the lips follow the speaker's clock and its delay, and that an interruption stops both. The lips can only change once a frame.
 
 **The reply keeps the number and order of the syllables.**
 
-- Proved: it has the same consonants and vowels in the same order, and the score is the line and then that reply. A question's tune ends by rising above all its earlier syllables, and a complaint's by sinking below them. A contrary reply never ends on the line's own tune.
-- Only tested: the words and the tune that the second bubble shows.
+- Proved: in any score, the reply has the line's consonants and vowels in the same order, and comes after it. The syllables that are picked out for the second bubble are that whole reply. Any line has at least one.
+- Proved: a question's tune ends by rising above all its earlier syllables, and a complaint's by sinking below them. A contrary reply never ends on the line's own tune.
+- Only tested: the words and the tune that the second bubble draws from those syllables.
 
 **Contrary complains about a line that ends going up, and questions any other.** Distances are in the bubble's own units, in which it's 800 wide and 330 high.
 
@@ -36,15 +41,18 @@ The doodle is saved in the browser. Copy link puts all of it in an address, to s
 
 Within 3 of either number, either answer will do. It makes no difference whether the line runs left or right, or how it's split into syllables. The reply's sound, its picture, its mark and the face's expression all follow that one tone. Choosing Question or Complaint overrules the line.
 
-- Proved: a line is taken to end going up only if it has a place 12 or more lower than its end, and none 12 or more higher after that. Contrary complains about just the lines that are taken so, unless the line's last syllable has the very tune that one of the replies ends on. Then it picks the other reply.
-- Only tested: the 100 along the line, that every line which does end going up is taken so, that avoiding an echo doesn't change the tone of a line that fits the bubble and one breath, and that the page follows the tone.
+- Proved: a line is taken to end going up if and only if those three steps say so, with lengths worked out in floating point. So a slip of under 12 is never a climb, and a last move that rises 12 or more, at 1 in 8 or steeper, always is. Contrary complains about just the lines that are taken so, unless the line's last syllable has the very tune that one of the replies ends on. Then it picks the other reply.
+- Only tested: that rounding stays within the 3 that's allowed, that avoiding an echo doesn't change the tone of a line that fits the bubble and one breath, and that the page follows the tone.
 
 **The guess about the mouth can be corrected, and the correction sticks.**
 
-- Proved: a correction always beats the guess, and at most one stroke is the mouth. The chosen stroke stays the mouth when others are added, erased or labeled as other parts.
-- Only tested: that a tap picks the right stroke, and that the choice outlasts a reload, a link and the undoing of later changes.
+- Proved: a correction always beats the guess, and any other stroke is what it's guessed to be, except that a guessed mouth gives way to a chosen one. At most one stroke is the mouth, and just that one is rigged as lips. A stroke that's labeled Eye, Brow or Other never is.
+- Proved: the chosen stroke stays the mouth when others are added, erased or labeled as other parts. Labeling changes no stroke's line or crayon, and no other label but a former mouth's.
+- Proved: the text of a link reads back as the very doodle that it was made from, corrections and all.
+- Only tested: that a tap picks the right stroke, that the page highlights and moves that stroke, that it copies and opens links, and that a link from an earlier version still opens. So is that the choice outlasts a reload, a new line, tone or voice, the undoing of later changes, and a change in a tab that hadn't heard of it.
+- Checked at run time: a saved face is refused if it has two chosen mouths or too many strokes.
 
-The proofs are about calls that return, and don't rule out a panic. The guess itself, the finding of loops and corners, and the voice are only tested. The guess was tried on made-up faces and not on children's drawings. The voice's pitch, resonances and loudness were measured, but nobody has listened to it.
+The proofs are about calls that return, and don't rule out a panic, except in reading a link's text. Those about what the page plays rest on Stet's experimental model of pages. Whether the guess is a good one, the finding of loops and corners, and the voice are only tested. The guess was tried on made-up faces and not on children's drawings. The voice's pitch, resonances and loudness were measured, but nobody has listened to it.
 
 ## What the brief left open
 
@@ -57,6 +65,7 @@ The proofs are about calls that return, and don't rule out a panic. The guess it
 - A line can be about six bubbles long. A face can have 200 strokes, of 2,000 points each.
 - A performance stops if its line changes, its mouth goes or its tab is hidden.
 - One doodle is kept. A link asks before it replaces a drawing of your own. Undo goes back 100 steps, until a reload or a change in another tab.
+- A tab that slept through another's change catches up before it changes anything. If the face has changed, a label or the eraser does nothing that time. Of two saves within a few milliseconds, in different tabs, one can still be lost.
 - Drawing takes a pointer. The ready-made doodles, the corrections and the eraser also work by keyboard.
 
 ## The code
@@ -73,6 +82,6 @@ It's all in site/src, and tests are beside the files that they test.
 | The page's state | studio, performance |
 | Input and views | app, pen, paper, easel, toolbox, puppet, bubble, answer, words, controls, sharing |
 
-Page tests of timing use a fake speaker, so test/real-audio.py checks the built page against Chromium's own audio clock.
+Page tests of timing use a fake speaker. lip_sync.tests compares what that's given with the mouth that's drawn, and test/real-audio.py checks the built page against Chromium's own audio, measuring each vowel from the samples. corrections.tests compares the page with a plain model, over generated steps.
 
 Of Stet's parts, the page uses the look, icons, dialog, toasts, shortcuts and extra/undo. It leaves out tooltips, since buttons lose their words only on narrow or upright screens, which seldom have hover, and tabs, since the face and its speech have to be seen together.

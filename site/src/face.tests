@@ -49,6 +49,12 @@ test "erasing the chosen mouth brings back the guess" {
   expect face.parts() == [:other, :eye, :eye, :mouth]
 }
 
+test "a saved face with too many strokes is refused" {
+  count = each(200, 201)
+  strokes = List.filled_by(count, _ => `{"line":[{"x":1,"y":2}]}`).join(",")
+  expect (json.try_decode<Face>("\{\"strokes\":[{strokes}]}") is none) == (count == 201)
+}
+
 test "a saved face with two chosen mouths is refused" {
   mouth = `{"line":[{"x":1,"y":2}],"correction":"mouth"}`
   expect json.try_decode<Face>("\{\"strokes\":[{mouth}]}") is not none
