@@ -1,5 +1,7 @@
-import test_tabs { css }
-import ./helpers { attributes, draw, draw_face, open_blank_page, parts }
+import test_tabs { css, open_tab }
+import ./helpers { FakeSpeaker, attributes, draw, draw_face, draw_speech, listen }
+import ./helpers { open_blank_page, parts }
+import ./speaker { Speaker }
 
 with test_tabs
 
@@ -47,4 +49,26 @@ test "after erasing everything, the crayon is back in hand" {
   expect tab.is_disabled("Eraser") and tab.is_visible("I need a mouth to talk with.")
   draw_face(tab)
   expect parts(tab) == "eye eye other mouth"
+}
+
+test "the eraser rubs out the brow that's tapped, even if it's picked up during a question"
+    with Speaker = FakeSpeaker {} {
+  tab = open_tab("/")
+  draw_speech(tab, [(100, 100), (250, 100)])
+  at_rest = attributes(tab, ".stroke", "d")
+  listen(1300ms)
+  expect tab.attribute(css(".puppet"), "data-expression") == "question"
+  tab.click("Eraser")
+  listen(400ms)
+  paper = tab.bounding_box(css("#face"))
+  brow = tab.bounding_box(css(".stroke[data-motion=left_brow]"))
+  tab.point_at(
+    css("#face"),
+    (brow.x + brow.width / 2.0 - paper.x) * 600.0 / paper.width,
+    (brow.y + brow.height / 2.0 - paper.y) * 600.0 / paper.height,
+  )
+  tab.pointer_down()
+  tab.pointer_up()
+  listen(3s)
+  expect attributes(tab, ".stroke", "d") == at_rest[..8] + at_rest[9..]
 }
