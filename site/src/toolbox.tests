@@ -72,3 +72,25 @@ test "the eraser rubs out the brow that's tapped, even if it's picked up during 
   listen(3s)
   expect attributes(tab, ".stroke", "d") == at_rest[..8] + at_rest[9..]
 }
+
+// A tap is measured against the strokes as they were drawn, so that's how they have to be shown.
+test "whenever a tap would pick a stroke, every stroke is where it was drawn"
+    with Speaker = FakeSpeaker {} {
+  set_time_limit(120s)
+  picker = each("Eraser", "Mouth", "Eye", "Brow", "Other")
+  starter = each("Say it!", "Question", "Robot", "Another line")
+  tab = open_tab("/")
+  at_rest = attributes(tab, ".stroke", "d")
+  for button in each([picker, starter], [starter, picker]) {
+    tab.click(button)
+    listen(200ms)
+    is_picking = tab.count(css(".picking")) == 1
+
+    // Whichever was pressed last has to work.
+    expect if button == picker { is_picking } else { tab.is_visible("Shush!") }
+    if is_picking {
+      expect attributes(tab, ".stroke", "d") == at_rest
+      expect tab.attribute(css(".puppet"), "data-expression") == "resting"
+    }
+  }
+}
