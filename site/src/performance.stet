@@ -5,6 +5,7 @@ import ./score { Score }
 import ./soundtrack { record }
 import ./speaker { Speaker }
 import ./studio
+import ./toolbox
 
 // With none, the dummy picks whichever mood is contrary to the line.
 pub var chosen_mood: Mood? = none
@@ -45,6 +46,7 @@ pub action perform() {
 
   fall_silent()
   if not @is_ready { return }
+  toolbox.put_down()
   (playing, line) = (@score, studio.doodle.speech)
   @time = 0
   @has_sound = await Speaker.play(record(playing, studio.doodle.voice)) is :playing

@@ -52,11 +52,13 @@ test "it's the corrected mouth that opens, and it goes back as it was drawn" {
 
 test "a mouth that's chosen in the middle of a syllable takes it over" {
   tab = open_tab("/")
+  tab.click("Mouth")
+  tab.press_in("Line 11, other", "enter")
+  tab.click("Undo")
   tab.click("Say it!")
   listen(300ms)
   expect tab.attribute(css(".throat"), "d") == attributes(tab, ".stroke", "d")[11]
-  tab.click("Mouth")
-  tab.press_in("Line 11, other", "enter")
+  tab.click("Redo")
   expect heard_and_seen(tab) == "ah gape"
   expect tab.attribute(css(".throat"), "d") == attributes(tab, ".stroke", "d")[10]
 }

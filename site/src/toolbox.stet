@@ -1,6 +1,7 @@
 // What's in the child's hand: a crayon, the eraser, or a label to put on a stroke.
 import icons { Icon }
 import ./geometry { Line }
+import ./performance
 import ./picking { stroke_under }
 import ./stroke { Crayon, Part }
 import ./studio
@@ -13,15 +14,24 @@ var chosen = Tool.crayon
 // There's nothing to erase or label on a blank page.
 pub live tool = if studio.face.strokes.is_empty() { Tool.crayon } else { @chosen }
 
+// A talking face's strokes aren't where they were drawn, so a tap would pick the wrong one. Picking
+// up a tool therefore stops a performance, and starting a performance puts the tool down.
+fn pick_up(choice: Tool) {
+  performance.stop()
+  @chosen = choice
+}
+
+pub fn put_down() { @chosen = :crayon }
+
 fn draw_with(color: Crayon) {
   @crayon = color
-  @chosen = :crayon
+  put_down()
 }
 
 pub fn use_along(line: Line) {
   if @tool == :crayon {
     // An eraser that emptied the page mustn't come back once there's a stroke again.
-    @chosen = :crayon
+    put_down()
     studio.add_stroke(line, @crayon)
   } else if stroke_under(line, studio.face.strokes) is some(index) {
     use_on(index)
@@ -35,7 +45,7 @@ pub fn use_on(index: Int) {
     :eraser => studio.erase(index)
     :label(part) => {
       studio.correct(index, part)
-      @chosen = :crayon
+      put_down()
     }
   }
 }
@@ -84,7 +94,7 @@ view ToolButton(choice: Tool, children: view()) {
   <button
     aria-pressed={@tool == choice}
     disabled={studio.face.strokes.is_empty()}
-    on.click={@chosen = if @tool == choice { :crayon } else { choice }}
+    on.click={if @tool == choice { put_down() } else { pick_up(choice) }}
   >
     children()
   </button>
