@@ -1,4 +1,4 @@
-import test_tabs { css }
+import test_tabs { BoundingBox, BrowserTab, css, open_tab }
 import ./helpers { attributes, begin_line, draw_speech, open_blank_page, spikes, words }
 import ./shapes { curls }
 
@@ -52,4 +52,32 @@ test "a line that goes on too long runs out of breath" {
   expect tab.is_visible("Phew! I'm out of breath.")
   tab.pointer_up()
   expect tab.count(css(".corner")) == 7 and not tab.is_visible("Phew! I'm out of breath.")
+}
+
+// The finger or the mouse is held by its place on the screen, as a hand is, and not by its place on
+// the paper.
+fn move_on_screen(tab: BrowserTab, start: BoundingBox, x: Int, y: Int) {
+  now = tab.bounding_box(css("#speech"))
+  tab.point_at(
+    css("#speech"),
+    (F64(x) * start.width + 800.0 * (start.x - now.x)) / now.width,
+    (F64(y) * start.width + 800.0 * (start.y - now.y)) / now.width,
+  )
+}
+
+test "a level line on a phone stays level, when it replaces a long one at the foot of the page" {
+  set_time_limit(120s)
+  tab = open_tab("/")
+  draw_speech(tab, spiky(14))
+  tab.resize(390, 700)
+  tab.scroll_by(css("h1"), 0.0, 2000.0)
+  start = tab.bounding_box(css("#speech"))
+  begin_line(tab, "#speech", [(100, 200)])
+  for x in [130, 140, 400, 590] { move_on_screen(tab, start, x, 200) }
+  tab.pointer_up()
+  expect words(tab, "#said") == "ah ah ah ."
+}
+
+fn spiky(slopes: Int) -> List<(Int, Int)> {
+  List.filled_by(slopes + 1, i => (40 + 720 * i / slopes, 60 + i % 2 * 200))
 }
