@@ -81,3 +81,22 @@ test "a level line on a phone stays level, when it replaces a long one at the fo
 fn spiky(slopes: Int) -> List<(Int, Int)> {
   List.filled_by(slopes + 1, i => (40 + 720 * i / slopes, 60 + i % 2 * 200))
 }
+
+test "the bubble stays put under the pen, on any screen, whatever its words were and become" {
+  set_time_limit(120s)
+  (width, height) = each((360, 640), (768, 1024), (844, 390), (1280, 800))
+  tab = open_tab("/")
+  tab.resize(width, height)
+  for slopes in [30, 14, 1] {
+    tab.scroll_by(css("#said"), 0.0, 2000.0)
+    corners = spiky(slopes).map(((x, y)) => (x, 170 + y / 2))
+    begin_line(tab, "#speech", corners[..1])
+    start = tab.bounding_box(css("#speech"))
+    for (x, y) in corners {
+      tab.point_at(css("#speech"), F64(x), F64(y))
+      expect tab.bounding_box(css("#speech")) == start
+    }
+
+    tab.pointer_up()
+  }
+}
