@@ -13,6 +13,10 @@
 
   /* Everything is sized in rems, so this fits the whole theater to the window. */
   font-size: clamp(0.68rem, min(1.25vw, 2svh), 1.5rem);
+
+  /* A long line's words can bring in the scroll bar, which mustn't move the paper under the pen. */
+  scrollbar-gutter: stable;
+  background: var(--wall);
 }
 
 .theater {

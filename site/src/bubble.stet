@@ -66,12 +66,19 @@ pub view Bubble() {
         <text class="prompt" x="400" y="36">"Phew! I'm out of breath."</text>
       }
     </Paper>
-    <Words
-      id="said"
-      syllables={@pieces.map(piece => piece.syllable)}
-      heard={performance.said_index}
-      mark="."
-    />
+    <div class="layers">
+      // The last line's words keep their room until the pen lifts. If the page got shorter, it
+      // could scroll, and move the paper under the pen.
+      if not @draft.is_empty() {
+        <div class="unseen"><Words syllables={studio.said} heard={none} mark="."/></div>
+      }
+      <Words
+        id="said"
+        syllables={@pieces.map(piece => piece.syllable)}
+        heard={performance.said_index}
+        mark="."
+      />
+    </div>
   </div>
 }
 
