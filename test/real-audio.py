@@ -10,16 +10,12 @@ Then it checks that the buffer, and nothing else, reaches the output on time, un
 part is never paused, since a pause can make Chromium's output slip behind its clock.
 """
 import cmath
-import functools
-import http.server
-import json
 import math
 import os
-import shutil
 import signal
-import subprocess
 import tempfile
-import threading
+
+from chromium import Chromium, find_or_skip, serve
 
 # The two lowest resonances of a deep voice's ah, oh, ee, oo and eh, in hertz.
 RESONANCES = {
@@ -119,61 +115,6 @@ async function startsAfterGivingUp(isShushed) {
   return hasStarted
 }
 """
-
-
-class Chromium:
-    """Speaks the DevTools protocol, which Chromium reads from file 3 and writes to file 4."""
-
-    def __init__(self, program, profile):
-        flags = ["--headless", "--no-sandbox", "--remote-debugging-pipe", "--mute-audio"]
-        command = ["sh", "-c", 'exec "$@" 3<&0 4>&1 >/dev/null 2>&1', "sh", program, *flags]
-        self.process = subprocess.Popen(
-            [*command, f"--user-data-dir={profile}"], stdin=subprocess.PIPE, stdout=subprocess.PIPE
-        )
-        self.session = {}
-
-    def read_until(self, is_wanted):
-        while True:
-            text = bytearray()
-            while (byte := self.process.stdout.read(1)) not in (b"\0", b""):
-                text += byte
-            if is_wanted(message := json.loads(text)):
-                return message
-
-    def send(self, method, **params):
-        message = {"id": 1, "method": method, "params": params, **self.session}
-        self.process.stdin.write(json.dumps(message).encode() + b"\0")
-        self.process.stdin.flush()
-
-    def call(self, method, **params):
-        self.send(method, **params)
-        return self.read_until(lambda message: "id" in message)["result"]
-
-    def open(self, url):
-        target = self.call("Target.createTarget", url="about:blank")
-        self.session = self.call("Target.attachToTarget", flatten=True, **target)
-        screen = {"width": 1280, "height": 800, "deviceScaleFactor": 1, "mobile": False}
-        self.call("Emulation.setDeviceMetricsOverride", **screen)
-        self.call("Page.enable")
-        self.call("Page.navigate", url=url)
-        self.read_until(lambda message: message.get("method") == "Page.loadEventFired")
-
-    def run(self, script):
-        options = {"awaitPromise": True, "returnByValue": True, "userGesture": True}
-        answer = self.call("Runtime.evaluate", expression=script, **options)
-        assert "exceptionDetails" not in answer, answer
-        return answer["result"].get("value")
-
-    def close(self):
-        self.process.terminate()
-        self.process.wait()
-
-
-def serve(folder):
-    handler = functools.partial(http.server.SimpleHTTPRequestHandler, directory=folder)
-    server = http.server.ThreadingHTTPServer(("127.0.0.1", 0), handler)
-    threading.Thread(target=server.serve_forever, daemon=True).start()
-    return f"http://127.0.0.1:{server.server_port}/"
 
 
 def draw_four_loops(browser):
@@ -276,12 +217,7 @@ def check_page(browser):
 
 
 def main():
-    program = os.environ.get("CHROME_PATH") or os.environ.get("CHROME") or shutil.which("chromium")
-    if not program:
-        with open(os.environ["SKIP_FILE"], "w") as reason:
-            reason.write("Chromium isn't installed.")
-        return
-
+    program = find_or_skip()
     signal.alarm(300)
     with tempfile.TemporaryDirectory(ignore_cleanup_errors=True) as profile:
         browser = Chromium(program, profile)
