@@ -1,9 +1,11 @@
 """What the scripts share: a real Chromium, and a server for the built page."""
+import contextlib
 import functools
 import http.server
 import json
 import os
 import shutil
+import signal
 import subprocess
 import sys
 import threading
@@ -60,6 +62,14 @@ class Chromium:
         answer = self.call("Runtime.evaluate", expression=script, **options)
         assert "exceptionDetails" not in answer, answer
         return answer["result"].get("value")
+
+    def kill(self):
+        """Ends each of this browser's processes with no chance to save, as a crash would."""
+        self.session = {}
+        for process in self.call("SystemInfo.getProcessInfo")["processInfo"]:
+            with contextlib.suppress(ProcessLookupError):
+                os.kill(process["id"], signal.SIGKILL)
+        self.process.wait()
 
     def close(self):
         self.process.terminate()
