@@ -47,8 +47,21 @@ def choose_the_nose(browser):
     tap_face(browser, 300, 352)
 
 
+def erase_an_ear(browser):
+    browser.run("press('Eraser')")
+    tap_face(browser, 60, 315)
+
+
+def change_and_undo(browser):
+    browser.run("press('Another line'); press('Another line'); press('Undo')")
+
+
 CHANGES = {
+    "a stroke": lambda browser: tap_face(browser, 30, 30),
     "a correction": choose_the_nose,
+    "an erasure": erase_an_ear,
+    "a voice": lambda browser: browser.run("press('Robot')"),
+    "a line that Undo brought back": change_and_undo,
 }
 
 
