@@ -49,7 +49,7 @@ Within 3 of either number, either answer will do. It makes no difference whether
 - Proved: a correction always beats the guess, and any other stroke is what it's guessed to be, except that a guessed mouth gives way to a chosen one. At most one stroke is the mouth, and just that one is rigged as lips. A stroke that's labeled Eye, Brow or Other never is.
 - Proved: the chosen stroke stays the mouth when others are added, erased or labeled as other parts. Labeling changes no stroke's line or crayon, and no other label but a former mouth's.
 - Proved: the text of a link reads back as the very doodle that it was made from, corrections and all.
-- Only tested: that a tap picks the right stroke, that the page highlights and moves that stroke, that it copies and opens links, and that a link from an earlier version still opens. So is that the choice outlasts a reload, a new line, tone or voice, the undoing of later changes, and a change in a tab that hadn't heard of it.
+- Only tested: that a tap picks the right stroke, that the page highlights and moves that stroke, that it copies and opens links, and that a link from an earlier version still opens. So is that the choice outlasts a reload, a killed browser, a new line, tone or voice, the undoing of later changes, and a change in a tab that hadn't heard of it.
 - Checked at run time: a saved face is refused if it has two chosen mouths or too many strokes.
 
 The proofs are about calls that return, and don't rule out a panic, except in reading a link's text. Those about what the page plays rest on Stet's experimental model of pages. Whether the guess is a good one, the finding of loops and corners, and the voice are only tested. The guess was tried on made-up faces and not on children's drawings. The voice's pitch, resonances and loudness were measured, but nobody has listened to it.
@@ -83,6 +83,6 @@ It's all in site/src, and tests are beside the files that they test.
 | The page's state | studio, performance |
 | Input and views | app, pen, paper, easel, toolbox, puppet, bubble, answer, words, controls, sharing |
 
-Page tests of timing use a fake speaker. lip_sync.tests compares what that's given with the mouth that's drawn, and test/real-audio.py checks the built page against Chromium's own audio, measuring each vowel from the samples. corrections.tests compares the page with a plain model, over generated steps.
+Page tests of timing use a fake speaker. lip_sync.tests compares what that's given with the mouth that's drawn, and test/real-audio.py checks the built page against Chromium's own audio, measuring each vowel from the samples. test/killed-browser.py kills Chromium after each kind of change. corrections.tests compares the page with a plain model, over generated steps.
 
 Of Stet's parts, the page uses the look, icons, dialog, toasts, shortcuts and extra/undo. It leaves out tooltips, since buttons lose their words only on narrow or upright screens, which seldom have hover, and tabs, since the face and its speech have to be seen together.

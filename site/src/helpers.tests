@@ -9,6 +9,14 @@ pub fn open_blank_page() -> BrowserTab {
   tab
 }
 
+// The text arrives as if another tab had saved it, since a test can store it only in an open page.
+pub fn open_saved(text: Str) -> BrowserTab {
+  tab = open_tab("/")
+  tab.store(:unsent, "doodle", text)
+  wait(100ms)
+  tab
+}
+
 // Presses on the paper and drags through the corners, without letting go.
 pub fn begin_line(tab: BrowserTab, paper: Str, corners: [(Int, Int)]) {
   for i, (x, y) in corners {

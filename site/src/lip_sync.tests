@@ -1,10 +1,10 @@
 // Compares what the speaker is given with what the page draws, at chosen moments.
 import json
-import test_tabs { BrowserTab, css, open_blank_tab, wait }
+import test_tabs { BrowserTab, css, wait }
 import ./doodle { Doodle }
 import ./face { Face }
 import ./geometry { Bounds, Line, Point, bounds_of }
-import ./helpers { attributes, words }
+import ./helpers { attributes, open_saved, words }
 import ./phonetics { Voice }
 import ./reply { Mood }
 import ./score { Score }
@@ -45,10 +45,7 @@ const every_vowel: Line = curls(50.0, 450.0, 250.0, 110.0, 4) + zigzag([(480, 25
 fn open_doodle(voice: Voice) -> BrowserTab {
   var face = Face()
   face.add(zigzag([(250, 400), (350, 400)]), :red)
-  tab = open_blank_tab()
-  tab.store(:local, "doodle", json.encode(Doodle { face, speech: every_vowel, voice }))
-  tab.visit("/")
-  tab
+  open_saved(json.encode(Doodle { face, speech: every_vowel, voice }))
 }
 
 fn score_in(mood: Mood) -> Score { Score(read_line(every_vowel).map(it => it.syllable), mood) }

@@ -48,11 +48,11 @@ test "a line or a correction is a drawing of your own, even one that this tab ha
   // This moves the test to Chromium. The simulated browser dismisses a question that's asked as the
   // fragment changes, and a real one doesn't.
   tab.point_at(css("#face"), 30.0, 30.0)
-  tab.store(:local, "doodle", json.encode(mine), is_heard: false)
+  tab.store(:unsent, "doodle", json.encode(mine), is_heard: false)
   tab.visit("/#doodle={link.encode(Doodle { face: samples.faces[1], speech: samples.lines[1] })}")
   wait(1s)
   tab.click("Keep mine")
-  expect tab.stored(:local, "doodle") == json.encode(mine)
+  expect tab.stored(:unsent, "doodle") == json.encode(mine)
 }
 
 test "a broken link says so, and leaves the page as it was" {

@@ -13,10 +13,15 @@ const first_doodle = Doodle { face: samples.faces[0], speech: samples.lines[0] }
 
 pub var history = undo.History<Doodle>.new(max_steps: 100)
 
-// Undoing past another tab's change would throw that tab's work away.
-live saved = storage.slot("doodle", first_doodle, on.outside_change: @history.clear())
+// Only the area `:unsent` outlasts a browser that's killed. Undoing past another tab's change would
+// throw that tab's work away.
+live saved =
+  storage.slot("doodle", first_doodle, area: :unsent, on.outside_change: @history.clear())
 
-pub live doodle = @saved.value
+// Earlier versions of the page saved the doodle here, and it's shown until it's first changed.
+live saved_earlier = storage.slot("doodle", first_doodle)
+
+pub live doodle = @saved.found else @saved_earlier.value
 pub live face = @doodle.face
 pub live parts = @face.parts()
 pub live mouth = @face.mouth()

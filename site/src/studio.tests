@@ -1,6 +1,6 @@
 import json
 import test_tabs { css, open_blank_tab, open_tab, wait }
-import ./helpers { draw, draw_face, draw_speech, open_blank_page, spikes, words }
+import ./helpers { draw, draw_face, draw_speech, open_blank_page, open_saved, spikes, words }
 import ./shapes { zigzag }
 
 with test_tabs
@@ -15,6 +15,19 @@ test "the drawing, the correction, the line and the voice outlast a reload" {
   tab.reload()
   expect helpers.parts(tab) == "eye eye mouth other" and words(tab, "#said") == "ah kah dah ."
   expect tab.attribute("Robot", "aria-pressed") == "true"
+}
+
+test "a doodle that an earlier version saved is still there, and can be changed" {
+  var earlier = first_doodle
+  earlier.face.correct(10, :mouth)
+  tab = open_blank_tab()
+  tab.store(:local, "doodle", json.encode(earlier))
+  tab.visit("/")
+  expect helpers.parts(tab).ends_with("brow brow mouth other")
+  tab.click("Eye")
+  tab.press_in("Line 12, other", "enter")
+  tab.reload()
+  expect helpers.parts(tab).ends_with("brow brow mouth eye")
 }
 
 test "undoing a later stroke keeps the correction, which is a step of its own" {
@@ -67,7 +80,7 @@ test "a tab that missed another's correction doesn't save over it" {
   tab.click("Undo")
   var corrected = first_doodle
   corrected.face.correct(10, :mouth)
-  tab.store(:local, "doodle", json.encode(corrected), is_heard: false)
+  tab.store(:unsent, "doodle", json.encode(corrected), is_heard: false)
   match each("draw", "Undo", "Redo", "Eraser", "Mouth") {
     "draw" => draw(tab, [(30, 30)])
     "Undo" => tab.click("Undo")
@@ -84,9 +97,8 @@ test "a tab that missed another's correction doesn't save over it" {
 }
 
 test "drawing goes on when what's saved is damaged, or nothing can be saved" {
-  tab = open_blank_tab()
-  tab.store(:local, "doodle", `{"face":{"strokes":[{"line":[]}]},"speech":[]}`)
-  tab.visit("/")
+  tab = open_saved(`{"face":{"strokes":[{"line":[]}]},"speech":[]}`)
+  tab.reload()
   tab.set_storage_full(true)
   draw(tab, [(30, 30)])
   draw(tab, [(60, 30)])
@@ -111,9 +123,8 @@ test "a correction that couldn't be saved stays on the page, and is saved once t
 test "a full paper says so, and takes no more until something is rubbed out" {
   var full = Face()
   for i in 0..200 { full.add(zigzag([(100 + 2 * i, 100)]), :black) }
-  tab = open_blank_tab()
-  tab.store(:local, "doodle", json.encode(Doodle { ..first_doodle, face: full }))
-  tab.visit("/")
+  tab = open_saved(json.encode(Doodle { ..first_doodle, face: full }))
+  tab.reload()
   draw(tab, [(300, 400)])
   expect tab.count(css(".stroke")) == 200
     and tab.is_visible("The paper is full! Rub something out.")
