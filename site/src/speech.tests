@@ -1,3 +1,4 @@
+import math { tau }
 import random
 import ./shapes { curls, wave, zigzag }
 
@@ -44,6 +45,21 @@ test "a smooth wave is all one vowel, with no consonants" {
 
 test "each loop moves on to the next vowel, and they go round" {
   expect spelled(curls(50.0, 650.0, 250.0, 110.0, 6)) == "ah oh ee oo eh ah oh"
+}
+
+test "a loop that fills the bubble changes the vowel too" {
+  expect vowel_changes(loop_of(600, 280)) == 1
+}
+
+// One oval loop in the middle of the bubble, whose ends cross at the bottom.
+fn loop_of(width: Int, height: Int) -> List<Dot> {
+  List.filled_by(121, i => {
+    angle = (F64(i) - 10.0) * tau / 100.0
+    Point {
+      x: 400.0 + F64(width) / 2.0 * angle.sin() + F64(width) / 25.0 * (angle - tau / 2.0),
+      y: 165.0 + F64(height) / 2.0 * angle.cos(),
+    }.nearest_dot()
+  })
 }
 
 test "a vowel lasts until the next loop" {
