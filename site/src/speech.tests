@@ -51,6 +51,17 @@ test "a loop that fills the bubble changes the vowel too" {
   expect vowel_changes(loop_of(600, 280)) == 1
 }
 
+type LoopWidth = Int where 30 <= it <= 760
+type LoopHeight = Int where 30 <= it <= 330
+
+test "any loop that fits the bubble changes the vowel once, drawn either way round" (
+  width: LoopWidth,
+  height: LoopHeight,
+) {
+  line = loop_of(width, height)
+  expect vowel_changes(line) == 1 and vowel_changes(line.reversed()) == 1
+}
+
 // One oval loop in the middle of the bubble, whose ends cross at the bottom.
 fn loop_of(width: Int, height: Int) -> List<Dot> {
   List.filled_by(121, i => {
