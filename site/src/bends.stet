@@ -7,7 +7,6 @@ pub const step = 3.0
 const smallest_loop = 130.0
 
 // These are counted in steps.
-const longest_loop = 400
 const near = 3
 const far = 7
 
@@ -23,7 +22,7 @@ pub fn find_loops(points: [Point]) -> List<Loop> {
   var loops = List<Loop>()
   for to in 1..points.size {
     // Loops may overlap on the paper, as a spring's do, but no part of the line is in two.
-    earliest = max(loops.last()?.to else 0, to - longest_loop)
+    earliest = loops.last()?.to else 0
     from = crossing_before(points, earliest, to) else continue
     if area_of(points[from..to]) >= smallest_loop { loops.push(Loop { from, to }) }
   }
@@ -33,8 +32,13 @@ pub fn find_loops(points: [Point]) -> List<Loop> {
 
 // The latest segment that's crossed by the one that ends at `to`.
 fn crossing_before(points: [Point], earliest: Int, to: Int) -> Int? {
-  for from in reverse earliest..to - 2 {
+  var from = to - 3
+  while from >= earliest {
     if segments_cross(points[from], points[from + 1], points[to - 1], points[to]) { return from }
+
+    // From far away, the line needs many steps to come near, and those can be skipped.
+    steps_away = points[from].distance_to(points[to]) / step
+    from -= (steps_away - 2.0).to_int_clamped(low: 1)
   }
 
   none

@@ -1,6 +1,6 @@
 // Reads a drawn line as syllables. Height sets the pitch, each loop changes the vowel, and each
 // sharp corner adds a consonant.
-import ./bends { Corner, find_corners, find_loops, step }
+import ./bends { Corner, Loop, find_corners, find_loops, step }
 import ./geometry { Dot, Point, evenly_spaced, points_of }
 import ./syllable { Consonant, Pitch, Sound, Syllable, Tune, Vowel, longest, shortest }
 
@@ -13,6 +13,7 @@ pub const one_breath = 5000.0
 // These are counted in steps along the line.
 const usual_syllable = 48
 const shortest_lead_in = 7
+const longest_whole_loop = 400
 
 // One syllable, and the part of the line that it came from.
 pub data Piece { syllable: Syllable, points: List<Point> }
@@ -41,13 +42,19 @@ pub fn read_line(dots: [Dot]) -> List<Piece> {
 
 fn mark_bends(points: [Point]) -> List<Mark> {
   loops = find_loops(points)
-  var marks = loops.map(curl => Mark { at: curl.from, whole_until: curl.to, is_loop: true })
+  var marks = loops.map(curl => mark_loop(curl))
   for corner in find_corners(points, loops) {
     marks.push(Mark { at: corner.at, whole_until: corner.at, consonant: consonant_of(corner) })
   }
 
   if marks.all(mark => mark.at >= shortest_lead_in) { marks.push(Mark { at: 0, whole_until: 0 }) }
   marks.sorted_by(mark => mark.at)
+}
+
+// A loop is one syllable, unless it's far too long for one.
+fn mark_loop(curl: Loop) -> Mark {
+  whole_until = if curl.to - curl.from > longest_whole_loop { curl.from } else { curl.to }
+  Mark { at: curl.from, whole_until, is_loop: true }
 }
 
 // Even a line with no bends babbles, since a long stretch is shared evenly among several syllables.

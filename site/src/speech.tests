@@ -49,6 +49,7 @@ test "each loop moves on to the next vowel, and they go round" {
 
 test "a loop that fills the bubble changes the vowel too" {
   expect vowel_changes(loop_of(600, 280)) == 1
+  expect spelled(loop_of(600, 280)) == "ah ah oh oh oh oh oh oh oh oh oh oh oh"
 }
 
 type LoopWidth = Int where 30 <= it <= 760
