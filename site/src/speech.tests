@@ -52,6 +52,10 @@ test "a loop that fills the bubble changes the vowel too" {
   expect spelled(loop_of(600, 280)) == "ah ah oh oh oh oh oh oh oh oh oh oh oh"
 }
 
+test "a loop whose two strands run together where they cross changes the vowel" {
+  expect vowel_changes(loop_of(37, 31)) == 1
+}
+
 type LoopWidth = Int where 30 <= it <= 760
 type LoopHeight = Int where 30 <= it <= 330
 
