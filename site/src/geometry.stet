@@ -76,9 +76,16 @@ pub fn evenly_spaced(points: [Point], step: F64) -> List<Point> {
   spaced
 }
 
-// Whether the segment from a to b crosses the one from c to d.
+// Whether the segment from a to b crosses the one from c to d. Ending on the other counts, since
+// lines of whole dots may run together for a while as they cross.
 pub fn segments_cross(a: Point, b: Point, c: Point, d: Point) -> Bool {
+  if lies_between(a, d, b) or lies_between(c, b, d) { return true }
   turns_right(a, b, c) != turns_right(a, b, d) and turns_right(c, d, a) != turns_right(c, d, b)
+}
+
+// It allows for rounding.
+fn lies_between(a: Point, b: Point, c: Point) -> Bool {
+  (b - a).across(c - a).abs() < 0.000_001 and (b - a).along(c - b) >= 0.0
 }
 
 fn turns_right(a: Point, b: Point, c: Point) -> Bool { (b - a).across(c - a) > 0.0 }

@@ -19,6 +19,11 @@ test "segments cross only where they both reach" {
   expect not segments_cross(at(0.0, 0.0), at(1.0, 1.0), at(0.0, 4.0), at(4.0, 0.0))
 }
 
+test "segments on one straight line cross only if they overlap" {
+  expect segments_cross(at(0.0, 0.0), at(3.0, 0.0), at(-1.0, 0.0), at(2.0, 0.0))
+  expect not segments_cross(at(0.0, 0.0), at(3.0, 0.0), at(4.0, 0.0), at(7.0, 0.0))
+}
+
 test "a circle is a ring even if it's left open, and a smile isn't" {
   circle = points_of(oval(100.0, 100.0, 80.0, 80.0))
   expect is_ring(circle) and is_ring(circle[3..])
