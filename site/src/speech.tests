@@ -39,6 +39,12 @@ test "a line that's 4 higher is a higher note, all the way up the bubble" {
   for y in 4..=330 { expect notes[y - 4] > notes[y] }
 }
 
+test "a wave that's as long as a syllable isn't sung on one note" {
+  tunes = read_line(wave(50.0, 650.0, 165.0, 25.0, 6.0)).map(piece => piece.syllable.tune)
+  expect tunes.count(tune => tune.highest() >= 56) == 6
+  expect tunes.count(tune => tune.lowest() <= 44) == 6
+}
+
 test "a smooth wave is all one vowel, with no consonants" {
   expect spelled(wave(50.0, 750.0, 165.0, 70.0, 3.0)) == "ah ah ah ah ah ah ah ah"
 }
