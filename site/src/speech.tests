@@ -45,6 +45,35 @@ test "a wave that's as long as a syllable isn't sung on one note" {
   expect tunes.count(tune => tune.lowest() <= 44) == 6
 }
 
+type Swing = Int where 0 <= it <= 160
+type WaveCount = Int where 1 <= it <= 16
+type Slope = Int where -40 <= it <= 40
+
+// The height of the note that's sung, this far through a syllable.
+fn height_sung(tune: Tune, share: F64) -> F64 {
+  pitch = F64(tune.first) * (2.0 * share - 1.0) * (share - 1.0)
+    + F64(tune.middle) * 4.0 * share * (1.0 - share)
+    + F64(tune.last) * share * (2.0 * share - 1.0)
+  330.0 - 3.3 * pitch
+}
+
+test "all along any wave, the note is within 12 of the line's height" (
+  swing: Swing,
+  count: WaveCount,
+  slope: Slope,
+) {
+  line = wave(50.0, 750.0, 165.0, F64(swing), F64(count)).map(dot => {
+    Dot { x: dot.x, y: (dot.y + slope * (dot.x - 400) / 100).clamp(0, 330) }
+  })
+
+  for piece in read_line(line) {
+    for i, point in piece.points {
+      share = F64(i) / F64(max(piece.points.size - 1, 1))
+      expect height_sung(piece.syllable.tune, share).is_near(point.y, 12.001)
+    }
+  }
+}
+
 test "a smooth wave is all one vowel, with no consonants" {
   expect spelled(wave(50.0, 750.0, 165.0, 70.0, 3.0)) == "ah ah ah ah ah ah ah ah"
 }
