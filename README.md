@@ -61,7 +61,8 @@ The proofs are about calls that return, and don't rule out a panic, except in re
 - A new line replaces the last one, and a tap in the bubble has the last one said again.
 - Contrary judges the line as it's inked. That leaves out a move of less than 4, and ends where the breath runs out, even if the hand goes on.
 - A link can hold a line that goes below the bubble or past one breath. If the rule's tone would echo what's heard of it, Contrary takes the other.
-- A long smooth stretch is several syllables. A loop is one, unless it's more than 1,200 round. The one tight end of a loop isn't a corner.
+- A long smooth stretch is several syllables, and so is a quick wave, so that the note stays within about a semitone of the line.
+- A loop and the stretch after it are one syllable, unless the loop is more than 1,200 round. That glides through the heights of its start, middle and end. The one tight end of a loop isn't a corner.
 - A line can be about six bubbles long. A face can have 200 strokes, of 2,000 points each.
 - A performance stops if its line changes, its mouth goes or its tab is hidden.
 - The face holds still to be tapped: picking up a label or the eraser stops a performance, and starting a performance puts them down.

@@ -10,6 +10,10 @@ pub const paper_height = 330.0
 // A line is read for this far, and then the doodle is out of breath.
 pub const one_breath = 5000.0
 
+// Except in a loop's syllable, the note is never further than this above or below the line.
+// It's about a semitone.
+const furthest_stray = 18.0
+
 // These are counted in steps along the line.
 const usual_syllable = 48
 const shortest_lead_in = 7
@@ -34,7 +38,8 @@ pub fn read_line(dots: [Dot]) -> List<Piece> {
   for i, mark in marks {
     if mark.is_loop { vowel = vowel.next() }
     end = marks.get(i + 1)?.at else points.size - 1
-    pieces.push(piece_of(points[mark.at..end + 1], Sound { consonant: mark.consonant, vowel }))
+    piece = piece_of(points[mark.at..end + 1], Sound { consonant: mark.consonant, vowel })
+    pieces.append(if mark.whole_until > mark.at { [piece] } else { split_until_in_tune(piece) })
   }
 
   pieces
@@ -71,6 +76,28 @@ fn split_long_stretches(marks: [Mark], last_point: Int) -> List<Mark> {
   }
 
   split
+}
+
+// Three notes can't follow a whole wave, so a piece that they stray from becomes two syllables.
+fn split_until_in_tune(piece: Piece) -> List<Piece> {
+  claim not result.is_empty()
+
+  if piece.points.size < 3 or piece.is_in_tune() { return [piece] }
+  (half, sound) = (piece.points.size / 2, piece.syllable.sound)
+  split_until_in_tune(piece_of(piece.points[..half + 1], sound))
+    + split_until_in_tune(piece_of(piece.points[half..], Sound { vowel: sound.vowel }))
+}
+
+fn Piece.is_in_tune(self) -> Bool {
+  for i, point in @points {
+    pitch = @syllable.tune.pitch_at(F64(i) / F64(@points.size - 1))
+    height_sung = paper_height * (1.0 - pitch / 100.0)
+
+    // A link's line may go below the bubble, where there's no lower note to sing.
+    if (height_sung - min(point.y, paper_height)).abs() > furthest_stray { return false }
+  }
+
+  true
 }
 
 fn piece_of(points: [Point], sound: Sound) -> Piece {

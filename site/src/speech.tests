@@ -57,7 +57,8 @@ fn height_sung(tune: Tune, share: F64) -> F64 {
   330.0 - 3.3 * pitch
 }
 
-test "all along any wave, the note is within 12 of the line's height" (
+// A voice spans 18 semitones, from the bottom of the bubble to the top.
+test "all along any wave, the note is within a semitone of the line's height" (
   swing: Swing,
   count: WaveCount,
   slope: Slope,
@@ -69,7 +70,7 @@ test "all along any wave, the note is within 12 of the line's height" (
   for piece in read_line(line) {
     for i, point in piece.points {
       share = F64(i) / F64(max(piece.points.size - 1, 1))
-      expect height_sung(piece.syllable.tune, share).is_near(point.y, 12.001)
+      expect height_sung(piece.syllable.tune, share).is_near(point.y, 330.0 / 18.0)
     }
   }
 }

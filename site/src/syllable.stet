@@ -38,6 +38,12 @@ pub type Pitch = Int where 0 <= it <= 100
 // The three notes that a syllable glides through.
 pub data Tune { first: Pitch, middle: Pitch, last: Pitch }
 
+// The parabola through the three notes, as `share` goes from 0 to 1.
+pub fn Tune.pitch_at(self, share: F64) -> F64 {
+  (first, middle, last) = (F64(@first), F64(@middle), F64(@last))
+  first + (last - first) * share + (4.0 * middle - 2.0 * (first + last)) * share * (1.0 - share)
+}
+
 pub fn Tune.highest(self) -> Pitch {
   claim @first <= result and @middle <= result and @last <= result
 

@@ -2,7 +2,7 @@
 // resonances that shape it into a vowel, and a consonant adds a hiss or a hum in front.
 import math { pi, tau }
 import ./phonetics { Formants, Onset, Voice, formants_of, onset_of }
-import ./syllable { Sound, Syllable, Tune }
+import ./syllable { Sound, Syllable }
 
 pub const samples_per_ms = 24
 pub const sample_rate = 1000.0 * F64(samples_per_ms)
@@ -36,7 +36,7 @@ fn ramp(share: F64) -> F64 { share.clamp(0.0, 1.0) }
 fn buzz(syllable: Syllable, voice: Voice) -> List<F64> {
   var wave = List<F64>(), phase = 0.0
   for ms in 0..syllable.length {
-    pitch = pitch_at(syllable.tune, F64(ms) / F64(syllable.length)) + vibrato(F64(ms))
+    pitch = syllable.tune.pitch_at(F64(ms) / F64(syllable.length)) + vibrato(F64(ms))
     step = voice.hertz(pitch) / sample_rate
     for _ in 0..samples_per_ms {
       wave.push(sawtooth(phase, step))
@@ -46,12 +46,6 @@ fn buzz(syllable: Syllable, voice: Voice) -> List<F64> {
   }
 
   wave
-}
-
-// The parabola through the tune's three notes.
-fn pitch_at(tune: Tune, share: F64) -> F64 {
-  (first, middle, last) = (F64(tune.first), F64(tune.middle), F64(tune.last))
-  first + (last - first) * share + (4.0 * middle - 2.0 * (first + last)) * share * (1.0 - share)
 }
 
 // Only a note that's held starts to wobble, which makes the end of a complaint whine.

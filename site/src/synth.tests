@@ -1,4 +1,4 @@
-import ./syllable { Consonant, Pitch, Vowel }
+import ./syllable { Consonant, Pitch, Tune, Vowel }
 
 fn held(sound: Sound, pitch: Pitch, voice: Voice = :kid) -> List<F64> {
   tune = Tune { first: pitch, middle: pitch, last: pitch }
