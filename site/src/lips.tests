@@ -47,6 +47,12 @@ test "any scribble can be drawn open" (line: Line, shape: MouthShape) {
   expect outline(line, shape).all(point => point.x.is_finite() and point.y.is_finite())
 }
 
+// Every point of the lips is worked out and drawn again on every frame.
+test "a mouth that's colored in is quick enough to draw" {
+  colored_in = zigzag(List.filled_by(2000, i => (200 + 25 * (i % 16 - 8).abs(), 385 + i / 29)))
+  expect outline(colored_in, :gape).size < 4100
+}
+
 // Its width and its height, for a straight mouth that was drawn 100 wide.
 fn size_for(vowel: Vowel) -> (F64, F64) {
   bounds = bounds_of(outline(zigzag([(250, 400), (350, 400)]), vowel.shape))
