@@ -53,6 +53,16 @@ test "a mouth that's colored in is quick enough to draw" {
   expect outline(colored_in, :gape).size < 4100
 }
 
+test "no scribble's lips have many more points than the longest stroke has dots, there and back" (
+  pattern: Line,
+  shape: MouthShape,
+) {
+  line: Line = List.filled_by(each(pattern.size, 2000), i => pattern[i % pattern.size])
+  points = outline(line, shape)
+  expect points.size < 4100 and points.all(point => point.x.is_finite() and point.y.is_finite())
+  expect bounds_of(points).span() > 20.0
+}
+
 // Its width and its height, for a straight mouth that was drawn 100 wide.
 fn size_for(vowel: Vowel) -> (F64, F64) {
   bounds = bounds_of(outline(zigzag([(250, 400), (350, 400)]), vowel.shape))
