@@ -1,6 +1,6 @@
 // Opens any stroke as a mouth. A ring is cut at its corners into two lips, and a plain line is
 // doubled. Both keep some of the curve that the child gave them.
-import ./geometry { Point, bounds_of, evenly_spaced, is_ring }
+import ./geometry { Point, bounds_of, evenly_spaced, is_ring, length_of, most_dots }
 import ./syllable { MouthShape }
 
 // `width` and `gap` are shares of the drawn mouth's width. `curve` is how much of the drawn curve
@@ -32,7 +32,9 @@ pub type Lips {
 }
 
 pub fn Lips.new(drawn: [Point]) -> Lips {
-  points = evenly_spaced(with_some_length(drawn), 2.0)
+  // The lips are drawn afresh on every frame, so a long scribble gets its points further apart.
+  line = with_some_length(drawn)
+  points = evenly_spaced(line, max(2.0, length_of(line) / F64(most_dots)))
   bounds = bounds_of(points)
   is_upright = bounds.height() > 2.5 * bounds.width()
   axis = if is_upright { Point { x: 0.0, y: 1.0 } } else { Point { x: 1.0, y: 0.0 } }
