@@ -90,6 +90,16 @@ test "a new voice starts the line over, and sounds different" with Speaker = Fak
   expect Speaker.play.calls[0].args.samples != Speaker.play.calls[1].args.samples
 }
 
+test "undoing a change of voice stops that voice" with Speaker = FakeSpeaker {} {
+  tab = open_tab("/")
+  tab.click("Giant")
+  listen(300ms)
+  expect lit(tab) == "ah/"
+  tab.click("Undo")
+  wait(40ms)
+  expect is_quiet(tab)
+}
+
 test "nothing is heard without a mouth to say it" with Speaker = FakeSpeaker {} {
   tab = open_tab("/")
   tab.click("Blank page")
