@@ -1,5 +1,10 @@
+import json
 import test_tabs { BrowserTab, becomes_true, css, open_tab, wait }
-import ./helpers { FakeSpeaker, begin_line, draw_speech, listen, spikes }
+import ./doodle { Doodle }
+import ./helpers { FakeSpeaker, begin_line, draw_speech, listen, open_saved, spikes }
+import ./samples
+import ./shapes { zigzag }
+import ./speech { read_line }
 
 with test_tabs
 
@@ -98,6 +103,26 @@ test "undoing a change of voice stops that voice" with Speaker = FakeSpeaker {} 
   tab.click("Undo")
   wait(40ms)
   expect is_quiet(tab)
+}
+
+test "whatever changes in mid-performance, what's still playing is what's shown"
+    with Speaker = FakeSpeaker {} {
+  set_time_limit(120s)
+  var doodle = Doodle { face: samples.faces[0], speech: zigzag(spikes) }
+  tab = open_saved(json.encode(doodle))
+  tab.click("Say it!")
+  listen(300ms)
+  doodle = Doodle {
+    face: samples.faces[each(0, 1)],
+    speech: zigzag(spikes[..each(4, 3)]),
+    voice: each(Voice.kid, Voice.robot),
+  }
+
+  tab.store(:unsent, "doodle", json.encode(doodle))
+  listen(100ms)
+  said = read_line(doodle.speech).map(piece => piece.syllable)
+  shown = record(Score(said, contrary_mood(doodle.speech, said)), doodle.voice)
+  expect is_quiet(tab) == (Speaker.play.calls[0].args.samples != shown)
 }
 
 test "nothing is heard without a mouth to say it" with Speaker = FakeSpeaker {} {
