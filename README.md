@@ -64,7 +64,7 @@ The proofs are about calls that return, and don't rule out a panic, except in re
 - A long smooth stretch is several syllables, and so is a quick wave, so that the note stays within about a semitone of the line.
 - A loop and the stretch after it are one syllable, unless the loop is more than 1,200 round. That glides through the heights of its start, middle and end. The one tight end of a loop isn't a corner.
 - A line can be about six bubbles long. A face can have 200 strokes, of 2,000 points each.
-- A performance stops if its line changes, its mouth goes or its tab is hidden.
+- A performance stops if its line or voice changes, its mouth goes or its tab is hidden.
 - The face holds still to be tapped: picking up a label or the eraser stops a performance, and starting a performance puts them down.
 - One doodle is kept. A link asks before it replaces a drawing of your own. Undo goes back 100 steps, until a reload or a change in another tab.
 - A tab that slept through another's change catches up before it changes anything. If the face has changed, a label or the eraser does nothing that time. Of two saves within a few milliseconds, in different tabs, one can still be lost.

@@ -47,15 +47,15 @@ pub action perform() {
   fall_silent()
   if not @is_ready { return }
   toolbox.put_down()
-  (playing, line) = (@score, studio.doodle.speech)
+  (playing, line, voice) = (@score, studio.doodle.speech, studio.doodle.voice)
   @time = 0
-  @has_sound = await Speaker.play(record(playing, studio.doodle.voice)) is :playing
+  @has_sound = await Speaker.play(record(playing, voice)) is :playing
 
   // The lips follow the speaker's own clock, so they can't drift from it. With no sound, they mime.
-  // A change of line or the loss of the mouth ends the performance.
+  // A change of line or voice, or the loss of the mouth, ends the performance.
   start = await Window.next_frame()
   while @is_ready and @score == playing and (@time else 0) < playing.length() {
-    if studio.doodle.speech != line { break }
+    if studio.doodle.speech != line or studio.doodle.voice != voice { break }
     frame = await Window.next_frame()
     @time = if @has_sound { Speaker.position() } else { (frame - start).to_int_clamped(low: 0) }
   }
