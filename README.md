@@ -14,24 +14,27 @@ It's written in Stet, whose pages are experimental. It has been tried only in Ch
 2. **Draw what it says,** as one line in the bubble. A higher line is a higher note. Each loop moves on to the next vowel: ah, oh, ee, oo, eh. Each sharp corner adds a consonant: peaks give p, t or k, valleys m, b or d, and sideways corners sh, s or z, from blunt to sharp.
 3. **Let go, and it talks back.** Contrary complains about a line that ends going up, and questions any other. You can also choose the tone, and one of four voices.
 
-The doodle is saved in the browser. Copy link puts all of it in an address, to send to a friend.
+The face, its corrections, the line and the voice are saved in the browser. Copy link puts them in an address, to send to a friend. The chosen tone isn't kept.
 
 ## The rules that it keeps
 
-**Every syllable heard has exactly one mouth shape, shown at the same time.** The sound and the lips are made from one score.
+The proofs are about the code that works out the sound, the shapes and the labels. That the page shows and plays its answers is only tested. They don't rule out a panic, except in reading a link's text.
 
-- Proved: no two syllables overlap. Each one's samples fill exactly its own time in the soundtrack, and the rest is silent. For all of that time the shape is its vowel's, and in a silence there's none. No two vowels share a shape.
-- Proved: for every sample that isn't silent, the lips are told to be at least a fifth open. They're told to be wide open from 120 ms into a syllable until 50 ms before its end.
-- Proved: only a performance has the speaker play, and it hands over a whole soundtrack, untouched.
-- Only tested: that it's the soundtrack of the score and the voice that are shown, that each vowel sounds like itself, that the page draws the lips as they're told, and that the five shapes look different and suit their vowels.
-- Only tested: that the sound reaches the output, that the lips follow the speaker's clock and its delay, and that an interruption stops both. The lips can only change once a frame.
-- Only tested: that the page draws that shape, that the five shapes look different, that the lips follow the speaker's clock and its delay, and that an interruption stops both. The lips can only change once a frame.
+**Every syllable heard has exactly one mouth shape, shown at the same time.** The sound and the lips are made from one timetable, the score.
+
+- Proved: no two syllables overlap. Each has its own time in the soundtrack, and the rest is silent.
+- Proved: for all of a syllable's time, the mouth's shape is its vowel's. In a silence there's no shape. No two vowels share one.
+- Proved: whenever there's sound, the lips are told to be at least a fifth open. They're told to be wide open from 120 ms into a syllable until 50 ms before its end.
+- Proved, on Stet's experimental model of pages: only a performance makes a sound, and it hands the speaker a whole soundtrack.
+- Only tested: that this soundtrack has the line, the tone and the voice that are shown, and that each vowel can be heard and sounds like itself.
+- Only tested: that the five shapes look different and suit their vowels, that the lips keep time with the speaker, and that an interruption stops both.
+- The lips change once a frame. On a slow device, or a face with some 200,000 points, they can lag or miss a syllable.
 
 **The reply keeps the number and order of the syllables.**
 
-- Proved: in any score, the reply has the line's consonants and vowels in the same order, and comes after it. The syllables that are picked out for the second bubble are that whole reply. Any line has at least one.
-- Proved: a question's tune ends by rising above all its earlier syllables, and a complaint's by sinking below them. A contrary reply never ends on the line's own tune.
-- Only tested: the words and the tune that the second bubble draws from those syllables.
+- Proved: the reply comes after the line, and has the same consonants and vowels in the same order. Any line has at least one syllable.
+- Proved: a question's last note is above all its earlier syllables, and a complaint's is below them. That the voice sings those notes is only tested.
+- Proved: a contrary reply's last syllable never has exactly the tune of the line's last syllable.
 
 **Contrary complains about a line that ends going up, and questions any other.** Distances are in the bubble's own units, in which it's 800 wide and 330 high.
 
@@ -41,20 +44,25 @@ The doodle is saved in the browser. Copy link puts all of it in an address, to s
 
 Within 3 of either number, either answer will do. It makes no difference whether the line runs left or right, or how it's split into syllables. The reply's sound, its picture, its mark and the face's expression all follow that one tone. Choosing Question or Complaint overrules the line.
 
-- Proved: a line is taken to end going up if and only if those three steps say so, with lengths worked out in floating point. So a slip of under 12 is never a climb, and a last move that rises 12 or more, at 1 in 8 or steeper, always is. Contrary complains about just the lines that are taken so, unless the line's last syllable has the very tune that one of the replies ends on. Then it picks the other reply.
-- Only tested: that rounding stays within the 3 that's allowed, that avoiding an echo doesn't change the tone of a line that fits the bubble and one breath, and that the page follows the tone.
+- Proved: Contrary follows those three steps, apart from rounding and one exception. If that reply would end on exactly the line's own tune, it gives the other.
+- Proved: a slip of under 12 is never a climb. A last move that rises 12 or more, at 1 in 8 or steeper, always is.
+- Only tested: that rounding stays within the 3 that's allowed, and that the exception doesn't change the tone of a line that fits the bubble and one breath.
 
 **The guess about the mouth can be corrected, and the correction sticks.**
 
-- Proved: a correction always beats the guess, and any other stroke is what it's guessed to be, except that a guessed mouth gives way to a chosen one. At most one stroke is the mouth, and just that one is rigged as lips. A stroke that's labeled Eye, Brow or Other never is.
+- Proved: a correction always beats the guess. A stroke with no correction is what it's guessed to be, except that a guessed mouth gives way to a chosen one.
+- Proved: at most one stroke is the mouth, and only that one moves as lips. It's never one that's labeled Eye, Brow or Other.
 - Proved: the chosen stroke stays the mouth when others are added, erased or labeled as other parts. Labeling changes no stroke's line or crayon, and no other label but a former mouth's.
-- Proved: the text of a link reads back as the very doodle that it was made from, corrections and all.
-- Only tested: that a tap picks the right stroke, that the page highlights and moves that stroke, that it copies and opens links, and that a link from an earlier version still opens. So is that the choice outlasts a reload, a killed browser, a new line, tone or voice, the undoing of later changes, and a change in a tab that hadn't heard of it.
+- Proved: the text of a link reads back as the same face, corrections, line and voice.
+- Only tested: that a tap picks the right stroke, and that a link or a save from an earlier version still opens.
+- Only tested: that a correction outlasts a reload, a killed browser, a new line, tone or voice, the undoing of later changes, and a change in a tab that hadn't heard of it.
 - Checked at run time: a saved face is refused if it has two chosen mouths or too many strokes.
 
-The proofs are about calls that return, and don't rule out a panic, except in reading a link's text. Those about what the page plays rest on Stet's experimental model of pages. Whether the guess is a good one, the finding of loops and corners, and the voice are only tested. The guess was tried on made-up faces and not on children's drawings. The voice's pitch, resonances and loudness were measured, but nobody has listened to it.
+Whether the guess is a good one, how height, loops and corners become syllables, and the voice are only tested. The guess was tried on made-up faces and not on children's drawings. The voice's pitch, resonances and loudness were measured, but nobody has listened to it.
 
 ## What the brief left open
+
+REVIEWS.md has the questions that are waiting for the owner.
 
 - A correction ends only when its stroke is erased or labeled again, another mouth is chosen, the face is replaced, or the correction itself is undone.
 - A face with no mouth makes no sound. A browser with no sound gets a mime, and a notice.
@@ -63,7 +71,7 @@ The proofs are about calls that return, and don't rule out a panic, except in re
 - A link can hold a line that goes below the bubble or past one breath. If the rule's tone would echo what's heard of it, Contrary takes the other.
 - A long smooth stretch is several syllables, and so is a quick wave, so that the note stays within about a semitone of the line.
 - A loop and the stretch after it are one syllable, unless the loop is more than 1,200 round. That glides through the heights of its start, middle and end. The one tight end of a loop isn't a corner.
-- A line can be about six bubbles long. A face can have 200 strokes, of 2,000 points each.
+- A line can be about six bubbles long. A face can have 200 strokes, of 2,000 points each. The browser has room to save somewhat over half of that, and the page says so if a save fails.
 - A performance stops if its line or voice changes, its mouth goes or its tab is hidden.
 - The face holds still to be tapped: picking up a label or the eraser stops a performance, and starting a performance puts them down.
 - One doodle is kept. A link asks before it replaces a drawing of your own. Undo goes back 100 steps, until a reload or a change in another tab.
