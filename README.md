@@ -70,7 +70,7 @@ REVIEWS.md has the questions that are waiting for the owner.
 - Contrary judges the line as it's inked. That leaves out a move of less than 4, and ends where the breath runs out, even if the hand goes on.
 - A link can hold a line that goes below the bubble or past one breath. If the rule's tone would echo what's heard of it, Contrary takes the other.
 - A long smooth stretch is several syllables, and so is a quick wave, so that the note stays within about a semitone of the line.
-- A loop and the stretch after it are one syllable, unless the loop is more than 1,200 round. That glides through the heights of its start, middle and end. The one tight end of a loop isn't a corner.
+- A loop and a short stretch after it are one syllable, unless the loop is more than 1,200 round. That syllable glides through the heights of its start, middle and end. The one tight end of a loop isn't a corner.
 - A line can be about six bubbles long. A face can have 200 strokes, of 2,000 points each. The browser has room to save somewhat over half of that, and the page says so if a save fails.
 - A performance stops if its line or voice changes, its mouth goes or its tab is hidden.
 - The face holds still to be tapped: picking up a label or the eraser stops a performance, and starting a performance puts them down.

@@ -21,7 +21,7 @@ All of these have since been fixed.
 
 - **Should a ready-made face or a blank page ask before it replaces a child's drawing?** One press of Another face and a reload lose it for good, since Undo doesn't outlast a reload. A link does ask. The alternatives are to ask, or to keep several doodles.
 - **Should the chosen tone be saved and sent?** The voice is. After a reload, or at a friend's, the tone is Contrary again.
-- **Should the pitch follow a loop?** A loop and the stretch after it are one syllable, which glides through the heights of its start, its middle and its end. So the top of a loop may not be heard. Following it would take more syllables, or more notes in each.
+- **Should the pitch follow a loop?** A loop and a short stretch after it are one syllable, which glides through the heights of its start, its middle and its end. So the top of a loop may not be heard. Following it would take more syllables, or more notes in each.
 - **Should drawing on the face stop the show?** A stroke that's drawn while the head is tilted goes on the face as it is at rest, so it jumps as the pen lifts. Mine jumped by 18 of the paper's 600.
 - **Are the limits on a face too generous?** With 20 strokes of 1,000 points, it runs at full speed. With 100 of 2,000, which is nearly an hour of scribbling, a frame took 400 ms, and 2 of 18 syllables were never shown. With 150, it no longer fits in the browser's storage. Lower limits would refuse doodles and links that are allowed today.
 - **Does it matter that two tabs can lose a change?** With a script pressing a button in each, one change was lost every time that they were up to 5 ms apart, and never at 20 ms. One child can't do that. The cure is to save the strokes separately, in a new format.
