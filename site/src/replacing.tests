@@ -1,5 +1,12 @@
-import test_tabs { BrowserTab, css }
-import ./helpers { draw, open_blank_page, parts }
+import json
+import test_tabs { BrowserTab, css, open_tab, wait }
+import ./doodle { Doodle }
+import ./face { Face }
+import ./helpers { FakeSpeaker, draw, open_blank_page, open_saved, parts }
+import ./link
+import ./samples
+import ./shapes { zigzag }
+import ./speaker { Speaker }
 
 with test_tabs
 
@@ -26,4 +33,75 @@ test "a drawing outlasts Keep mine, Escape and a reload" {
   tab.press("escape")
   tab.reload()
   expect shows_the_drawing(tab)
+}
+
+// The least that it takes to make a face the child's own.
+type Touch = drawn | added | erased | corrected
+
+fn own_face(touch: Touch) -> Face {
+  var face = if touch == :drawn { Face() } else { samples.faces[2] }
+  match touch {
+    :drawn | :added => face.add(zigzag([(30, 30)]), :black)
+    :erased => face.erase(0)
+    :corrected => face.correct(6, :mouth)
+  }
+
+  face
+}
+
+fn doodle_of(face: Face) -> Doodle { Doodle { face, speech: samples.lines[0] } }
+
+fn saved_doodle(tab: BrowserTab) -> Doodle? {
+  json.try_decode<Doodle>(try tab.stored(:unsent, "doodle"))
+}
+
+// Saves as another tab would.
+fn save_elsewhere(tab: BrowserTab, doodle: Doodle, is_heard: Bool) {
+  tab.store(:unsent, "doodle", json.encode(doodle), is_heard: is_heard)
+  wait(100ms)
+}
+
+// It finds the buttons on the page, so it also covers one that's added later.
+test "with no yes, no button changes a child's own face, whichever tab drew it"
+    with Speaker = FakeSpeaker {} {
+  set_time_limit(120s)
+  (face, is_heard) = (own_face(each(Touch.all)), each(true, false))
+  tab = open_tab("/")
+  save_elsewhere(tab, doodle_of(face), is_heard)
+  for label in tab.texts(css("button:enabled")) {
+    if label.is_empty() { continue }
+    tab.click(label)
+    if tab.is_visible(css("dialog")) { tab.press("escape") }
+    if tab.is_visible("Shush!") { tab.click("Shush!") }
+    expect saved_doodle(tab)?.face == face
+  }
+}
+
+table Replacer | yes: Str {
+  another_face | "Replace it"
+  blank_page   | "Replace it"
+  link         | "Open it"
+}
+
+fn start_to_replace(tab: BrowserTab, replacer: Replacer) {
+  match replacer {
+    :another_face => tab.click("Another face")
+    :blank_page => tab.click("Blank page")
+    :link => {
+      // This moves the test to Chromium, for the reason that sharing.tests gives.
+      tab.point_at(css("#face"), 30.0, 30.0)
+      tab.visit("/#doodle={link.encode(doodle_of(samples.faces[1]))}")
+      wait(1s)
+    }
+  }
+}
+
+test "a yes is only for the face that was asked about" {
+  set_time_limit(120s)
+  (replacer, is_heard) = (each(Replacer.all), each(true, false))
+  tab = open_saved(json.encode(doodle_of(own_face(:drawn))))
+  start_to_replace(tab, replacer)
+  save_elsewhere(tab, doodle_of(own_face(:added)), is_heard)
+  tab.click(replacer.yes)
+  expect saved_doodle(tab) == doodle_of(own_face(:added)) and tab.is_disabled("Undo")
 }
