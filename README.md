@@ -58,6 +58,12 @@ Within 3 of either number, either answer will do. It makes no difference whether
 - Only tested: that a correction outlasts a reload, a killed browser, a new line, tone or voice, the undoing of later changes, and a change in a tab that hadn't heard of it.
 - Checked at run time: a saved face is refused if it has two chosen mouths or too many strokes.
 
+**Another face, Blank page and a link never replace a child's own face without a yes.** A face is the child's own if it has a stroke and isn't exactly a ready-made one. So one added stroke, erased stroke or correction is enough.
+
+- Proved, on Stet's experimental model of pages: the two functions that replace a face are only asked to replace a child's own after a yes.
+- Only tested: which faces are the child's own, that the face in question is the one that's saved, even if another tab drew it, and that no other button replaces it.
+- Only tested: that Keep mine and Escape change nothing, that Replace it is one step of Undo, and that a yes does nothing if the face is no longer the one that was asked about.
+
 Whether the guess is a good one, how height, loops and corners become syllables, and the voice are only tested. The guess was tried on made-up faces and not on children's drawings. The voice's pitch, resonances and loudness were measured, but nobody has listened to it.
 
 ## What the brief left open
@@ -74,7 +80,7 @@ REVIEWS.md has the questions that are waiting for the owner.
 - A line can be about six bubbles long. A face can have 200 strokes, of 2,000 points each. The browser has room to save somewhat over half of that, and the page says so if a save fails.
 - A performance stops if its line or voice changes, its mouth goes or its tab is hidden.
 - The face holds still to be tapped: picking up a label or the eraser stops a performance, and starting a performance puts them down.
-- One doodle is kept. A link asks before it replaces a drawing of your own. Undo goes back 100 steps, until a reload or a change in another tab.
+- One doodle is kept. A link asks unless the face and the line are both ready-made. Another line, and drawing a new line, don't ask. Undo goes back 100 steps, until a reload or a change in another tab.
 - A tab that slept through another's change catches up before it changes anything. If the face has changed, a label or the eraser does nothing that time. Of two saves within a few milliseconds, in different tabs, one can still be lost.
 - Drawing takes a pointer. The ready-made doodles, the corrections and the eraser also work by keyboard.
 
@@ -90,7 +96,7 @@ It's all in site/src, and tests are beside the files that they test.
 | The face and how it moves | stroke, guess, face, picking, lips, rig |
 | Whole doodles | doodle, link, samples, shapes |
 | The page's state | studio, performance |
-| Input and views | app, pen, paper, easel, toolbox, puppet, bubble, answer, words, controls, sharing |
+| Input and views | app, pen, paper, easel, toolbox, puppet, bubble, answer, words, controls, replacing, sharing |
 
 Page tests of timing use a fake speaker. lip_sync.tests compares what that's given with the mouth that's drawn, and test/real-audio.py checks the built page against Chromium's own audio, measuring each vowel from the samples. test/killed-browser.py kills Chromium after each kind of change. corrections.tests compares the page with a plain model, over generated steps.
 

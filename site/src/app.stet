@@ -8,6 +8,7 @@ import ./bubble { Bubble }
 import ./controls { Controls }
 import ./easel { Easel }
 import ./performance
+import ./samples { is_childs_own }
 import ./sharing { ShareButton }
 import ./speaker { BrowserSpeaker, Speaker }
 import ./studio
@@ -16,6 +17,15 @@ with Speaker = BrowserSpeaker {}
 
 // Only a performance makes a sound, so no handler can make one behind the lips' back.
 claim never uses Speaker.play except [performance.perform]
+
+// A child's own face is never replaced without a yes, whichever button or link would do it.
+claim before studio.replace_face(seen, _) {
+  not is_childs_own(seen) or dialog.confirm returned true
+}
+
+claim before studio.replace_doodle(seen, _) {
+  not is_childs_own(seen) or dialog.confirm returned true
+}
 
 type Command = undo | redo
 

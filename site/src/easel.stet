@@ -4,6 +4,7 @@ import ./geometry { Dot, bounds_of, points_of }
 import ./paper { Paper, path_of }
 import ./performance
 import ./puppet { Puppet }
+import ./replacing
 import ./stroke { Stroke }
 import ./studio
 import ./toolbox
@@ -34,10 +35,10 @@ pub view Easel() {
   <section class="act easel">
     <div class="bar">
       <h2><span class="step">"1"</span>"Draw a face"</h2>
-      <button on.click={studio.next_sample_face()}>
+      <button on.click={replacing.another_face()}>
         <Icon name={icons.dices}/><span class="caption">"Another face"</span>
       </button>
-      <button disabled={studio.face.strokes.is_empty()} on.click={studio.clear_face()}>
+      <button disabled={studio.face.strokes.is_empty()} on.click={replacing.blank_page()}>
         <Icon name={icons.file}/>"Blank page"
       </button>
     </div>

@@ -19,6 +19,7 @@ test "the page guesses the parts, and a blank page has none" {
   draw_face(tab)
   expect parts(tab) == "eye eye other mouth"
   tab.click("Blank page")
+  tab.click("Replace it")
   expect parts(tab) == "" and tab.is_disabled("Blank page")
 }
 

@@ -35,6 +35,41 @@ test "a drawing outlasts Keep mine, Escape and a reload" {
   expect shows_the_drawing(tab)
 }
 
+test "Keep mine and Escape add no step to Undo, and take none from Redo" {
+  tab = open_saved(json.encode(doodle_of(own_face(:drawn))))
+  tab.click("Eye")
+  tab.press_in(css(".target"), "enter")
+  tab.click("Undo")
+  tab.click(each("Another face", "Blank page"))
+  if each(true, false) { tab.click("Keep mine") } else { tab.press("escape") }
+  expect tab.is_disabled("Undo") and tab.is_enabled("Redo") and not tab.is_visible("Keep mine")
+}
+
+test "Replace it does what the button says, as one step" {
+  (button, strokes) = each(("Blank page", 0), ("Another face", 12))
+  tab = open_and_draw()
+  tab.click(button)
+  tab.click("Replace it")
+  expect tab.count(css(".stroke")) == strokes
+  tab.click("Undo")
+  expect shows_the_drawing(tab)
+}
+
+test "a ready-made face or a blank page goes without a question, until it's labeled" {
+  tab = open_tab("/")
+  for (button, strokes) in [
+    ("Another face", 13), ("Another face", 7), ("Blank page", 0), ("Another face", 12),
+  ] {
+    tab.click(button)
+    expect tab.count(css(".stroke")) == strokes and not tab.is_visible("Replace it")
+  }
+
+  tab.click("Mouth")
+  tab.press_in("Line 11, other", "enter")
+  tab.click("Another face")
+  expect tab.is_visible("Replace it")
+}
+
 // The least that it takes to make a face the child's own.
 type Touch = drawn | added | erased | corrected
 
@@ -104,4 +139,44 @@ test "a yes is only for the face that was asked about" {
   save_elsewhere(tab, doodle_of(own_face(:added)), is_heard)
   tab.click(replacer.yes)
   expect saved_doodle(tab) == doodle_of(own_face(:added)) and tab.is_disabled("Undo")
+}
+
+test "a yes still counts after another tab's new line, which it keeps" {
+  tab = open_saved(json.encode(doodle_of(own_face(:drawn))))
+  tab.click("Blank page")
+  save_elsewhere(
+    tab,
+    Doodle { face: own_face(:drawn), speech: samples.lines[1] },
+    each(true, false),
+  )
+  tab.click("Replace it")
+  expect saved_doodle(tab) == Doodle { face: Face(), speech: samples.lines[1] }
+}
+
+test "a tab that slept asks about the face that's saved, and not the one that it shows" {
+  tab = open_tab("/")
+  save_elsewhere(tab, doodle_of(own_face(:drawn)), is_heard: false)
+  tab.click("Blank page")
+  tab.click("Keep mine")
+  expect saved_doodle(tab) == doodle_of(own_face(:drawn)) and tab.count(css(".stroke")) == 1
+
+  save_elsewhere(tab, doodle_of(samples.faces[1]), is_heard: false)
+  tab.click("Another face")
+  expect saved_doodle(tab) == doodle_of(samples.faces[2]) and not tab.is_visible("Keep mine")
+}
+
+test "a face that couldn't be saved is asked about too" {
+  tab = open_tab("/")
+  tab.set_storage_full(true)
+  tab.click("Eye")
+  tab.press_in("Line 1, other", "enter")
+  tab.click("Blank page")
+  tab.click("Keep mine")
+  expect parts(tab).starts_with("eye")
+}
+
+test "a press of Enter that's repeated keeps the face" {
+  tab = open_saved(json.encode(doodle_of(own_face(:drawn))))
+  tab.press_in("Another face", "enter")
+  expect tab.is_focused("Keep mine")
 }

@@ -24,6 +24,13 @@ pub const lines: List<Line> = [
     + zigzag([(640, 270), (690, 120), (750, 260)]),
 ]
 
+// After a drawing of the child's own comes the first sample.
+pub fn after<T: Copy + Equal>(shown: T, all: [T]) -> T {
+  all[((all.find(shown) else -1) + 1) % all.size]
+}
+
+pub fn is_childs_own(face: Face) -> Bool { not face.strokes.is_empty() and not faces.has(face) }
+
 fn rascal() -> Face {
   var face = Face()
   face.add(oval(300.0, 315.0, 380.0, 390.0), :orange)

@@ -5,6 +5,7 @@ import router
 import widgets/dialog
 import widgets/toasts
 import ./link
+import ./samples
 import ./studio
 
 pub view ShareButton() {
@@ -39,7 +40,9 @@ fn open_link(text: Str) {
     else return toasts.show("That link is broken. Was some of it cut off?", kind: :error)
   studio.catch_up()
   if sent == studio.doodle { return }
-  if not studio.has_own_drawing or await agrees_to_replace() { studio.open(sent) }
+  seen = studio.face
+  is_ready_made = samples.faces.has(seen) and samples.lines.has(studio.doodle.speech)
+  if is_ready_made or await agrees_to_replace() { studio.replace_doodle(seen, sent) }
 }
 
 fn agrees_to_replace() -> Bool {

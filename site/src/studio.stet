@@ -27,7 +27,6 @@ pub live parts = @face.parts()
 pub live mouth = @face.mouth()
 pub live pieces = read_line(@doodle.speech)
 pub live said = @pieces.map(piece => piece.syllable)
-pub live has_own_drawing = not (samples.faces.has(@face) and samples.lines.has(@doodle.speech))
 
 // A tab that was frozen, or kept for the Back button, may not have heard what another has saved.
 pub fn catch_up() { @saved.read_again() }
@@ -42,11 +41,14 @@ fn change(make_change: fn(edit Doodle)) {
   @saved.set(changed)
 }
 
-// A stroke is picked by its position in the face that's shown, which means nothing in a newer one.
+// A stroke's position or a yes is about the face that was seen, and means nothing for a newer one.
+fn change_if_face_is(seen: Face, make_change: fn(edit Doodle)) {
+  change(it => if it.face == seen { make_change(edit it) })
+}
+
 fn change_picked_stroke(make_change: fn(edit Face)) {
   shown = @face
-  catch_up()
-  if @face == shown { change(it => make_change(edit it.face)) }
+  change_if_face_is(shown, it => make_change(edit it.face))
 }
 
 pub fn step_back() {
@@ -65,20 +67,17 @@ pub fn add_stroke(line: Line, crayon: Crayon) {
   change(it => if not it.face.is_full() { it.face.add(line, crayon) })
 }
 
-pub fn clear_face() { change(it => it.face = Face()) }
 pub fn erase(index: Int) { change_picked_stroke(it => it.erase(index)) }
 pub fn correct(index: Int, part: Part) { change_picked_stroke(it => it.correct(index, part)) }
 pub fn set_speech(line: Line) { change(it => it.speech = line) }
-pub fn open(sent: Doodle) { change(it => it = sent) }
 pub fn set_voice(voice: Voice) { change(it => it.voice = voice) }
 
-pub fn next_sample_face() { change(it => it.face = sample_after(it.face, samples.faces)) }
-
-pub fn next_sample_line() {
-  change(it => it.speech = sample_after(it.speech, samples.lines))
+pub fn replace_face(seen: Face, replacement: Face) {
+  change_if_face_is(seen, it => it.face = replacement)
 }
 
-// After a drawing of the child's own comes the first sample.
-fn sample_after<T: Copy + Equal>(shown: T, all: [T]) -> T {
-  all[((all.find(shown) else -1) + 1) % all.size]
+pub fn replace_doodle(seen: Face, sent: Doodle) { change_if_face_is(seen, it => it = sent) }
+
+pub fn next_sample_line() {
+  change(it => it.speech = samples.after(it.speech, samples.lines))
 }
