@@ -66,6 +66,18 @@ pub fn sine_wave(swing: F64) -> List<(Int, Int)> {
 
 pub fn words(tab: BrowserTab, bubble: Str) -> Text { tab.texts(css("{bubble} > span")).join(" ") }
 
+pub fn chosen_tone(tab: BrowserTab) -> Text {
+  tab.texts(css("[aria-label='Its tone'] [aria-pressed=true]")).join(" ")
+}
+
+// Presses Copy link, and gives the address for another tab to open.
+pub fn copy_link(tab: BrowserTab) -> Text {
+  tab.click("Copy link")
+  expect tab.is_visible("Link copied. Send it to a friend!")
+  copied = tab.copied() else panic("nothing was copied")
+  "/#{copied.cut('#').1 else panic("the link has no doodle")}"
+}
+
 // A speaker that runs on the test's clock, and is heard `delay` late.
 pub shared type FakeSpeaker { pub delay: Duration = 0s, pub started_at: Moment? = none }
 

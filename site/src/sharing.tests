@@ -14,11 +14,9 @@ fn share_a_doodle() -> Text {
   tab.click("Mouth")
   draw(tab, [(300, 320)])
   draw_speech(tab, spikes)
-  tab.click("Copy link")
-  expect tab.is_visible("Link copied. Send it to a friend!")
-  copied = tab.copied() else panic("nothing was copied")
+  address = helpers.copy_link(tab)
   tab.close()
-  "/#{copied.cut('#').1 else panic("the link has no doodle")}"
+  address
 }
 
 test "a friend gets the face, its correction and its line" {

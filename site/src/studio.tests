@@ -1,6 +1,7 @@
 import json
 import test_tabs { css, open_blank_tab, open_tab, wait }
-import ./helpers { draw, draw_face, draw_speech, open_blank_page, open_saved, spikes, words }
+import ./helpers { chosen_tone, copy_link, draw, draw_face, draw_speech, open_blank_page }
+import ./helpers { open_saved, spikes, words }
 import ./shapes { zigzag }
 
 with test_tabs
@@ -15,6 +16,23 @@ test "the drawing, the correction, the line and the voice outlast a reload" {
   tab.reload()
   expect helpers.parts(tab) == "eye eye mouth other" and words(tab, "#said") == "ah kah dah ."
   expect tab.attribute("Robot", "aria-pressed") == "true"
+}
+
+test "the chosen tone outlasts a reload and reaches a friend, and Contrary stays Contrary" {
+  set_time_limit(120s)
+  tab = open_tab("/")
+  draw_speech(tab, [(100, 100), (250, 100)])
+  expect words(tab, "#reply") == "ah ?"
+  tab.click("Complaint")
+  tab.reload()
+  expect chosen_tone(tab) == "Complaint" and words(tab, "#reply") == "ah !"
+  friend = open_tab(copy_link(tab), browser: "friend")
+  expect chosen_tone(friend) == "Complaint" and words(friend, "#reply") == "ah !"
+
+  tab.click("Contrary")
+  tab.reload()
+  draw_speech(tab, [(100, 280), (500, 80)])
+  expect chosen_tone(tab) == "Contrary" and words(tab, "#reply").ends_with("!")
 }
 
 test "a doodle that an earlier version saved is still there, and can be changed" {
