@@ -1,5 +1,5 @@
 import json
-import test_tabs { css, open_blank_tab, open_tab, wait }
+import test_tabs { BrowserTab, css, open_blank_tab, open_tab, wait }
 import ./helpers { chosen_tone, copy_link, draw, draw_face, draw_speech, open_blank_page }
 import ./helpers { open_saved, spikes, words }
 import ./shapes { zigzag }
@@ -33,6 +33,30 @@ test "the chosen tone outlasts a reload and reaches a friend, and Contrary stays
   tab.reload()
   draw_speech(tab, [(100, 280), (500, 80)])
   expect chosen_tone(tab) == "Contrary" and words(tab, "#reply").ends_with("!")
+}
+
+// Everything beside the face's paper, with which of its buttons are on.
+fn speech_side(tab: BrowserTab) -> List<Text> {
+  tab.texts(css(".easel + .act")) + tab.texts(css(".easel + .act [aria-pressed=true]"))
+}
+
+// It finds the buttons on the page, so it also covers a choice that's added later. The page is
+// blank so that nothing is performed.
+test "whatever is chosen for the speech is followed, sent, undone, redone and saved" {
+  set_time_limit(120s)
+  tab = open_blank_page()
+  other = open_tab("/")
+  before = speech_side(tab)
+  tab.click(each(tab.texts(css(".easel + .act button:enabled:not([aria-pressed=true])"))))
+  wait(100ms)
+  after = speech_side(tab)
+  expect after != before and speech_side(other) == after
+  expect speech_side(open_tab(copy_link(tab), browser: "friend")) == after
+  tab.click("Undo")
+  expect speech_side(tab) == before
+  tab.click("Redo")
+  tab.reload()
+  expect speech_side(tab) == after
 }
 
 test "a doodle that an earlier version saved is still there, and can be changed" {
