@@ -14,7 +14,7 @@ It's written in Stet, whose pages are experimental. It has been tried only in Ch
 2. **Draw what it says,** as one line in the bubble. A higher line is a higher note. Each loop moves on to the next vowel: ah, oh, ee, oo, eh. Each sharp corner adds a consonant: peaks give p, t or k, valleys m, b or d, and sideways corners sh, s or z, from blunt to sharp.
 3. **Let go, and it talks back.** Contrary complains about a line that ends going up, and questions any other. You can also choose the tone, and one of four voices.
 
-The face, its corrections, the line and the voice are saved in the browser. Copy link puts them in an address, to send to a friend. The chosen tone isn't kept.
+The face, its corrections, the line, the voice and the choice of tone are saved in the browser. Copy link puts them in an address, to send to a friend.
 
 ## The rules that it keeps
 
@@ -53,8 +53,7 @@ Within 3 of either number, either answer will do. It makes no difference whether
 - Proved: a correction always beats the guess. A stroke with no correction is what it's guessed to be, except that a guessed mouth gives way to a chosen one.
 - Proved: at most one stroke is the mouth, and only that one moves as lips. It's never one that's labeled Eye, Brow or Other.
 - Proved: the chosen stroke stays the mouth when others are added, erased or labeled as other parts. Labeling changes no stroke's line or crayon, and no other label but a former mouth's.
-- Proved: the text of a link reads back as the same face, corrections, line and voice.
-- Only tested: that a tap picks the right stroke, and that a link or a save from an earlier version still opens.
+- Only tested: that a tap picks the right stroke.
 - Only tested: that a correction outlasts a reload, a killed browser, a new line, tone or voice, the undoing of later changes, and a change in a tab that hadn't heard of it.
 - Checked at run time: a saved face is refused if it has two chosen mouths or too many strokes.
 
@@ -63,6 +62,11 @@ Within 3 of either number, either answer will do. It makes no difference whether
 - Proved, on Stet's experimental model of pages: the two functions that replace a face are only asked to replace a child's own after a yes.
 - Only tested: which faces are the child's own, that the face in question is the one that's saved, even if another tab drew it, and that no other button replaces it.
 - Only tested: that Keep mine and Escape change nothing, that Replace it is one step of Undo, and that a yes does nothing if the face is no longer the one that was asked about.
+
+**A doodle that's saved or sent comes back the same, and older saves and links still open.** Contrary is kept as Contrary, and not as the tone that it picked. A save or a link that has no tone opens with Contrary.
+
+- Proved: the text of a link, and the text that's saved, read back as the same face, corrections, line, voice and choice of tone.
+- Only tested: that the page saves and sends the doodle that it shows, that other tabs follow it, and that a link or a save from an earlier version still opens.
 
 Whether the guess is a good one, how height, loops and corners become syllables, and the voice are only tested. The guess was tried on made-up faces and not on children's drawings. The voice's pitch, resonances and loudness were measured, but nobody has listened to it.
 
@@ -78,7 +82,7 @@ REVIEWS.md has the questions that are waiting for the owner.
 - A long smooth stretch is several syllables, and so is a quick wave, so that the note stays within about a semitone of the line.
 - A loop and a short stretch after it are one syllable, unless the loop is more than 1,200 round. That syllable glides through the heights of its start, middle and end. The one tight end of a loop isn't a corner.
 - A line can be about six bubbles long. A face can have 200 strokes, of 2,000 points each. The browser has room to save somewhat over half of that, and the page says so if a save fails.
-- A performance stops if its line or voice changes, its mouth goes or its tab is hidden.
+- A performance stops if its line, voice or choice of tone changes, its mouth goes or its tab is hidden. Choosing the voice or the tone that's already chosen plays it again, and isn't a step for Undo.
 - The face holds still to be tapped: picking up a label or the eraser stops a performance, and starting a performance puts them down.
 - One doodle is kept. A link asks unless the face and the line are both ready-made. Another line, and drawing a new line, don't ask. Undo goes back 100 steps, until a reload or a change in another tab.
 - A tab that slept through another's change catches up before it changes anything. If the face has changed, a label or the eraser does nothing that time. Of two saves within a few milliseconds, in different tabs, one can still be lost.

@@ -17,6 +17,7 @@ const shown = () => ({
   parts: all(".stroke").map(it => it.dataset.part).join(" "),
   words: all("#said .word").map(it => it.textContent).join(" "),
   voice: all("[aria-label=Voice] [aria-pressed=true]").map(it => it.textContent).join(),
+  tone: all("[aria-label='Its tone'] [aria-pressed=true]").map(it => it.textContent).join(),
 })
 """
 
@@ -61,6 +62,7 @@ CHANGES = {
     "a correction": choose_the_nose,
     "an erasure": erase_an_ear,
     "a voice": lambda browser: browser.run("press('Robot')"),
+    "a tone": lambda browser: browser.run("press('Complaint')"),
     "a line that Undo brought back": change_and_undo,
 }
 

@@ -2,6 +2,7 @@
 import ./geometry { Point }
 import ./performance
 import ./reply { Mood }
+import ./studio
 import ./syllable { Pitch, Syllable }
 import ./words { Words }
 
@@ -38,7 +39,7 @@ pub view Answer() {
 }
 
 view MoodButton(mood: Mood?, label: Str) {
-  <button aria-pressed={performance.chosen_mood == mood} on.click={performance.choose_mood(mood)}>
+  <button aria-pressed={studio.doodle.mood == mood} on.click={performance.choose_mood(mood)}>
     {label}
   </button>
 }

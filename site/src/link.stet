@@ -5,12 +5,19 @@ import ./doodle { Doodle }
 import ./face { Face }
 import ./geometry { Coordinate, Dot, Line }
 import ./phonetics { Voice }
+import ./reply { Mood }
 import ./stroke { Crayon, Part }
 
 // `moves` has an x and then a y for each further dot. Those are small, so most take one byte.
 data PackedLine { start: Dot, moves: List<i16> }
 data PackedStroke { line: PackedLine, crayon: Crayon, correction: Part? }
-data PackedDoodle is Bytes { strokes: List<PackedStroke>, speech: PackedLine, voice: Voice }
+
+data PackedDoodle is Bytes {
+  strokes: List<PackedStroke>,
+  speech: PackedLine,
+  voice: Voice,
+  mood: Mood? = none,
+}
 
 pub fn encode(doodle: Doodle) -> Text { codec.base64_url(bytes.encode(pack_doodle(doodle))) }
 
@@ -21,7 +28,7 @@ pub fn decode(text: Str) -> Doodle? {
   unpack_doodle(try bytes.try_decode<PackedDoodle>(try codec.from_base64(text)))
 }
 
-// A friend gets the very doodle that was sent, corrections and all.
+// A friend gets the very doodle that was sent, with its corrections and its tone.
 pub proof fn comes_back_whole(doodle: Doodle) { claim decode(encode(doodle)) == doodle }
 
 fn pack_doodle(doodle: Doodle) -> PackedDoodle {
@@ -31,7 +38,7 @@ fn pack_doodle(doodle: Doodle) -> PackedDoodle {
     PackedStroke { line: pack(it.line), crayon: it.crayon, correction: it.correction }
   })
 
-  PackedDoodle { strokes, speech: pack(doodle.speech), voice: doodle.voice }
+  PackedDoodle { strokes, speech: pack(doodle.speech), voice: doodle.voice, mood: doodle.mood }
 }
 
 fn unpack_doodle(packed: PackedDoodle) -> Doodle? {
@@ -52,11 +59,12 @@ fn unpack_doodle(packed: PackedDoodle) -> Doodle? {
     if stroke.correction is some(part) { face.correct(i, part) }
   }
 
-  Doodle { face, speech: try unpack(packed.speech), voice: packed.voice }
+  Doodle { face, speech: try unpack(packed.speech), voice: packed.voice, mood: packed.mood }
 }
 
 spec fn holds_doodle(packed: PackedDoodle, doodle: Doodle) -> Bool {
   packed.voice == doodle.voice
+    and packed.mood == doodle.mood
     and holds_line(packed.speech, doodle.speech)
     and packed.strokes.size == doodle.face.strokes.size
     and every i, stroke in doodle.face.strokes {

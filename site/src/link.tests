@@ -20,7 +20,7 @@ test "a line that leaves the paper, or has half a move, is refused" {
 }
 
 // Links that have been sent can't be changed, so this one mustn't be either.
-const sent_earlier: Text =
+pub const sent_earlier: Text =
   "g9tW5bFitoI0B_Rh7QLg_EoBgout-LIZIAMApwP8AVU-2f6CNAf0Ye0CLAH2_4KLrfiyABgywPn1wCsd"
     + "gjQH9GHtAsgA9v-Ci634shhkGDLAsmbAKMCCNAf0YewCZPaCi634shjIGDLAbIDAXzaCNAf0YewCAPaC"
     + "i634shksARgywIhFwKHtgjQH9GHsApz2gout-LIZkAEYMuDANneCNAf0Ye0COP_2_4KLrfiyGfQBGDLg"
@@ -33,6 +33,7 @@ test "a link that was sent earlier still opens, with every crayon and correction
   expect strokes.map(it => it.crayon.name).join(" ") == "black red orange green blue purple pink"
   expect strokes[6].line == zigzag([(600, 50), (300, 40)])
   expect sent.speech == zigzag([(800, 0), (0, 330)]) and sent.voice == :giant
+  expect sent.mood is none
 }
 
 test "a link may have 200 strokes and a line of 2,000 dots, and no more" {

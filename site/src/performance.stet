@@ -7,14 +7,11 @@ import ./speaker { Speaker }
 import ./studio
 import ./toolbox
 
-// With none, the dummy picks whichever mood is contrary to the line.
-pub var chosen_mood: Mood? = none
-
 // How far into the score the performance is, if there is one.
 pub var time: Int? = none
 pub var has_sound = true
 
-live reply_mood = @chosen_mood else contrary_mood(studio.doodle.speech, studio.said)
+live reply_mood = studio.doodle.mood else contrary_mood(studio.doodle.speech, studio.said)
 pub live score = Score(studio.said, @reply_mood)
 pub live is_ready = studio.mouth is not none
 
@@ -29,7 +26,7 @@ pub live reply_index = if @said_index is none {
 }
 
 pub fn choose_mood(mood: Mood?) {
-  @chosen_mood = mood
+  studio.set_mood(mood)
   perform()
 }
 
@@ -47,15 +44,17 @@ pub action perform() {
   fall_silent()
   if not @is_ready { return }
   toolbox.put_down()
-  (playing, line, voice) = (@score, studio.doodle.speech, studio.doodle.voice)
+  playing = @score
+  (line, voice, mood) = (studio.doodle.speech, studio.doodle.voice, studio.doodle.mood)
   @time = 0
   @has_sound = await Speaker.play(record(playing, voice)) is :playing
 
   // The lips follow the speaker's own clock, so they can't drift from it. With no sound, they mime.
-  // A change of line or voice, or the loss of the mouth, ends the performance.
+  // A change of line, voice or chosen mood, or the loss of the mouth, ends the performance.
   start = await Window.next_frame()
   while @is_ready and @score == playing and (@time else 0) < playing.length() {
     if studio.doodle.speech != line or studio.doodle.voice != voice { break }
+    if studio.doodle.mood != mood { break }
     frame = await Window.next_frame()
     @time = if @has_sound { Speaker.position() } else { (frame - start).to_int_clamped(low: 0) }
   }

@@ -1,7 +1,7 @@
 import json
 import test_tabs { BrowserTab, becomes_true, css, open_tab, wait }
 import ./doodle { Doodle }
-import ./helpers { FakeSpeaker, begin_line, draw_speech, listen, open_saved, spikes }
+import ./helpers { FakeSpeaker, begin_line, chosen_tone, draw_speech, listen, open_saved, spikes }
 import ./samples
 import ./shapes { zigzag }
 import ./speech { read_line }
@@ -105,6 +105,32 @@ test "undoing a change of voice stops that voice" with Speaker = FakeSpeaker {} 
   expect is_quiet(tab)
 }
 
+// Contrary questions this line, so undoing Question changes the choice and not the sound.
+test "a tone that's chosen twice plays twice and is one step, and undoing it stops the show"
+    with Speaker = FakeSpeaker {} {
+  set_time_limit(120s)
+  tone = each("Complaint", "Question")
+  tab = open_saved(json.encode(Doodle {
+    face: samples.faces[0],
+    speech: zigzag([(100, 100), (250, 100)]),
+  }))
+
+  tab.click(tone)
+  tab.click(tone)
+  listen(200ms)
+  expect lit(tab) == "ah/" and Speaker.play.calls.size == 2
+  tab.click("Undo")
+  wait(40ms)
+  expect is_quiet(tab) and chosen_tone(tab) == "Contrary" and tab.is_disabled("Undo")
+
+  tab.click("Contrary")
+  listen(200ms)
+  expect lit(tab) == "ah/"
+  tab.click("Redo")
+  wait(40ms)
+  expect is_quiet(tab) and chosen_tone(tab) == tone
+}
+
 test "whatever changes in mid-performance, what's still playing is what's shown"
     with Speaker = FakeSpeaker {} {
   set_time_limit(120s)
@@ -116,12 +142,13 @@ test "whatever changes in mid-performance, what's still playing is what's shown"
     face: samples.faces[each(0, 1)],
     speech: zigzag(spikes[..each(4, 3)]),
     voice: each(Voice.kid, Voice.robot),
+    mood: each(none, some(Mood.question)),
   }
 
   tab.store(:unsent, "doodle", json.encode(doodle))
   listen(100ms)
   said = read_line(doodle.speech).map(piece => piece.syllable)
-  shown = record(Score(said, contrary_mood(doodle.speech, said)), doodle.voice)
+  shown = record(Score(said, doodle.mood else contrary_mood(doodle.speech, said)), doodle.voice)
   expect is_quiet(tab) == (Speaker.play.calls[0].args.samples != shown)
 }
 

@@ -53,6 +53,15 @@ test "a line or a correction is a drawing of your own, even one that this tab ha
   expect tab.stored(:unsent, "doodle") == json.encode(mine)
 }
 
+test "a link from before tones were sent opens with Contrary, whatever was chosen" {
+  tab = open_tab("/")
+  tab.click("Complaint")
+  tab.click("Shush!")
+  tab.visit("/#doodle={link.sent_earlier}")
+  wait(1s)
+  expect tab.count(css(".stroke")) == 7 and helpers.chosen_tone(tab) == "Contrary"
+}
+
 test "a broken link says so, and leaves the page as it was" {
   tab = open_tab("/#doodle=abcd")
   expect tab.is_visible("That link is broken. Was some of it cut off?")

@@ -5,6 +5,7 @@ import ./doodle { Doodle }
 import ./face { Face }
 import ./geometry { Line }
 import ./phonetics { Voice }
+import ./reply { Mood }
 import ./samples
 import ./speech { read_line }
 import ./stroke { Crayon, Part }
@@ -71,6 +72,7 @@ pub fn erase(index: Int) { change_picked_stroke(it => it.erase(index)) }
 pub fn correct(index: Int, part: Part) { change_picked_stroke(it => it.correct(index, part)) }
 pub fn set_speech(line: Line) { change(it => it.speech = line) }
 pub fn set_voice(voice: Voice) { change(it => it.voice = voice) }
+pub fn set_mood(mood: Mood?) { change(it => it.mood = mood) }
 
 pub fn replace_face(seen: Face, replacement: Face) {
   change_if_face_is(seen, it => it.face = replacement)

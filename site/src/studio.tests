@@ -72,6 +72,16 @@ test "a doodle that an earlier version saved is still there, and can be changed"
   expect helpers.parts(tab).ends_with("brow brow mouth eye")
 }
 
+test "a save from before tones were kept opens with Contrary" {
+  tab = open_saved(
+    `{"face":{"strokes":[{"line":[{"x":1,"y":2}],"crayon":"red","correction":"mouth"}]},`
+      + `"speech":[{"x":100,"y":280},{"x":200,"y":180}],"voice":"giant"}`
+  )
+  tab.reload()
+  expect helpers.parts(tab) == "mouth" and tab.attribute("Giant", "aria-pressed") == "true"
+  expect chosen_tone(tab) == "Contrary" and words(tab, "#reply") == "ah !"
+}
+
 test "undoing a later stroke keeps the correction, which is a step of its own" {
   tab = open_blank_page()
   draw_face(tab)
