@@ -1,5 +1,7 @@
-import test_tabs { css }
-import ./helpers { attributes, draw, draw_face, open_blank_page, parts }
+import test_tabs { BoundingBox, BrowserTab, css, open_tab }
+import ./helpers { FakeSpeaker, attributes, begin_line, draw, draw_face, draw_speech, listen }
+import ./helpers { open_blank_page, parts }
+import ./speaker { Speaker }
 
 with test_tabs
 
@@ -47,4 +49,31 @@ test "an interrupted touch and a right click leave no mark, and drawing goes on"
   tab.right_click(css("#face"))
   draw(tab, [(50, 60)])
   expect attributes(tab, ".stroke", "d") == ["M50 60L50 60"]
+}
+
+fn is_at_rest(tab: BrowserTab) -> Bool {
+  Speaker.position() == -1
+    and tab.count(css(".inside")) == 0
+    and tab.attribute(css(".puppet"), "data-expression") == "resting"
+}
+
+// The line that's under the pen.
+const wet_ink: Str = "#face > .ink"
+
+test "the pen stops a talking face, and its stroke stays where it was drawn"
+    with Speaker = FakeSpeaker {} {
+  set_time_limit(120s)
+  tab = open_tab("/")
+  tab.click("Question")
+  draw_speech(tab, [(100, 100), (250, 100)])
+  listen(1300ms)
+  expect tab.count(css("#reply .heard")) == 1 and not is_at_rest(tab)
+  begin_line(tab, "#face", [(150, 150)])
+  expect is_at_rest(tab)
+  tab.point_at(css("#face"), 250.0, 150.0)
+  expect tab.attribute(css(wet_ink), "d") == "M150 150L150 150L250 150"
+  drawn = tab.bounding_box(css(wet_ink))
+  tab.pointer_up()
+  expect attributes(tab, ".stroke", "d")[12] == "M150 150L150 150L250 150"
+  expect tab.bounding_box(css(".stroke:last-child")) == drawn
 }
