@@ -1,6 +1,10 @@
-import test_tabs { BoundingBox, BrowserTab, css, open_tab }
+import json
+import test_tabs { BrowserTab, css, open_tab }
+import ./doodle { Doodle }
 import ./helpers { FakeSpeaker, attributes, begin_line, draw, draw_face, draw_speech, listen }
-import ./helpers { open_blank_page, parts }
+import ./helpers { open_blank_page, open_saved, parts }
+import ./samples
+import ./shapes { zigzag }
 import ./speaker { Speaker }
 
 with test_tabs
@@ -76,4 +80,52 @@ test "the pen stops a talking face, and its stroke stays where it was drawn"
   tab.pointer_up()
   expect attributes(tab, ".stroke", "d")[12] == "M150 150L150 150L250 150"
   expect tab.bounding_box(css(".stroke:last-child")) == drawn
+}
+
+// The line is one syllable, which lasts from 150 to 448 ms, and its reply begins at 1148.
+test "the face is at rest for as long as a finger draws on it, whatever else is pressed"
+    with Speaker = FakeSpeaker {} {
+  set_time_limit(120s)
+  (tone, time) = each(("Contrary", 300ms), ("Question", 1300ms), ("Complaint", 1300ms))
+  tab = open_saved(json.encode(Doodle {
+    face: samples.faces[0],
+    speech: zigzag([(100, 50), (250, 50)]),
+  }))
+
+  at_rest = attributes(tab, ".stroke", "d")
+  tab.click(tone)
+  listen(time)
+  expect not is_at_rest(tab)
+
+  // It lands in the open mouth, which goes from under it.
+  tab.finger_down(css("#face"), 300.0, 410.0)
+  for button in ["Say it!", "Robot", "Question", "Another line"] {
+    expect is_at_rest(tab) and attributes(tab, ".stroke", "d") == at_rest
+    tab.press_in(button, "enter")
+    listen(200ms)
+  }
+
+  tab.finger_move(css("#face"), 380.0, 410.0)
+  drawn = tab.bounding_box(css(wet_ink))
+  tab.finger_up()
+  expect is_at_rest(tab) and tab.bounding_box(css(".stroke:last-child")) == drawn
+  tab.click("Say it!")
+  listen(200ms)
+  expect not is_at_rest(tab)
+}
+
+test "the paper doesn't move as the pen stops the show, on any screen"
+    with Speaker = FakeSpeaker {} {
+  set_time_limit(120s)
+  tab = open_tab("/")
+  for (width, height) in [(360, 640), (768, 1024), (844, 390), (1280, 800)] {
+    tab.resize(width, height)
+    tab.click("Question")
+    listen(300ms)
+    tab.point_at(css("#face"), 300.0, 300.0)
+    before = tab.bounding_box(css("#face"))
+    tab.pointer_down()
+    expect is_at_rest(tab) and tab.bounding_box(css("#face")) == before
+    tab.pointer_up()
+  }
 }
