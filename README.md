@@ -84,6 +84,7 @@ REVIEWS.md has the questions that are waiting for the owner.
 - A line can be about six bubbles long. A face can have 200 strokes, of 2,000 points each. The browser has room to save somewhat over half of that, and the page says so if a save fails.
 - A performance stops if its line, voice or choice of tone changes, its mouth goes or its tab is hidden. Choosing the voice or the tone that's already chosen plays it again, and isn't a step for Undo.
 - The face holds still to be tapped: picking up a label or the eraser stops a performance, and starting a performance puts them down.
+- It holds still to be drawn on too: putting the pen down on its paper stops a performance, and none starts until the pen lifts.
 - One doodle is kept. A link asks unless the face and the line are both ready-made. Another line, and drawing a new line, don't ask. Undo goes back 100 steps, until a reload or a change in another tab.
 - A tab that slept through another's change catches up before it changes anything. If the face has changed, a label or the eraser does nothing that time. Of two saves within a few milliseconds, in different tabs, one can still be lost.
 - Drawing takes a pointer. The ready-made doodles, the corrections and the eraser also work by keyboard.
@@ -102,6 +103,6 @@ It's all in site/src, and tests are beside the files that they test.
 | The page's state | studio, performance |
 | Input and views | app, pen, paper, easel, toolbox, puppet, bubble, answer, words, controls, replacing, sharing |
 
-Page tests of timing use a fake speaker. lip_sync.tests compares what that's given with the mouth that's drawn, and test/real-audio.py checks the built page against Chromium's own audio, measuring each vowel from the samples. test/killed-browser.py kills Chromium after each kind of change. corrections.tests compares the page with a plain model, over generated steps.
+Page tests of timing use a fake speaker. lip_sync.tests compares what that's given with the mouth that's drawn, and test/real-audio.py checks the built page against Chromium's own audio, measuring each vowel from the samples. test/killed-browser.py kills Chromium after each kind of change. test/still-face.py watches each frame after the pen comes down on a talking face. corrections.tests compares the page with a plain model, over generated steps.
 
 Of Stet's parts, the page uses the look, icons, dialog, toasts, shortcuts and extra/undo. It leaves out tooltips, since buttons lose their words only on narrow or upright screens, which seldom have hover, and tabs, since the face and its speech have to be seen together.

@@ -32,9 +32,14 @@ async function findPaper() {
   return find("#face").getBoundingClientRect().toJSON()
 }
 
+// A slow machine may miss the pose, and then has the line said again.
 async function strikePose(tone, expression) {
-  press(tone)
-  while (find(".puppet").dataset.expression !== expression || displacement() < 5) await frame()
+  const shown = () => find(".puppet").dataset.expression
+  while (shown() !== expression || displacement() < 5) {
+    if (shown() === "resting") press(tone)
+    await frame()
+  }
+
   await sleep(300)
 }
 

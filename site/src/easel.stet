@@ -12,6 +12,7 @@ import ./toolbox
 const paper_size = 600.0
 
 var draft: List<Dot> = []
+pub live is_pen_down = not @draft.is_empty()
 
 live advice: Text = match toolbox.tool {
   :eraser => "Tap a line to rub it out."
@@ -50,9 +51,10 @@ pub view Easel() {
         width={paper_size}
         height={paper_size}
         draft={edit @draft}
+        on.begin={performance.hold_still()}
         on.finish={toolbox.use_along(value)}
       >
-        if studio.face.strokes.is_empty() and @draft.is_empty() {
+        if studio.face.strokes.is_empty() and not @is_pen_down {
           <text class="prompt" x="300" y="305">"Draw any face you like!"</text>
         }
         <Puppet/>

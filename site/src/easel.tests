@@ -129,3 +129,21 @@ test "the paper doesn't move as the pen stops the show, on any screen"
     tab.pointer_up()
   }
 }
+
+test "the face can talk again after a stroke that's interrupted" with Speaker = FakeSpeaker {} {
+  set_time_limit(120s)
+  tab = open_tab("/")
+  draw(tab, [(30, 30)])
+  tab.finger_down(css("#face"), 60.0, 30.0)
+  if each(true, false) {
+    tab.cancel_touch()
+  } else {
+    tab.press_in("Blank page", "enter")
+    tab.finger_up()
+    tab.click("Keep mine")
+  }
+
+  tab.click("Say it!")
+  listen(200ms)
+  expect not is_at_rest(tab) and tab.count(css(".still")) == 0
+}

@@ -1,4 +1,5 @@
 // Plays the score, and keeps the page at the moment that's being heard.
+import ./easel
 import ./phonetics { Voice }
 import ./reply { Mood, contrary_mood }
 import ./score { Score }
@@ -10,6 +11,9 @@ import ./toolbox
 // How far into the score the performance is, if there is one.
 pub var time: Int? = none
 pub var has_sound = true
+
+// Whether the pen has touched the face since it last performed.
+pub var is_held_still = false
 
 live reply_mood = studio.doodle.mood else contrary_mood(studio.doodle.speech, studio.said)
 pub live score = Score(studio.said, @reply_mood)
@@ -42,7 +46,8 @@ pub action perform() {
   claim before Speaker.play(samples) { last record returned recorded and samples == recorded }
 
   fall_silent()
-  if not @is_ready { return }
+  if not @is_ready or easel.is_pen_down { return }
+  @is_held_still = false
   toolbox.put_down()
   playing = @score
   (line, voice, mood) = (studio.doodle.speech, studio.doodle.voice, studio.doodle.mood)
@@ -65,6 +70,12 @@ pub action perform() {
 pub fn stop() {
   perform.stop()
   fall_silent()
+}
+
+// A stroke joins the face as the pen lifts, so it would jump if the face were anywhere but at rest.
+pub fn hold_still() {
+  stop()
+  @is_held_still = true
 }
 
 fn fall_silent() {

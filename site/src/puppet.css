@@ -20,6 +20,10 @@
   transition: translate 200ms, rotate 200ms, scale 200ms, transform 80ms;
 }
 
+/* Under the pen it's at rest at once, since a quick stroke is over before it could ease back. */
+.still { transition: none }
+.still [data-motion] { transition: transform 80ms }
+
 /* It reads the line from the bubble. */
 [data-expression="talking"] [data-motion="pupil"] { translate: 9px -2px }
 [data-expression="talking"] [data-part="brow"] { translate: 0 -6px }

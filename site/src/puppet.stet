@@ -51,6 +51,7 @@ pub view Puppet() {
   <g
     class="puppet"
     class.blinking={@is_blinking}
+    class.still={performance.is_held_still}
     data-expression={@expression}
     style.translate="0 {-@lift}px"
   >
