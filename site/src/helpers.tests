@@ -1,6 +1,8 @@
 // Steps and questions that the page tests share.
 import math { tau }
 import test_tabs { BrowserTab, css, open_tab, wait }
+import ./face { Face }
+import ./geometry { Dot }
 import ./speaker { Speaker }
 
 pub fn open_blank_page() -> BrowserTab {
@@ -36,6 +38,16 @@ pub fn draw_face(tab: BrowserTab) {
   draw(tab, [(380, 200)])
   draw(tab, [(300, 260), (280, 320), (320, 320)])
   draw(tab, [(200, 420), (400, 420)])
+}
+
+// A face whose strokes have these numbers of points. Each runs to and fro in a row of its own.
+pub fn scribbles(sizes: [Int]) -> Face {
+  var face = Face()
+  for row, size in sizes {
+    face.add(List.filled_by(size, i => Dot { x: 100 + i % 2 * 200, y: 100 + 2 * row }), :black)
+  }
+
+  face
 }
 
 // An attribute of each match, all of which are siblings.

@@ -1,7 +1,7 @@
 import json
 import test_tabs { BrowserTab, css, open_blank_tab, open_tab, wait }
 import ./helpers { chosen_tone, copy_link, draw, draw_face, draw_speech, open_blank_page }
-import ./helpers { open_saved, spikes, words }
+import ./helpers { open_saved, scribbles, spikes, words }
 import ./shapes { zigzag }
 
 with test_tabs
@@ -178,9 +178,31 @@ test "a full paper says so, and takes no more until something is rubbed out" {
   tab = open_saved(json.encode(Doodle { ..first_doodle, face: full }))
   tab.reload()
   draw(tab, [(300, 400)])
-  expect tab.count(css(".stroke")) == 200
-    and tab.is_visible("The paper is full! Rub something out.")
+  expect tab.count(css(".stroke")) == 200 and tab.is_visible(full_advice)
   tab.click("Eraser")
   draw(tab, [(100, 100)])
   expect tab.count(css(".stroke")) == 199
+}
+
+const full_advice: Str = "The paper is full! Rub something out."
+
+// It has 50 strokes and 99,999 points.
+fn nearly_full() -> Doodle {
+  Doodle { ..first_doodle, face: scribbles(List.filled(49, 2000) + [1999]) }
+}
+
+test "the stroke that passes 100,000 points is kept whole, and is the last until it's rubbed out" {
+  set_time_limit(120s)
+  tab = open_saved(json.encode(nearly_full()))
+  expect not tab.is_visible(full_advice)
+  draw(tab, [(100, 400), (200, 400), (300, 450)])
+  expect tab.attribute(css(".stroke:nth-child(51)"), "d") == "M100 400L100 400L200 400L300 450"
+  draw(tab, [(100, 500)])
+  expect tab.count(css(".stroke")) == 51 and tab.is_visible(full_advice)
+  tab.click("Eraser")
+  draw(tab, [(200, 400)])
+  tab.click("Eraser")
+  expect tab.count(css(".stroke")) == 50 and not tab.is_visible(full_advice)
+  draw(tab, [(100, 500)])
+  expect tab.count(css(".stroke")) == 51 and tab.is_visible(full_advice)
 }
