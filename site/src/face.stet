@@ -27,7 +27,15 @@ pub Face is Json
 
 pub fn Face.new() -> Face { Face { strokes: [] } }
 
-pub fn Face.is_full(self) -> Bool { @strokes.size == most_strokes }
+pub fn Face.is_full(self) -> Bool {
+  spec dots = @strokes.sum(stroke => stroke.line.size)
+  claim result == (@strokes.size >= 200 or dots >= 100_000)
+
+  // While there's room, even the longest stroke leaves a face that's small enough to save and show.
+  claim every line: Line { result or dots + line.size < 102_000 }
+
+  @strokes.size == most_strokes
+}
 
 pub fn Face.add(edit self, line: Line, crayon: Crayon) {
   require not @is_full()

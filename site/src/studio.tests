@@ -206,3 +206,30 @@ test "the stroke that passes 100,000 points is kept whole, and is the last until
   draw(tab, [(100, 500)])
   expect tab.count(css(".stroke")) == 51 and tab.is_visible(full_advice)
 }
+
+test "it's the saved face that has to have room, as the pen comes down" {
+  set_time_limit(120s)
+  (at_press, at_lift, strokes) = each(
+    (List.filled(50, 2000), List.filled(50, 2000), 50),
+    (List.filled(49, 2000), List.filled(50, 2000), 51),
+    (List.filled(199, 1), List.filled(200, 1), 200),
+    (List.filled(200, 1), List.filled(199, 1), 200),
+  )
+
+  tab = open_tab("/")
+  tab.store(
+    :unsent,
+    "doodle",
+    json.encode(Doodle { ..first_doodle, face: scribbles(at_press) }),
+    is_heard: false,
+  )
+  helpers.begin_line(tab, "#face", [(100, 550), (200, 550)])
+  tab.store(
+    :unsent,
+    "doodle",
+    json.encode(Doodle { ..first_doodle, face: scribbles(at_lift) }),
+    is_heard: false,
+  )
+  tab.pointer_up()
+  expect tab.count(css(".stroke")) == strokes and tab.is_visible(full_advice)
+}
