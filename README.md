@@ -28,7 +28,7 @@ The proofs are about the code that works out the sound, the shapes and the label
 - Proved, on Stet's experimental model of pages: only a performance makes a sound, and it hands the speaker a whole soundtrack.
 - Only tested: that this soundtrack has the line, the tone and the voice that are shown, and that each vowel can be heard and sounds like itself.
 - Only tested: that the five shapes look different and suit their vowels, that the lips keep time with the speaker, and that an interruption stops both.
-- The lips change once a frame. On a slow device, or a face with some 200,000 points, they can lag or miss a syllable.
+- The lips change once a frame. On a slow device, or an older face with some 200,000 points, they can lag or miss a syllable.
 
 **The reply keeps the number and order of the syllables.**
 
@@ -81,7 +81,9 @@ REVIEWS.md has the questions that are waiting for the owner.
 - A link can hold a line that goes below the bubble or past one breath. If the rule's tone would echo what's heard of it, Contrary takes the other.
 - A long smooth stretch is several syllables, and so is a quick wave, so that the note stays within about a semitone of the line.
 - A loop and a short stretch after it are one syllable, unless the loop is more than 1,200 round. That syllable glides through the heights of its start, middle and end. The one tight end of a loop isn't a corner.
-- A line can be about six bubbles long. A face can have 200 strokes, of 2,000 points each. The browser has room to save somewhat over half of that, and the page says so if a save fails.
+- A line can be about six bubbles long. A stroke can have 2,000 points.
+- The paper is full at 200 strokes, or at 100,000 points in all, and then takes no new stroke until enough is rubbed out. A stroke that's begun below 100,000 is kept whole. That a full paper is just that is proved, and that the page then refuses a stroke is only tested.
+- A bigger face from an older save or link, of up to 200 strokes of 2,000 points, still opens whole, and can be corrected, erased, performed and sent. The browser has room to save somewhat over half of the very biggest, and the page says so if a save fails.
 - A performance stops if its line, voice or choice of tone changes, its mouth goes or its tab is hidden. Choosing the voice or the tone that's already chosen plays it again, and isn't a step for Undo.
 - The face holds still to be tapped: picking up a label or the eraser stops a performance, and starting a performance puts them down.
 - It holds still to be drawn on too: putting the pen down on its paper stops a performance, and none starts until the pen lifts.

@@ -51,7 +51,7 @@ pub view Easel() {
         width={paper_size}
         height={paper_size}
         draft={edit @draft}
-        on.begin={performance.hold_still()}
+        on.begin={toolbox.touch_paper()}
         on.finish={toolbox.use_along(value)}
       >
         if studio.face.strokes.is_empty() and not @is_pen_down {

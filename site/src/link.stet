@@ -2,7 +2,7 @@
 import bytes { Bytes }
 import codec
 import ./doodle { Doodle }
-import ./face { Face }
+import ./face { Face, most_strokes }
 import ./geometry { Coordinate, Dot, Line }
 import ./phonetics { Voice }
 import ./reply { Mood }
@@ -54,7 +54,7 @@ fn unpack_doodle(packed: PackedDoodle) -> Doodle? {
       }
     }
 
-    if face.is_full() { return none }
+    if face.strokes.size == most_strokes { return none }
     face.add(try unpack(stroke.line), stroke.crayon)
     if stroke.correction is some(part) { face.correct(i, part) }
   }

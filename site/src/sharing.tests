@@ -62,6 +62,24 @@ test "a link from before tones were sent opens with Contrary, whatever was chose
   expect tab.count(css(".stroke")) == 7 and helpers.chosen_tone(tab) == "Contrary"
 }
 
+test "a link with more than the paper takes opens whole, and can be corrected, erased, said and sent" {
+  set_time_limit(120s)
+  var doodle = Doodle { face: helpers.scribbles(List.filled(60, 2000)), speech: zigzag(spikes) }
+  tab = open_tab("/#doodle={link.encode(doodle)}")
+  expect tab.count(css(".stroke")) == 60 and tab.is_visible("The paper is full! Rub something out.")
+  tab.click("Mouth")
+  tab.press_in(css(".target:nth-last-child(2)"), "enter")
+  tab.reload()
+  expect tab.count(css(".stroke")) == 60 and tab.is_visible("mouth ✓")
+  tab.click("Eraser")
+  tab.press_in(css(".target:last-child"), "enter")
+  doodle.face.correct(58, :mouth)
+  doodle.face.erase(59)
+  expect helpers.copy_link(tab) == "/#doodle={link.encode(doodle)}"
+  tab.click("Say it!")
+  expect tab.is_visible("Shush!")
+}
+
 test "a broken link says so, and leaves the page as it was" {
   tab = open_tab("/#doodle=abcd")
   expect tab.is_visible("That link is broken. Was some of it cut off?")

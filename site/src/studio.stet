@@ -64,8 +64,8 @@ pub fn step_forward() {
   if @history.redo(edit shown) { @saved.set(shown) }
 }
 
-pub fn add_stroke(line: Line, crayon: Crayon) {
-  change(it => if not it.face.is_full() { it.face.add(line, crayon) })
+pub fn add_stroke(line: Line, crayon: Crayon, had_room: Bool) {
+  change(it => if it.face.takes_stroke(had_room) { it.face.add(line, crayon) })
 }
 
 pub fn erase(index: Int) { change_picked_stroke(it => it.erase(index)) }

@@ -148,6 +148,15 @@ test "a tab that missed another's correction doesn't save over it" {
     .starts_with("other other other other eye eye eye eye brow brow mouth other")
 }
 
+test "a tap in a tab that missed a change neither erases nor labels the newer face" {
+  tab = open_tab("/")
+  tab.click(each("Eraser", "Mouth"))
+  newer = json.encode(Doodle { ..first_doodle, face: scribbles([2, 2]) })
+  tab.store(:unsent, "doodle", newer, is_heard: false)
+  draw(tab, [(200, 100)])
+  expect tab.stored(:unsent, "doodle") == newer
+}
+
 test "drawing goes on when what's saved is damaged, or nothing can be saved" {
   tab = open_saved(`{"face":{"strokes":[{"line":[]}]},"speech":[]}`)
   tab.reload()

@@ -11,6 +11,9 @@ pub type Tool = crayon | eraser | label(Part)
 pub var crayon = Crayon.black
 var chosen = Tool.crayon
 
+// Whether the paper had room for a stroke as the pen came down.
+var had_room = true
+
 // There's nothing to erase or label on a blank page.
 pub live tool = if studio.face.strokes.is_empty() { Tool.crayon } else { @chosen }
 
@@ -28,11 +31,22 @@ fn draw_with(color: Crayon) {
   put_down()
 }
 
-pub fn use_along(line: Line) {
+pub fn touch_paper() {
+  performance.hold_still()
   if @tool == :crayon {
     // An eraser that emptied the page mustn't come back once there's a stroke again.
     put_down()
-    studio.add_stroke(line, @crayon)
+
+    // The other tools don't catch up yet, since they pick from the face that was shown.
+    studio.catch_up()
+  }
+
+  @had_room = not studio.face.is_full()
+}
+
+pub fn use_along(line: Line) {
+  if @tool == :crayon {
+    studio.add_stroke(line, @crayon, @had_room)
   } else if stroke_under(line, studio.face.strokes) is some(index) {
     use_on(index)
   }
