@@ -36,6 +36,20 @@ test "a link that was sent earlier still opens, with every crayon and correction
   expect sent.mood is none
 }
 
+data EarlierDoodle is Bytes { strokes: List<PackedStroke>, speech: PackedLine, voice: Voice }
+
+// Writes a link as the page did before links had a tone.
+pub fn encode_as_earlier(doodle: Doodle) -> Text {
+  PackedDoodle { strokes, speech, voice, .. } = pack_doodle(doodle)
+  codec.base64_url(bytes.encode(EarlierDoodle { strokes, speech, voice }))
+}
+
+expect decode(sent_earlier).map(encode_as_earlier) == sent_earlier
+
+test "any link from before tones were sent opens whole, with Contrary" (doodle: Doodle) {
+  expect decode(encode_as_earlier(doodle)) == Doodle { ..doodle, mood: none }
+}
+
 test "a link may have 200 strokes and a line of 2,000 dots, and no more" {
   (stroke_count, dot_count, is_allowed) = each((200, 2000, true), (201, 1, false), (1, 2001, false))
   start = Dot { x: 5, y: 5 }

@@ -62,10 +62,10 @@ test "a link from before tones were sent opens with Contrary, whatever was chose
   expect tab.count(css(".stroke")) == 7 and helpers.chosen_tone(tab) == "Contrary"
 }
 
-test "a link with more than the paper takes opens whole, and can be corrected, erased, said and sent" {
+test "an older link that overfills the paper opens, and can be corrected, erased, sent and said" {
   set_time_limit(120s)
   var doodle = Doodle { face: helpers.scribbles(List.filled(60, 2000)), speech: zigzag(spikes) }
-  tab = open_tab("/#doodle={link.encode(doodle)}")
+  tab = open_tab("/#doodle={link.encode_as_earlier(doodle)}")
   expect tab.count(css(".stroke")) == 60 and tab.is_visible("The paper is full! Rub something out.")
   tab.click("Mouth")
   tab.press_in(css(".target:nth-last-child(2)"), "enter")
