@@ -165,6 +165,14 @@ test "a tab that slept asks about the face that's saved, and not the one that it
   expect saved_doodle(tab) == doodle_of(samples.faces[2]) and not tab.is_visible("Keep mine")
 }
 
+test "a tab that slept asks about a face that an earlier version has saved meanwhile" {
+  tab = open_tab("/")
+  tab.store(:local, "doodle", json.encode(doodle_of(own_face(:drawn))), is_heard: false)
+  tab.click("Blank page")
+  tab.click("Keep mine")
+  expect tab.count(css(".stroke")) == 1
+}
+
 test "a face that couldn't be saved is asked about too" {
   tab = open_tab("/")
   tab.set_storage_full(true)
