@@ -30,7 +30,10 @@ pub live pieces = read_line(@doodle.speech)
 pub live said = @pieces.map(piece => piece.syllable)
 
 // A tab that was frozen, or kept for the Back button, may not have heard what another has saved.
-pub fn catch_up() { @saved.read_again() }
+pub fn catch_up() {
+  @saved.read_again()
+  @saved_earlier.read_again()
+}
 
 fn change(make_change: fn(edit Doodle)) {
   catch_up()
