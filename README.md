@@ -18,7 +18,7 @@ The face, its corrections, the line, the voice and the choice of tone are saved 
 
 ## The rules that it keeps
 
-The proofs are about the code that works out the sound, the shapes and the labels. That the page shows and plays its answers is only tested. They don't rule out a panic, except in reading a link's text.
+The proofs are about the code that works out the sound, the shapes, the labels and the text of a save or a link, and about when two of the page's calls are made. That the page shows and plays its answers is only tested. They don't rule out a panic, except in reading a link's text.
 
 **Every syllable heard has exactly one mouth shape, shown at the same time.** The sound and the lips are made from one timetable, the score.
 
@@ -28,7 +28,7 @@ The proofs are about the code that works out the sound, the shapes and the label
 - Proved, on Stet's experimental model of pages: only a performance makes a sound, and it hands the speaker a whole soundtrack.
 - Only tested: that this soundtrack has the line, the tone and the voice that are shown, and that each vowel can be heard and sounds like itself.
 - Only tested: that the five shapes look different and suit their vowels, that the lips keep time with the speaker, and that an interruption stops both.
-- The lips change once a frame. On a slow device, or an older face with some 200,000 points, they can lag or miss a syllable.
+- The lips change once a frame. They can lag or miss a syllable on a slow device, on a full paper whose strokes all go round and round the face, or on a bigger face from an older save or link.
 
 **The reply keeps the number and order of the syllables.**
 
@@ -59,9 +59,9 @@ Within 3 of either number, either answer will do. It makes no difference whether
 
 **Another face, Blank page and a link never replace a child's own face without a yes.** A face is the child's own if it has a stroke and isn't exactly a ready-made one. So one added stroke, erased stroke or correction is enough.
 
-- Proved, on Stet's experimental model of pages: the two functions that replace a face are only asked to replace a child's own after a yes.
-- Only tested: which faces are the child's own, that the face in question is the one that's saved, even if another tab drew it, and that no other button replaces it.
-- Only tested: that Keep mine and Escape change nothing, that Replace it is one step of Undo, and that a yes does nothing if the face is no longer the one that was asked about.
+- Proved, on Stet's experimental model of pages: when a button or a link says which face it's replacing, and that's a child's own, it has had a yes.
+- Only tested: which faces are the child's own, that the face that it names is the one that's saved, even if another tab drew it, and that no other button replaces it.
+- Only tested: that Keep mine and Escape change nothing, that Replace it is one step of Undo, and that Replace it or Open it does nothing if the face is no longer the one that was asked about.
 
 **A doodle that's saved or sent comes back the same, and older saves and links still open.** Contrary is kept as Contrary, and not as the tone that it picked. A save or a link that has no tone opens with Contrary.
 
@@ -72,22 +72,21 @@ Whether the guess is a good one, how height, loops and corners become syllables,
 
 ## What the brief left open
 
-REVIEWS.md has the questions that are waiting for the owner.
-
 - A correction ends only when its stroke is erased or labeled again, another mouth is chosen, the face is replaced, or the correction itself is undone.
 - A face with no mouth makes no sound. A browser with no sound gets a mime, and a notice.
 - A new line replaces the last one, and a tap in the bubble has the last one said again.
 - Contrary judges the line as it's inked. That leaves out a move of less than 4, and ends where the breath runs out, even if the hand goes on.
 - A link can hold a line that goes below the bubble or past one breath. If the rule's tone would echo what's heard of it, Contrary takes the other.
 - A long smooth stretch is several syllables, and so is a quick wave, so that the note stays within about a semitone of the line.
-- A loop and a short stretch after it are one syllable, unless the loop is more than 1,200 round. That syllable glides through the heights of its start, middle and end. The one tight end of a loop isn't a corner.
+- A loop and a short stretch after it are one syllable, unless the loop is more than 1,200 round. That syllable glides through the heights of its start, middle and end, so the loop's top needn't be heard. The one tight end of a loop isn't a corner.
 - A line can be about six bubbles long. A stroke can have 2,000 points.
-- The paper is full at 200 strokes, or at 100,000 points in all, and then takes no new stroke until enough is rubbed out. A stroke that's begun below 100,000 is kept whole. That a full paper is just that is proved, and that the page then refuses a stroke is only tested.
+- The paper is full at 200 strokes, or at 100,000 points in all, and then takes no new stroke until enough is rubbed out. A stroke that's begun below 100,000 is kept whole. It's proved that the paper counts as full just at those limits. That the page then refuses a stroke is only tested.
 - A bigger face from an older save or link, of up to 200 strokes of 2,000 points, still opens whole, and can be corrected, erased, performed and sent. The browser has room to save somewhat over half of the very biggest, and the page says so if a save fails.
 - A performance stops if its line, voice or choice of tone changes, its mouth goes or its tab is hidden. Choosing the voice or the tone that's already chosen plays it again, and isn't a step for Undo.
 - The face holds still to be tapped: picking up a label or the eraser stops a performance, and starting a performance puts them down.
 - It holds still to be drawn on too: putting the pen down on its paper stops a performance, and none starts until the pen lifts.
 - One doodle is kept. A link asks unless the face and the line are both ready-made. Another line, and drawing a new line, don't ask. Undo goes back 100 steps, until a reload or a change in another tab.
+- If a link is the first thing opened after a browser was killed, the work that's recovered can take its place. The link then has to be opened again.
 - A tab that slept through another's change catches up before it changes anything. If the face has changed, a label or the eraser does nothing that time. Of two saves within a few milliseconds, in different tabs, one can still be lost.
 - Drawing takes a pointer. The ready-made doodles, the corrections and the eraser also work by keyboard.
 
@@ -105,6 +104,6 @@ It's all in site/src, and tests are beside the files that they test.
 | The page's state | studio, performance |
 | Input and views | app, pen, paper, easel, toolbox, puppet, bubble, answer, words, controls, replacing, sharing |
 
-Page tests of timing use a fake speaker. lip_sync.tests compares what that's given with the mouth that's drawn, and test/real-audio.py checks the built page against Chromium's own audio, measuring each vowel from the samples. test/killed-browser.py kills Chromium after each kind of change. test/still-face.py watches each frame after the pen comes down on a talking face. corrections.tests compares the page with a plain model, over generated steps.
+Page tests of timing use a fake speaker. lip_sync.tests compares what that's given with the mouth that's drawn, and test/real-audio.py checks the built page against Chromium's own audio, measuring each vowel from the samples. test/killed-browser.py kills Chromium after each kind of change. test/still-face.py watches each frame after the pen comes down on a talking face. test/full-paper.py draws and saves the biggest face that the paper takes. corrections.tests compares the page with a plain model, over generated steps.
 
 Of Stet's parts, the page uses the look, icons, dialog, toasts, shortcuts and extra/undo. It leaves out tooltips, since buttons lose their words only on narrow or upright screens, which seldom have hover, and tabs, since the face and its speech have to be seen together.

@@ -17,11 +17,13 @@ All of these have since been fixed.
 7. **Undoing a change of voice leaves the wrong voice talking.** Press Giant, and then Undo while it talks. README.md says that what's heard is the voice that's shown. Kid was shown, and Giant talked to the end.
 8. **A loop that crosses itself at a very shallow angle can be missed.** The test that was written for bug 4 found this. A loop of 37 by 31, whose strands share a few dots where they cross, didn't change the vowel.
 
-### For the owner to decide
+### What the owner decided
 
-- **Should a ready-made face or a blank page ask before it replaces a child's drawing?** One press of Another face and a reload lose it for good, since Undo doesn't outlast a reload. A link does ask. The alternatives are to ask, or to keep several doodles.
-- **Should the chosen tone be saved and sent?** The voice is. After a reload, or at a friend's, the tone is Contrary again.
-- **Should the pitch follow a loop?** A loop and a short stretch after it are one syllable, which glides through the heights of its start, its middle and its end. So the top of a loop may not be heard. Following it would take more syllables, or more notes in each.
-- **Should drawing on the face stop the show?** A stroke that's drawn while the head is tilted goes on the face as it is at rest, so it jumps as the pen lifts. Mine jumped by 18 of the paper's 600.
-- **Are the limits on a face too generous?** With 20 strokes of 1,000 points, it runs at full speed. With 100 of 2,000, which is nearly an hour of scribbling, a frame took 400 ms, and 2 of 18 syllables were never shown. With 150, it no longer fits in the browser's storage. Lower limits would refuse doodles and links that are allowed today.
-- **Does it matter that two tabs can lose a change?** With a script pressing a button in each, one change was lost every time that they were up to 5 ms apart, and never at 20 ms. One child can't do that. The cure is to save the strokes separately, in a new format.
+The review raised six questions, and the owner has answered them all. README.md has the rules as they now are.
+
+- **A ready-made face or a blank page asks before it replaces a child's drawing.** One press of Another face and a reload had lost it for good.
+- **The chosen tone is saved and sent,** as the voice is.
+- **The pitch needn't follow a loop.** A loop is one syllable, and its top may not be heard.
+- **Drawing on the face stops the show.** A stroke that was drawn while the head was tilted had jumped by 18 of the paper's 600.
+- **The paper is full at 100,000 points.** With 100 strokes of 2,000, a frame took 400 ms, and 2 of 18 syllables were never shown. With 150, the doodle didn't fit in the browser's storage. Bigger faces that were already saved or sent still open.
+- **Two tabs may lose a change.** With a script pressing a button in each, one change was lost every time that they were up to 5 ms apart, and never at 20 ms. One child can't do that.
