@@ -13,8 +13,21 @@ It's written in Stet, whose pages are experimental. It has been tried only in Ch
 1. **Draw a face,** or take a ready-made one. The page highlights what it takes for the mouth, the eyes and the brows. If it's wrong, press Mouth, Eye, Brow or Other, and tap the stroke.
 2. **Draw what it says,** as one line in the bubble. A higher line is a higher note. Each loop moves on to the next vowel: ah, oh, ee, oo, eh. Each sharp corner adds a consonant: peaks give p, t or k, valleys m, b or d, and sideways corners sh, s or z, from blunt to sharp.
 3. **Let go, and it talks back.** Contrary complains about a line that ends going up, and questions any other. You can also choose the tone, and one of four voices.
+4. **Put on a play.** Add a friend brings a second face, with its own strokes, corrections and voice. Add up to six lines, put them in order, and give each to either face. Play it all has each line said by its face, and answered by the other.
 
-The face, its corrections, the line, the voice and the choice of tone are saved in the browser. Copy link puts them in an address, to send to a friend.
+The whole play is saved in the browser. Copy link puts it in an address, to send to a friend.
+
+## The rules of a play
+
+- **Faces.** There are one or two. A new friend is ready-made, differs from the first face in look and voice, and is chosen. The drawing tools, the voices, Another face and Blank page act on the chosen face. Remove friend gives the friend's lines to the first face.
+- **Lines.** There are one to six, each with its own choice of tone, and each is read as if it stood alone. A new one is ready-made, goes just after the chosen one, has Contrary, belongs to the face that doesn't say the line before, and is chosen. After a removal the next is chosen, or else the last.
+- **One line at a time.** Drawing in the bubble, Another line and the tones change only the chosen line. These, the voices and Say it play only that line and its reply.
+- **The show.** Play it all leaves 0.5 to 1.5 seconds of silence after each reply. The bubbles follow the line that's being performed, and then return to the chosen one. Only the face that answers pulls the reply's expression, and a lone face answers itself. If either face has no mouth, nothing plays, and the page says which.
+- **Stopping.** Whatever stops one line stops the whole show. So does choosing a face or a line, or any change to the lines or to who's in the play.
+- **In view.** A performance shows every face and the words being heard, uncovered, without the child scrolling.
+- **Keeping it.** Each change is one step of Undo. Choosing a face or a line isn't a change, and a reload chooses the first of each. Older saves and links open as one face with one line.
+- **Zigzags.** Where a syllable before the last ends 60 or more higher or lower than it began, its reply goes the other way, by at least half as much.
+- **Must hold.** Only one face speaks at a time. Each syllable is heard in that face's voice, and is shown on its mouth alone. Changing one face never changes the other. A sleeping tab's edit never lands on a different line or face.
 
 ## The rules that it keeps
 
@@ -80,12 +93,12 @@ Whether the guess is a good one, how height, loops and corners become syllables,
 - A long smooth stretch is several syllables, and so is a quick wave, so that the note stays within about a semitone of the line.
 - A loop and a short stretch after it are one syllable, unless the loop is more than 1,200 round. That syllable glides through the heights of its start, middle and end, so the loop's top needn't be heard. The one tight end of a loop isn't a corner.
 - A line can be about six bubbles long. A stroke can have 2,000 points.
-- The paper is full at 200 strokes, or at 100,000 points in all, and then takes no new stroke until enough is rubbed out. A stroke that's begun below 100,000 is kept whole. It's proved that the paper counts as full just at those limits. That the page then refuses a stroke is only tested.
+- A paper is full at 200 strokes of its own, or at 100,000 points on both faces together, and then takes no new stroke until enough is rubbed out. A stroke that's begun below 100,000 is kept whole. It's proved that the paper counts as full just at those limits. That the page then refuses a stroke is only tested.
 - A bigger face from an older save or link, of up to 200 strokes of 2,000 points, still opens whole, and can be corrected, erased, performed and sent. The browser has room to save somewhat over half of the very biggest, and the page says so if a save fails.
 - A performance stops if its line, voice or choice of tone changes, its mouth goes or its tab is hidden. Choosing the voice or the tone that's already chosen plays it again, and isn't a step for Undo.
 - The face holds still to be tapped: picking up a label or the eraser stops a performance, and starting a performance puts them down.
 - It holds still to be drawn on too: putting the pen down on its paper stops a performance, and none starts until the pen lifts.
-- One doodle is kept. A link asks unless the face and the line are both ready-made. Another line, and drawing a new line, don't ask. Undo goes back 100 steps, until a reload or a change in another tab.
+- One play is kept. A link asks unless there's just one face and one line, and both are ready-made. Another line, and drawing a new line, don't ask. Undo goes back 100 steps, until a reload or a change in another tab.
 - If a link is the first thing opened after a browser was killed, the work that's recovered can take its place. The link then has to be opened again.
 - A tab that slept through another's change catches up before it changes anything. If the face has changed, a label or the eraser does nothing that time. Of two saves within a few milliseconds, in different tabs, one can still be lost.
 - Drawing takes a pointer. The ready-made doodles, the corrections and the eraser also work by keyboard.
