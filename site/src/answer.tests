@@ -29,3 +29,16 @@ test "a chosen tone overrules the wave, and keeps its syllables" {
   expect words(tab, "#said") == "ah ah ah ah ah ah ah ."
   expect words(tab, "#reply") == "ah ah ah ah ah ah ah {mark}"
 }
+
+// The line's slopes are each 63 or 64 of the picture's 100, whose y points down.
+test "the reply to a zigzag is a zigzag the other way, until its last syllable" {
+  tab = open_tab("/")
+  draw_speech(tab, [(40, 60), (110, 270), (180, 60), (250, 270), (320, 60)])
+  expect words(tab, "#said") == "ah dah kah dah ." and words(tab, "#reply") == "ah dah kah dah !"
+  rises = attributes(tab, "#melody .piece", "d").map(path => {
+    [_, from, .., to] = path.replace("Q", " ").words().list() else panic("it isn't a curve")
+    (from.to_int() else panic("no start")) - (to.to_int() else panic("no end"))
+  })
+
+  expect rises == [66, -64, 64, -68]
+}

@@ -12,6 +12,14 @@ pub table Mood | mark: Str {
 const least_climb = 12
 const longest_climb = 100.0
 
+// In hundredths of a voice's range. A slope of 60 in the bubble is 18 of those, or 17 once its
+// corners have been rounded off.
+const least_slope = 17
+
+// A syllable that's turned over stays between these, which leaves the ending room to stand out.
+const lowest_turn = 9
+const highest_turn = 91
+
 // A line that ends on the way up already sounds like a question, so it gets a complaint.
 pub fn contrary_mood(line: Line, said: [Syllable]) -> Mood {
   claim if not echoes(said, :question) and not echoes(said, :complaint) {
@@ -123,6 +131,13 @@ pub fn reply_to(said: [Syllable], mood: Mood) -> List<Syllable> {
     }
   }
 
+  // Before that, a syllable that plainly rises or falls goes the other way, at least half as far.
+  claim every i in 0..said.size - 1 {
+    asked = said[i].tune.last - said[i].tune.first
+    answered = result[i].tune.last - result[i].tune.first
+    (asked < 17 or 2 * answered <= -asked) and (asked > -17 or 2 * answered >= -asked)
+  }
+
   List.filled_by(said.size, i => {
     if i == said.size - 1 { punchline(said[i], mood) } else { mimic(said[i], mood) }
   })
@@ -134,14 +149,25 @@ pub proof fn is_never_an_echo(line: Line, said: [Syllable]) {
   claim reply_to(said, contrary_mood(line, said))[said.size - 1].tune != said[said.size - 1].tune
 }
 
-// The tune goes down where it went up. A question hurries along with a lift on each syllable, and a
-// complaint drags and droops.
+// The tune goes down where it went up. A question hurries along with a lift on each level syllable,
+// and a complaint drags and droops.
 fn mimic(said: Syllable, mood: Mood) -> Syllable {
   note = 15 + (100 - said.tune.middle) * 70 / 100
-  match mood {
-    :question => Syllable { ..said, tune: glide(note, 6), length: stretch(said.length, 85) }
-    :complaint => Syllable { ..said, tune: glide(note, -12), length: stretch(said.length, 120) }
+  (lift, percent) = match mood {
+    :question => (6, 85)
+    :complaint => (-12, 120)
   }
+
+  slope = said.tune.last - said.tune.first
+  tune = if slope.abs() >= least_slope { turn_over(slope, note) } else { glide(note, lift) }
+  Syllable { ..said, tune, length: stretch(said.length, percent) }
+}
+
+// It goes all the way back if there's room, since the robot's whole tones would swallow a half.
+fn turn_over(slope: Int, note: Pitch) -> Tune {
+  reach = min(slope.abs() / 2 + 1, (highest_turn - lowest_turn) / 2)
+  middle = note.clamp(lowest_turn + reach, highest_turn - reach)
+  glide(middle, if slope > 0 { -reach } else { reach })
 }
 
 fn punchline(said: Syllable, mood: Mood) -> Syllable {

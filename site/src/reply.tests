@@ -2,6 +2,7 @@ import math { tau }
 import random
 import ./geometry { Dot, Line, Point }
 import ./helpers { sine_wave }
+import ./phonetics { Voice }
 import ./shapes { curls, wave, zigzag }
 import ./speech { read_line }
 import ./syllable { Sound, Vowel }
@@ -28,6 +29,31 @@ test "a question hurries and a complaint drags" {
 
 fn syllables_of(line: Line) -> List<Syllable> { read_line(line).map(piece => piece.syllable) }
 fn answer_to(line: Line) -> Mood { contrary_mood(line, syllables_of(line)) }
+
+test "a syllable that's nearly level keeps a question's lift and a complaint's droop" {
+  said = [sung(:ah, 42, 58), sung(:oh, 50, 50)]
+  expect reply_to(said, :question)[0].tune == Tune { first: 44, middle: 50, last: 56 }
+  expect reply_to(said, :complaint)[0].tune == Tune { first: 62, middle: 50, last: 38 }
+}
+
+// How far a voice goes up in a tune, in the bubble's units. Its 330 are an octave and a half.
+fn rise_heard(tune: Tune, voice: Voice) -> F64 {
+  220.0 * (voice.hertz(F64(tune.last)) / voice.hertz(F64(tune.first))).log2()
+}
+
+test "each slope of a zigzag, from 60 up, is answered the other way by half as much or more" {
+  (mood, run) = (each(Mood.all), each(25, 47, 70))
+  for height in [60, 61, 62, 63, 66, 75, 90, 120, 210] {
+    for top in 0..=330 - height by 17 {
+      said = syllables_of(zigzag(List.filled_by(6, i => (40 + run * i, top + i % 2 * height))))
+      expect said.size == 5
+      for i, syllable in reply_to(said, mood)[..4] {
+        way = if i % 2 == 0 { 1.0 } else { -1.0 }
+        expect Voice.all.all(voice => way * rise_heard(syllable.tune, voice) >= F64(height) / 2.0)
+      }
+    }
+  }
+}
 
 test "only the ending decides the contrary mood" {
   expect answer_to(zigzag([(100, 33), (200, 297), (300, 264)])) == :complaint
