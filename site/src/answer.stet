@@ -39,7 +39,7 @@ pub view Answer() {
 }
 
 view MoodButton(mood: Mood?, label: Str) {
-  <button aria-pressed={studio.doodle.mood == mood} on.click={performance.choose_mood(mood)}>
+  <button aria-pressed={studio.line.mood == mood} on.click={performance.choose_mood(mood)}>
     {label}
   </button>
 }

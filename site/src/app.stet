@@ -20,11 +20,13 @@ claim never uses Speaker.play except [performance.perform]
 
 // A child's own face is never replaced without a yes, whichever button or link would do it.
 claim before studio.replace_face(seen, _) {
-  not is_childs_own(seen) or dialog.confirm returned true
+  not is_childs_own(seen.face) or dialog.confirm returned true
 }
 
-claim before studio.replace_doodle(seen, _) {
-  not is_childs_own(seen) or dialog.confirm returned true
+// A link also needs a yes to replace a friend or a second line.
+claim before studio.replace_play(seen, _) {
+  (seen.cast.size == 1 and seen.lines.size == 1 and not is_childs_own(seen.cast[0].face))
+    or dialog.confirm returned true
 }
 
 type Command = undo | redo

@@ -9,7 +9,7 @@ pub view Controls() {
     <div class="bar" role="group" aria-label="Voice">
       for voice in Voice.all {
         <button
-          aria-pressed={studio.doodle.voice == voice}
+          aria-pressed={studio.actor.voice == voice}
           on.click={performance.choose_voice(voice)}
         >
           <VoiceIcon voice={voice}/>

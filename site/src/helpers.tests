@@ -1,8 +1,11 @@
 // Steps and questions that the page tests share.
+import json
 import math { tau }
 import test_tabs { BrowserTab, css, open_tab, wait }
+import ./doodle { Doodle }
 import ./face { Face }
 import ./geometry { Dot }
+import ./play { Play }
 import ./speaker { Speaker }
 
 pub fn open_blank_page() -> BrowserTab {
@@ -17,6 +20,15 @@ pub fn open_saved(text: Str) -> BrowserTab {
   tab.store(:unsent, "doodle", text)
   wait(100ms)
   tab
+}
+
+pub fn saved_play(tab: BrowserTab) -> Play? {
+  json.try_decode<Play>(try tab.stored(:unsent, "doodle"))
+}
+
+pub fn only_doodle(play: Play) -> Doodle {
+  ([actor], [line]) = (play.cast, play.lines) else panic("there's a friend or a second line")
+  Doodle { face: actor.face, speech: line.speech, voice: actor.voice, mood: line.mood }
 }
 
 // Presses on the paper and drags through the corners, without letting go.

@@ -1,10 +1,10 @@
-// Packs a doodle into text for a link, so that sharing one needs no server.
+// Packs a play into text for a link, so that sharing one needs no server.
 import bytes { Bytes }
 import codec
-import ./doodle { Doodle }
 import ./face { Face, most_strokes }
 import ./geometry { Coordinate, Dot, Line }
 import ./phonetics { Voice }
+import ./play { Actor, Play, Seat, Turn }
 import ./reply { Mood }
 import ./stroke { Crayon, Part }
 
@@ -12,6 +12,13 @@ import ./stroke { Crayon, Part }
 data PackedLine { start: Dot, moves: List<i16> }
 data PackedStroke { line: PackedLine, crayon: Crayon, correction: Part? }
 
+data PackedActor { strokes: List<PackedStroke>, voice: Voice }
+data PackedTurn { speech: PackedLine, mood: Mood?, speaker: Seat }
+
+// Ids are left out, since they mean nothing in another browser.
+data PackedPlay is Bytes { cast: List<PackedActor>, lines: List<PackedTurn> }
+
+// What links held before there were plays.
 data PackedDoodle is Bytes {
   strokes: List<PackedStroke>,
   speech: PackedLine,
@@ -19,38 +26,88 @@ data PackedDoodle is Bytes {
   mood: Mood? = none,
 }
 
-pub fn encode(doodle: Doodle) -> Text { codec.base64_url(bytes.encode(pack_doodle(doodle))) }
+pub fn encode(play: Play) -> Text { codec.base64_url(bytes.encode(pack_play(play))) }
 
-pub fn decode(text: Str) -> Doodle? {
+pub fn decode(text: Str) -> Play? {
   // Anyone can make up a link.
   claim never panics
 
-  unpack_doodle(try bytes.try_decode<PackedDoodle>(try codec.from_base64(text)))
+  sent = try codec.from_base64(text)
+  unpack_play(bytes.try_decode<PackedPlay>(sent) else try decode_doodle(sent))
 }
 
-// A friend gets the very doodle that was sent, with its corrections and its tone.
-pub proof fn comes_back_whole(doodle: Doodle) { claim decode(encode(doodle)) == doodle }
+// A friend gets the very play that was sent, with its corrections, its speakers and its tones.
+pub proof fn comes_back_whole(play: Play) {
+  claim decode(encode(play)) is some(opened) and opened.is_like(play)
+}
 
-fn pack_doodle(doodle: Doodle) -> PackedDoodle {
-  claim holds_doodle(result, doodle)
+fn decode_doodle(sent: [u8]) -> PackedPlay? {
+  doodle = try bytes.try_decode<PackedDoodle>(sent)
+  PackedPlay {
+    cast: [PackedActor { strokes: doodle.strokes, voice: doodle.voice }],
+    lines: [PackedTurn { speech: doodle.speech, mood: doodle.mood, speaker: 0 }],
+  }
+}
 
-  strokes = doodle.face.strokes.map(it => {
+fn pack_play(play: Play) -> PackedPlay {
+  claim holds_play(result, play)
+
+  PackedPlay {
+    cast: play.cast.map(it => PackedActor { strokes: pack_face(it.face), voice: it.voice }),
+    lines: play.lines.map(it => {
+      PackedTurn { speech: pack(it.speech), mood: it.mood, speaker: it.speaker }
+    }),
+  }
+}
+
+fn unpack_play(packed: PackedPlay) -> Play? {
+  claim every play: Play {
+    if holds_play(packed, play) { result is some(opened) and opened.is_like(play) }
+  }
+
+  var cast = List<Actor>(), lines = List<Turn>()
+  for it in packed.cast {
+    cast.push(Actor { id: 0, face: try unpack_face(it.strokes), voice: it.voice })
+  }
+
+  for it in packed.lines {
+    lines.push(Turn { id: 0, speech: try unpack(it.speech), mood: it.mood, speaker: it.speaker })
+  }
+
+  Play.numbered(cast, lines, 0)
+}
+
+spec fn holds_play(packed: PackedPlay, play: Play) -> Bool {
+  packed.cast.size == play.cast.size
+    and packed.lines.size == play.lines.size
+    and (every i, actor in play.cast {
+      holds_face(packed.cast[i].strokes, actor.face) and packed.cast[i].voice == actor.voice
+    })
+    and every i, line in play.lines {
+      holds_line(packed.lines[i].speech, line.speech)
+        and packed.lines[i].mood == line.mood
+        and packed.lines[i].speaker == line.speaker
+    }
+}
+
+fn pack_face(face: Face) -> List<PackedStroke> {
+  claim holds_face(result, face)
+
+  face.strokes.map(it => {
     PackedStroke { line: pack(it.line), crayon: it.crayon, correction: it.correction }
   })
-
-  PackedDoodle { strokes, speech: pack(doodle.speech), voice: doodle.voice, mood: doodle.mood }
 }
 
-fn unpack_doodle(packed: PackedDoodle) -> Doodle? {
-  claim every doodle: Doodle {
-    if holds_doodle(packed, doodle) { result == doodle }
+fn unpack_face(packed: [PackedStroke]) -> Face? {
+  claim every sent: Face {
+    if holds_face(packed, sent) { result == sent }
   }
 
   var face = Face()
-  for i, stroke in packed.strokes {
-    invariant every doodle: Doodle {
-      if holds_doodle(packed, doodle) {
-        every done in 0..i { face.strokes[done] == doodle.face.strokes[done] }
+  for i, stroke in packed {
+    invariant every sent: Face {
+      if holds_face(packed, sent) {
+        every done in 0..i { face.strokes[done] == sent.strokes[done] }
       }
     }
 
@@ -59,19 +116,15 @@ fn unpack_doodle(packed: PackedDoodle) -> Doodle? {
     if stroke.correction is some(part) { face.correct(i, part) }
   }
 
-  Doodle { face, speech: try unpack(packed.speech), voice: packed.voice, mood: packed.mood }
+  face
 }
 
-spec fn holds_doodle(packed: PackedDoodle, doodle: Doodle) -> Bool {
-  packed.voice == doodle.voice
-    and packed.mood == doodle.mood
-    and holds_line(packed.speech, doodle.speech)
-    and packed.strokes.size == doodle.face.strokes.size
-    and every i, stroke in doodle.face.strokes {
-      holds_line(packed.strokes[i].line, stroke.line)
-        and packed.strokes[i].crayon == stroke.crayon
-        and packed.strokes[i].correction == stroke.correction
-    }
+spec fn holds_face(packed: [PackedStroke], face: Face) -> Bool {
+  packed.size == face.strokes.size and every i, stroke in face.strokes {
+    holds_line(packed[i].line, stroke.line)
+      and packed[i].crayon == stroke.crayon
+      and packed[i].correction == stroke.correction
+  }
 }
 
 spec fn holds_line(packed: PackedLine, line: [Dot]) -> Bool {

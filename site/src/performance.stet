@@ -15,7 +15,7 @@ pub var has_sound = true
 // Whether the pen has touched the face since it last performed.
 pub var is_held_still = false
 
-live reply_mood = studio.doodle.mood else contrary_mood(studio.doodle.speech, studio.said)
+live reply_mood = studio.line.mood else contrary_mood(studio.line.speech, studio.said)
 pub live score = Score(studio.said, @reply_mood)
 pub live is_ready = studio.mouth is not none
 
@@ -50,7 +50,7 @@ pub action perform() {
   @is_held_still = false
   toolbox.put_down()
   playing = @score
-  (line, voice, mood) = (studio.doodle.speech, studio.doodle.voice, studio.doodle.mood)
+  (line, voice, mood) = (studio.line.speech, studio.actor.voice, studio.line.mood)
   @time = 0
   @has_sound = await Speaker.play(record(playing, voice)) is :playing
 
@@ -58,8 +58,8 @@ pub action perform() {
   // A change of line, voice or chosen mood, or the loss of the mouth, ends the performance.
   start = await Window.next_frame()
   while @is_ready and @score == playing and (@time else 0) < playing.length() {
-    if studio.doodle.speech != line or studio.doodle.voice != voice { break }
-    if studio.doodle.mood != mood { break }
+    if studio.line.speech != line or studio.actor.voice != voice { break }
+    if studio.line.mood != mood { break }
     frame = await Window.next_frame()
     @time = if @has_sound { Speaker.position() } else { (frame - start).to_int_clamped(low: 0) }
   }

@@ -18,10 +18,11 @@ pub action blank_page() {
 
 // Undo doesn't outlast a reload, so it isn't enough to protect a child's own face.
 fn replace_face(replacement_for: fn(Face) -> Face) {
+  id = studio.actor.id
   studio.catch_up()
-  seen = studio.face
-  if not samples.is_childs_own(seen) or await agrees_to_replace() {
-    studio.replace_face(seen, replacement_for(seen))
+  seen = studio.play.cast.first_where(actor => actor.id == id) else return
+  if not samples.is_childs_own(seen.face) or await agrees_to_replace() {
+    studio.replace_face(seen, replacement_for(seen.face))
   }
 }
 

@@ -2,7 +2,7 @@ import json
 import test_tabs { BrowserTab, css, open_tab, wait }
 import ./doodle { Doodle }
 import ./face { Face }
-import ./helpers { FakeSpeaker, draw, open_blank_page, open_saved, parts }
+import ./helpers { FakeSpeaker, draw, only_doodle, open_blank_page, open_saved, parts, saved_play }
 import ./link
 import ./samples
 import ./shapes { zigzag }
@@ -86,9 +86,7 @@ fn own_face(touch: Touch) -> Face {
 
 fn doodle_of(face: Face) -> Doodle { Doodle { face, speech: samples.lines[0] } }
 
-fn saved_doodle(tab: BrowserTab) -> Doodle? {
-  json.try_decode<Doodle>(try tab.stored(:unsent, "doodle"))
-}
+fn saved_doodle(tab: BrowserTab) -> Doodle? { saved_play(tab).map(only_doodle) }
 
 // Saves as another tab would.
 fn save_elsewhere(tab: BrowserTab, doodle: Doodle, is_heard: Bool) {
@@ -125,7 +123,7 @@ fn start_to_replace(tab: BrowserTab, replacer: Replacer) {
     :link => {
       // This moves the test to Chromium, for the reason that sharing.tests gives.
       tab.point_at(css("#face"), 30.0, 30.0)
-      tab.visit("/#doodle={link.encode(doodle_of(samples.faces[1]))}")
+      tab.visit("/#doodle={link.encode_as_doodle(doodle_of(samples.faces[1]))}")
       wait(1s)
     }
   }

@@ -1,10 +1,11 @@
-// Sends a doodle to a friend as a link, and opens one that was sent.
+// Sends a play to a friend as a link, and opens one that was sent.
 import browser
 import icons { Icon }
 import router
 import widgets/dialog
 import widgets/toasts
 import ./link
+import ./play { Play }
 import ./samples
 import ./studio
 
@@ -18,7 +19,7 @@ action copy_link() {
   skip if running
 
   page_address = window.location.href
-  if await Clipboard.write("{page_address.cut('#').0}#doodle={link.encode(studio.doodle)}") {
+  if await Clipboard.write("{page_address.cut('#').0}#doodle={link.encode(studio.play)}") {
     toasts.show("Link copied. Send it to a friend!", kind: :success)
   } else {
     toasts.show("This browser wouldn't copy the link.", kind: :error)
@@ -39,10 +40,14 @@ fn open_link(text: Str) {
   sent = link.decode(text)
     else return toasts.show("That link is broken. Was some of it cut off?", kind: :error)
   studio.catch_up()
-  if sent == studio.doodle { return }
-  seen = studio.face
-  is_ready_made = samples.faces.has(seen) and samples.lines.has(studio.doodle.speech)
-  if is_ready_made or await agrees_to_replace() { studio.replace_doodle(seen, sent) }
+  seen = studio.play
+  if sent.is_like(seen) { return }
+  if is_ready_made(seen) or await agrees_to_replace() { studio.replace_play(seen, sent) }
+}
+
+fn is_ready_made(play: Play) -> Bool {
+  if play.cast.size > 1 or play.lines.size > 1 { return false }
+  samples.faces.has(play.cast[0].face) and samples.lines.has(play.lines[0].speech)
 }
 
 fn agrees_to_replace() -> Bool {

@@ -2,6 +2,7 @@ import json
 import test_tabs { css, open_tab, wait }
 import ./doodle { Doodle }
 import ./helpers { draw, draw_face, draw_speech, open_blank_page, parts, spikes, words }
+import ./play { Play }
 import ./samples
 import ./shapes { zigzag }
 
@@ -47,7 +48,9 @@ test "a line or a correction is a drawing of your own, even one that this tab ha
   // fragment changes, and a real one doesn't.
   tab.point_at(css("#face"), 30.0, 30.0)
   tab.store(:unsent, "doodle", json.encode(mine), is_heard: false)
-  tab.visit("/#doodle={link.encode(Doodle { face: samples.faces[1], speech: samples.lines[1] })}")
+  tab.visit(
+    "/#doodle={link.encode_as_doodle(Doodle { face: samples.faces[1], speech: samples.lines[1] })}"
+  )
   wait(1s)
   tab.click("Keep mine")
   expect tab.stored(:unsent, "doodle") == json.encode(mine)
@@ -75,7 +78,7 @@ test "an older link that overfills the paper opens, and can be corrected, erased
   tab.press_in(css(".target:last-child"), "enter")
   doodle.face.correct(58, :mouth)
   doodle.face.erase(59)
-  expect helpers.copy_link(tab) == "/#doodle={link.encode(doodle)}"
+  expect helpers.copy_link(tab) == "/#doodle={link.encode(Play(doodle))}"
   tab.click("Say it!")
   expect tab.is_visible("Shush!")
 }

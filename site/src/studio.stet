@@ -1,32 +1,35 @@
-// The doodle that's on the page. Each change to it is saved in the browser, and can be undone.
+// The play that's on the page. Each change to it is saved in the browser, and can be undone.
 import storage
 import extra/undo
 import ./doodle { Doodle }
 import ./face { Face }
 import ./geometry { Line }
 import ./phonetics { Voice }
+import ./play { Actor, Play }
 import ./reply { Mood }
 import ./samples
 import ./speech { read_line }
 import ./stroke { Crayon, Part }
 
 const first_doodle = Doodle { face: samples.faces[0], speech: samples.lines[0] }
+const first_play = Play(first_doodle)
 
-pub var history = undo.History<Doodle>.new(max_steps: 100)
+pub var history = undo.History<Play>.new(max_steps: 100)
 
 // Only the area `:unsent` outlasts a browser that's killed. Undoing past another tab's change would
 // throw that tab's work away.
-live saved =
-  storage.slot("doodle", first_doodle, area: :unsent, on.outside_change: @history.clear())
+live saved = storage.slot("doodle", first_play, area: :unsent, on.outside_change: @history.clear())
 
-// Earlier versions of the page saved the doodle here, and it's shown until it's first changed.
-live saved_earlier = storage.slot("doodle", first_doodle)
+// Earlier versions of the page saved a doodle here, and it's shown until it's first changed.
+live saved_earlier = storage.slot("doodle", first_play)
 
-pub live doodle = @saved.found else @saved_earlier.value
-pub live face = @doodle.face
+pub live play = @saved.found else @saved_earlier.value
+pub live actor = @play.cast[0]
+pub live line = @play.lines[0]
+pub live face = @actor.face
 pub live parts = @face.parts()
 pub live mouth = @face.mouth()
-pub live pieces = read_line(@doodle.speech)
+pub live pieces = read_line(@line.speech)
 pub live said = @pieces.map(piece => piece.syllable)
 
 // A tab that was frozen, or kept for the Back button, may not have heard what another has saved.
@@ -35,54 +38,81 @@ pub fn catch_up() {
   @saved_earlier.read_again()
 }
 
-fn change(make_change: fn(edit Doodle)) {
+fn change(make_change: fn(edit Play)) {
   catch_up()
-  var changed = copy @doodle
+  var changed = copy @play
   make_change(edit changed)
-  if changed == @doodle { return }
-  before = @doodle
+  if changed == @play { return }
+  before = @play
   @history.record(before)
   @saved.set(changed)
 }
 
+fn change_face(id: Int, make_change: fn(edit Face)) {
+  change(it => {
+    var changed = it.face_of(id) else return
+    make_change(edit changed)
+    it.set_face(id, changed)
+  })
+}
+
 // A stroke's position or a yes is about the face that was seen, and means nothing for a newer one.
-fn change_if_face_is(seen: Face, make_change: fn(edit Doodle)) {
-  change(it => if it.face == seen { make_change(edit it) })
+fn change_if_face_is(seen: Actor, make_change: fn(edit Face)) {
+  change_face(seen.id, it => if it == seen.face { make_change(edit it) })
 }
 
 fn change_picked_stroke(make_change: fn(edit Face)) {
-  shown = @face
-  change_if_face_is(shown, it => make_change(edit it.face))
+  shown = @actor
+  change_if_face_is(shown, make_change)
 }
+
+// The line is the one that was shown as chosen, before this tab caught up.
+fn change_line(make_change: fn(edit Play, Int)) {
+  id = @line.id
+  change(it => make_change(edit it, id))
+}
+
+// A sleeping tab may still hold the id of something that has gone, so counting up wouldn't do.
+fn new_id() -> Int { @play.highest_id() + 1 + Random.below(1_000_000_000) }
 
 pub fn step_back() {
   catch_up()
-  var shown = copy @doodle
+  var shown = copy @play
   if @history.undo(edit shown) { @saved.set(shown) }
 }
 
 pub fn step_forward() {
   catch_up()
-  var shown = copy @doodle
+  var shown = copy @play
   if @history.redo(edit shown) { @saved.set(shown) }
 }
 
 pub fn add_stroke(line: Line, crayon: Crayon, had_room: Bool) {
-  change(it => if it.face.takes_stroke(had_room) { it.face.add(line, crayon) })
+  id = @actor.id
+  change_face(id, it => if it.takes_stroke(had_room) { it.add(line, crayon) })
 }
 
 pub fn erase(index: Int) { change_picked_stroke(it => it.erase(index)) }
 pub fn correct(index: Int, part: Part) { change_picked_stroke(it => it.correct(index, part)) }
-pub fn set_speech(line: Line) { change(it => it.speech = line) }
-pub fn set_voice(voice: Voice) { change(it => it.voice = voice) }
-pub fn set_mood(mood: Mood?) { change(it => it.mood = mood) }
+pub fn set_speech(speech: Line) { change_line((it, id) => it.set_speech(id, speech)) }
+pub fn set_mood(mood: Mood?) { change_line((it, id) => it.set_mood(id, mood)) }
 
-pub fn replace_face(seen: Face, replacement: Face) {
-  change_if_face_is(seen, it => it.face = replacement)
+pub fn set_voice(voice: Voice) {
+  id = @actor.id
+  change(it => it.set_voice(id, voice))
 }
 
-pub fn replace_doodle(seen: Face, sent: Doodle) { change_if_face_is(seen, it => it = sent) }
+pub fn replace_face(seen: Actor, replacement: Face) {
+  change_if_face_is(seen, it => it = replacement)
+}
+
+pub fn replace_play(seen: Play, sent: Play) {
+  change(it => if it.faces() == seen.faces() { it = sent.renumbered(new_id()) })
+}
 
 pub fn next_sample_line() {
-  change(it => it.speech = samples.after(it.speech, samples.lines))
+  change_line((it, id) => {
+    at = it.position_of(id) else return
+    it.set_speech(id, samples.after(it.lines[at].speech, samples.lines))
+  })
 }

@@ -1,0 +1,146 @@
+// Everything that a child has made, which is what's saved and what Undo steps through. A change
+// names its face or its line by an id, so it can't land on another that has since taken that one's
+// place.
+import json { Json }
+import ./doodle { Doodle }
+import ./face { Face }
+import ./geometry { Line }
+import ./phonetics { Voice }
+import ./reply { Mood }
+
+pub const most_lines = 6
+
+pub data Actor { id: Int, face: Face, voice: Voice }
+
+// A position in the cast. The first face is at 0, and its friend is at 1.
+pub type Seat = Int where 0 <= it <= 1
+
+// One line of the play. With no `mood`, the reply takes whichever is contrary to it.
+pub data Turn { id: Int, speech: Line, mood: Mood? = none, speaker: Seat = 0 }
+
+pub type Play { pub readonly cast: List<Actor>, pub readonly lines: List<Turn> }
+  claim 1 <= @cast.size <= 2 and 1 <= @lines.size <= most_lines
+  // Every line has a face to say it.
+  claim every line in @lines { line.speaker < @cast.size }
+  // An id names only one face, or only one line.
+  claim @cast.size == 1 or @cast[0].id != @cast[1].id
+  // allow(slow-guard): there are at most six lines.
+  claim every i in 0..@lines.size {
+    every j in 0..i { @lines[i].id != @lines[j].id }
+  }
+
+pub Play is Json {
+  is_saved = true
+  version = 2
+  fn upgrade(take old: Doodle) -> Play { Play(old) }
+}
+
+pub fn Play.new(doodle: Doodle) -> Play {
+  claim result.cast == [Actor { id: 0, face: doodle.face, voice: doodle.voice }]
+  claim result.lines == [Turn { id: 0, speech: doodle.speech, mood: doodle.mood, speaker: 0 }]
+
+  Play {
+    cast: [Actor { id: 0, face: doodle.face, voice: doodle.voice }],
+    lines: [Turn { id: 0, speech: doodle.speech, mood: doodle.mood }],
+  }
+}
+
+// What's saved comes back the same, with its corrections, its speakers and its tones.
+pub proof fn is_saved_whole(play: Play) { claim json.try_decode<Play>(json.encode(play)) == play }
+
+// A play whose ids count up from `first_id`, or none if it has too many or too few of anything.
+pub fn Play.numbered(cast: [Actor], lines: [Turn], first_id: Int) -> Play? {
+  claim (result is not none)
+    == (1 <= cast.size <= 2
+      and 1 <= lines.size <= 6
+      and every line in lines { line.speaker < cast.size })
+
+  claim if result is some(play) {
+    play.cast.size == cast.size
+      and play.lines.size == lines.size
+      and (every i, actor in cast { play.cast[i] == Actor { ..actor, id: play.cast[i].id } })
+      and (every i, line in lines { play.lines[i] == Turn { ..line, id: play.lines[i].id } })
+  }
+
+  if not (1 <= cast.size <= 2 and 1 <= lines.size <= most_lines) { return none }
+  if lines.any(line => line.speaker >= cast.size) { return none }
+  Play {
+    cast: List.filled_by(cast.size, i => Actor { ..cast[i], id: first_id + i }),
+    lines: List.filled_by(lines.size, i => Turn { ..lines[i], id: first_id + i }),
+  }
+}
+
+pub fn Play.renumbered(self, first_id: Int) -> Play {
+  claim result.is_like(self)
+
+  Play.numbered(@cast, @lines, first_id) else panic("a play has the right number of everything")
+}
+
+// Whether they're the same apart from their ids.
+pub fn Play.is_like(self, other: Play) -> Bool {
+  claim result
+    == (@cast.size == other.cast.size
+      and @lines.size == other.lines.size
+      and (every i, actor in @cast {
+        actor.face == other.cast[i].face and actor.voice == other.cast[i].voice
+      })
+      and every i, line in @lines {
+        line.speech == other.lines[i].speech
+          and line.mood == other.lines[i].mood
+          and line.speaker == other.lines[i].speaker
+      })
+
+  @cast.map(it => Actor { ..it, id: 0 }) == other.cast.map(it => Actor { ..it, id: 0 })
+    and @lines.map(it => Turn { ..it, id: 0 }) == other.lines.map(it => Turn { ..it, id: 0 })
+}
+
+pub fn Play.highest_id(self) -> Int {
+  claim every actor in @cast { actor.id <= result }
+  claim every line in @lines { line.id <= result }
+
+  var highest = 0
+  for actor in @cast { highest = max(highest, actor.id) }
+  for line in @lines { highest = max(highest, line.id) }
+  highest
+}
+
+pub fn Play.faces(self) -> List<Face> { @cast.map(actor => actor.face) }
+pub fn Play.seat_of(self, id: Int) -> Int? { @cast.find_where(actor => actor.id == id) }
+pub fn Play.position_of(self, id: Int) -> Int? { @lines.find_where(line => line.id == id) }
+pub fn Play.face_of(self, id: Int) -> Face? { @cast[try @seat_of(id)].face }
+
+pub fn Play.set_face(edit self, id: Int, face: Face) {
+  claim @lines == old @lines and @cast.size == old @cast.size
+  claim every i, before in old @cast {
+    @cast[i] == if before.id == id { Actor { ..before, face } } else { before }
+  }
+
+  if @seat_of(id) is some(seat) { @cast[seat].face = face }
+}
+
+pub fn Play.set_voice(edit self, id: Int, voice: Voice) {
+  claim @lines == old @lines and @cast.size == old @cast.size
+  claim every i, before in old @cast {
+    @cast[i] == if before.id == id { Actor { ..before, voice } } else { before }
+  }
+
+  if @seat_of(id) is some(seat) { @cast[seat].voice = voice }
+}
+
+pub fn Play.set_speech(edit self, id: Int, speech: Line) {
+  claim @cast == old @cast and @lines.size == old @lines.size
+  claim every i, before in old @lines {
+    @lines[i] == if before.id == id { Turn { ..before, speech } } else { before }
+  }
+
+  if @position_of(id) is some(at) { @lines[at].speech = speech }
+}
+
+pub fn Play.set_mood(edit self, id: Int, mood: Mood?) {
+  claim @cast == old @cast and @lines.size == old @lines.size
+  claim every i, before in old @lines {
+    @lines[i] == if before.id == id { Turn { ..before, mood } } else { before }
+  }
+
+  if @position_of(id) is some(at) { @lines[at].mood = mood }
+}
