@@ -12,7 +12,7 @@
   --font-size: 0.875rem;
 
   /* Everything is sized in rems, so this fits the whole theater to the window. */
-  font-size: clamp(0.68rem, min(1.25vw, 2svh), 1.5rem);
+  font-size: clamp(0.68rem, min(1.25vw, 1.83svh), 1.5rem);
 
   /* A long line's words can bring in the scroll bar, which mustn't move the paper under the pen. */
   scrollbar-gutter: stable;

@@ -9,6 +9,7 @@ import ./controls { Controls }
 import ./easel { Easel }
 import ./performance
 import ./samples { is_childs_own }
+import ./script { Script }
 import ./sharing { ShareButton }
 import ./speaker { BrowserSpeaker, Speaker }
 import ./studio
@@ -66,6 +67,7 @@ view Page() {
         <Controls/>
       </section>
     </div>
+    <Script/>
     <dialog.ConfirmDialog/>
     <toasts.ToastList/>
   </main>

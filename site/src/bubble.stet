@@ -9,16 +9,24 @@ import ./words { Words }
 
 var draft: List<Dot> = []
 
+// The line that was chosen as the pen came down, which is the only one that it may replace.
+var touched_line = 0
+
 // The line is read as it's drawn, so that a child sees what each loop and corner does.
 live pieces = if is_line(@draft) { read_line(@draft) } else { studio.pieces }
 
 // Rounding the dots can shorten a line a little.
 live is_out_of_breath = length_of(points_of(@draft)) > 0.99 * one_breath
 
+fn touch_paper() {
+  performance.stop()
+  @touched_line = studio.line.id
+}
+
 // A stray tap isn't a line, and mustn't wipe out the last one, so it just has that said again.
 fn say(line: Line) {
-  if is_line(line) { studio.set_speech(line) }
-  performance.perform()
+  if studio.line.id != @touched_line { return }
+  if not is_line(line) or studio.set_speech(line) { performance.perform() }
 }
 
 fn is_line(dots: [Dot]) -> Bool { length_of(points_of(dots)) >= 20.0 }
@@ -26,12 +34,7 @@ fn is_line(dots: [Dot]) -> Bool { length_of(points_of(dots)) >= 20.0 }
 pub view Bubble() {
   <div class="bar">
     <h2><span class="step">"2"</span>"Draw what it says"</h2>
-    <button
-      on.click={
-        studio.next_sample_line()
-        performance.perform()
-      }
-    >
+    <button on.click={if studio.next_sample_line() { performance.perform() }}>
       <Icon name={icons.dices}/><span class="caption">"Another line"</span>
     </button>
   </div>
@@ -44,7 +47,7 @@ pub view Bubble() {
       height={paper_height}
       ink={one_breath}
       draft={edit @draft}
-      on.begin={performance.stop()}
+      on.begin={touch_paper()}
       on.finish={say(value)}
     >
       <Guides/>

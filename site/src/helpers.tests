@@ -6,6 +6,8 @@ import ./doodle { Doodle }
 import ./face { Face }
 import ./geometry { Dot }
 import ./play { Play }
+import ./samples
+import ./shapes { zigzag }
 import ./speaker { Speaker }
 
 pub fn open_blank_page() -> BrowserTab {
@@ -79,6 +81,41 @@ pub fn draw_speech(tab: BrowserTab, corners: [(Int, Int)]) {
 
 // Three slopes of 130, which go up, down and up, and are read as "ah kah dah".
 pub const spikes: List<(Int, Int)> = [(100, 250), (132, 124), (164, 250), (196, 124)]
+
+// These say "ah tah", "ah bah" and "ah".
+pub const line_a: List<(Int, Int)> = [(100, 220), (160, 100), (220, 220)]
+pub const line_b: List<(Int, Int)> = [(100, 100), (160, 220), (220, 100)]
+pub const line_c: List<(Int, Int)> = [(100, 165), (200, 165)]
+
+// One face says A and B with Contrary, and then C with Complaint.
+pub fn monologue() -> Play {
+  var play = Play(Doodle { face: samples.faces[0], speech: zigzag(line_a) })
+  play.add_line(0, 1, zigzag(line_b))
+  play.add_line(1, 2, zigzag(line_c))
+  play.set_mood(2, :complaint)
+  play
+}
+
+pub fn open_play(play: Play) -> BrowserTab {
+  tab = open_saved(json.encode(play))
+  tab.reload()
+  tab
+}
+
+// Lines are counted from 1, as they are on the page.
+pub fn choose_line(tab: BrowserTab, number: Int) { tab.click(css(".line-card:nth-child({number})")) }
+
+pub fn chosen_line(tab: BrowserTab) -> Int? {
+  attributes(tab, ".line-card", "aria-pressed").find("true").map(position => position + 1)
+}
+
+// Chooses each line in turn, to read its words and its tone.
+pub fn read_script(tab: BrowserTab) -> List<Text> {
+  List.filled_by(tab.count(css(".line-card")), position => {
+    choose_line(tab, position + 1)
+    "{words(tab, "#said")} {chosen_tone(tab)}"
+  })
+}
 
 // With a swing of 90, it ends by climbing 34 out of a dip, and with -90 by falling 34 from a crest.
 pub fn sine_wave(swing: F64) -> List<(Int, Int)> {

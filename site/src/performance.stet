@@ -30,8 +30,12 @@ pub live reply_index = if @said_index is none {
 }
 
 pub fn choose_mood(mood: Mood?) {
-  studio.set_mood(mood)
-  perform()
+  if studio.set_mood(mood) { perform() }
+}
+
+pub fn choose_line(id: Int) {
+  stop()
+  studio.choose_line(id)
 }
 
 pub fn choose_voice(choice: Voice) {
@@ -50,16 +54,15 @@ pub action perform() {
   @is_held_still = false
   toolbox.put_down()
   playing = @score
-  (line, voice, mood) = (studio.line.speech, studio.actor.voice, studio.line.mood)
+  (lines, voice) = (studio.play.lines, studio.actor.voice)
   @time = 0
   @has_sound = await Speaker.play(record(playing, voice)) is :playing
 
   // The lips follow the speaker's own clock, so they can't drift from it. With no sound, they mime.
-  // A change of line, voice or chosen mood, or the loss of the mouth, ends the performance.
+  // A change to any line or to the voice, or the loss of the mouth, ends the performance.
   start = await Window.next_frame()
   while @is_ready and @score == playing and (@time else 0) < playing.length() {
-    if studio.line.speech != line or studio.actor.voice != voice { break }
-    if studio.line.mood != mood { break }
+    if studio.play.lines != lines or studio.actor.voice != voice { break }
     frame = await Window.next_frame()
     @time = if @has_sound { Speaker.position() } else { (frame - start).to_int_clamped(low: 0) }
   }
@@ -87,6 +90,6 @@ fn fall_silent() {
 task stop_when_hidden {
   loop {
     await Window.wait_for(["visibilitychange"])
-    if not Window.is_visible() { stop() }
+    if not Window.is_visible() and perform.running { stop() }
   }
 }

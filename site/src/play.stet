@@ -144,3 +144,63 @@ pub fn Play.set_mood(edit self, id: Int, mood: Mood?) {
 
   if @position_of(id) is some(at) { @lines[at].mood = mood }
 }
+
+// Who's spoken to by the face at `seat`. A lone face talks to itself.
+pub fn Play.partner_of(self, seat: Seat) -> Seat {
+  claim result < @cast.size
+  claim if @cast.size == 2 { result != seat }
+
+  if @cast.size == 2 { 1 - seat } else { 0 }
+}
+
+pub fn Play.add_line(edit self, after: Int, id: Int, speech: Line) {
+  require every line in @lines { line.id != id }
+  claim @cast == old @cast
+  claim if old @lines.size == 6 or old @position_of(after) is none { @lines == old @lines }
+  claim every i, before in old @lines {
+    if before.id == after and old @lines.size < 6 {
+      added = Turn { id, speech, mood: none, speaker: @partner_of(before.speaker) }
+      @lines == (old @lines)[..i + 1] + [added] + (old @lines)[i + 1..]
+    }
+  }
+
+  at = @position_of(after) else return
+  if @lines.size == most_lines { return }
+  @lines.insert(at + 1, Turn { id, speech, speaker: @partner_of(@lines[at].speaker) })
+}
+
+pub fn Play.remove_line(edit self, id: Int) {
+  claim @cast == old @cast
+  claim if old @lines.size == 1 or old @position_of(id) is none { @lines == old @lines }
+  claim every i, before in old @lines {
+    if before.id == id and old @lines.size > 1 {
+      @lines == (old @lines)[..i] + (old @lines)[i + 1..]
+    }
+  }
+
+  at = @position_of(id) else return
+  if @lines.size > 1 { _ = @lines.remove(at) }
+}
+
+pub type Way = earlier | later
+
+pub fn Play.move_line(edit self, id: Int, way: Way) {
+  claim @cast == old @cast and @lines.size == old @lines.size
+  claim if old @position_of(id) is none { @lines == old @lines }
+
+  // It changes places with its neighbor, if it has one on that side.
+  claim every i, moved in old @lines {
+    beside = if way == :earlier { i - 1 } else { i + 1 }
+    if moved.id == id and 0 <= beside < @lines.size {
+      @lines[beside] == moved
+        and @lines[i] == (old @lines)[beside]
+        and every j, other in old @lines { j == i or j == beside or @lines[j] == other }
+    } else {
+      moved.id != id or @lines == old @lines
+    }
+  }
+
+  from = @position_of(id) else return
+  to = if way == :earlier { from - 1 } else { from + 1 }
+  if 0 <= to < @lines.size { @lines.swap(from, to) }
+}

@@ -5,7 +5,7 @@ import ./doodle { Doodle }
 import ./face { Face }
 import ./geometry { Line }
 import ./phonetics { Voice }
-import ./play { Actor, Play }
+import ./play { Actor, Play, Way }
 import ./reply { Mood }
 import ./samples
 import ./speech { read_line }
@@ -24,8 +24,26 @@ live saved = storage.slot("doodle", first_play, area: :unsent, on.outside_change
 live saved_earlier = storage.slot("doodle", first_play)
 
 pub live play = @saved.found else @saved_earlier.value
+
+// The chosen line is followed wherever it's moved. If it goes, the one in its place is chosen.
+var chosen_line: Int? = none
+var last_position = 0
+pub live position = @play.lines.find_where(it => it.id == @chosen_line)
+  else min(@last_position, @play.lines.size - 1)
+pub live line = @play.lines[@position]
+
+task follow_chosen_line {
+  restart on @line.id, @position
+
+  choose_line(@line.id)
+}
+
+pub fn choose_line(id: Int) {
+  @last_position = @play.position_of(id) else return
+  @chosen_line = id
+}
+
 pub live actor = @play.cast[0]
-pub live line = @play.lines[0]
 pub live face = @actor.face
 pub live parts = @face.parts()
 pub live mouth = @face.mouth()
@@ -66,10 +84,11 @@ fn change_picked_stroke(make_change: fn(edit Face)) {
   change_if_face_is(shown, make_change)
 }
 
-// The line is the one that was shown as chosen, before this tab caught up.
-fn change_line(make_change: fn(edit Play, Int)) {
+// It's for the line that was shown as chosen before this tab caught up. Returns false if that has gone.
+fn change_line(make_change: fn(edit Play, Int)) -> Bool {
   id = @line.id
   change(it => make_change(edit it, id))
+  @play.position_of(id) is not none
 }
 
 // A sleeping tab may still hold the id of something that has gone, so counting up wouldn't do.
@@ -94,8 +113,8 @@ pub fn add_stroke(line: Line, crayon: Crayon, had_room: Bool) {
 
 pub fn erase(index: Int) { change_picked_stroke(it => it.erase(index)) }
 pub fn correct(index: Int, part: Part) { change_picked_stroke(it => it.correct(index, part)) }
-pub fn set_speech(speech: Line) { change_line((it, id) => it.set_speech(id, speech)) }
-pub fn set_mood(mood: Mood?) { change_line((it, id) => it.set_mood(id, mood)) }
+pub fn set_speech(speech: Line) -> Bool { change_line((it, id) => it.set_speech(id, speech)) }
+pub fn set_mood(mood: Mood?) -> Bool { change_line((it, id) => it.set_mood(id, mood)) }
 
 pub fn set_voice(voice: Voice) {
   id = @actor.id
@@ -107,12 +126,25 @@ pub fn replace_face(seen: Actor, replacement: Face) {
 }
 
 pub fn replace_play(seen: Play, sent: Play) {
-  change(it => if it.faces() == seen.faces() { it = sent.renumbered(new_id()) })
+  opened = sent.renumbered(new_id())
+  change(it => if it.faces() == seen.faces() { it = opened })
+  choose_line(opened.lines[0].id)
 }
 
-pub fn next_sample_line() {
+pub fn next_sample_line() -> Bool {
   change_line((it, id) => {
     at = it.position_of(id) else return
     it.set_speech(id, samples.after(it.lines[at].speech, samples.lines))
   })
 }
+
+pub fn add_line() {
+  (after, speech) = (@line.id, samples.after(@line.speech, samples.lines))
+  catch_up()
+  added = new_id()
+  change(it => it.add_line(after, added, speech))
+  choose_line(added)
+}
+
+pub fn remove_line() { _ = change_line((it, id) => it.remove_line(id)) }
+pub fn move_line(way: Way) { _ = change_line((it, id) => it.move_line(id, way)) }
