@@ -13,7 +13,7 @@ var draft: List<Dot> = []
 var touched_line = 0
 
 // The line is read as it's drawn, so that a child sees what each loop and corner does.
-live pieces = if is_line(@draft) { read_line(@draft) } else { studio.pieces }
+live pieces = if is_line(@draft) { read_line(@draft) } else { performance.scene.pieces }
 
 // Rounding the dots can shorten a line a little.
 live is_out_of_breath = length_of(points_of(@draft)) > 0.99 * one_breath
@@ -73,7 +73,7 @@ pub view Bubble() {
       // The last line's words keep their room until the pen lifts. If the page got shorter, it
       // could scroll, and move the paper under the pen.
       if not @draft.is_empty() {
-        <div class="unseen"><Words syllables={studio.said} heard={none} mark="."/></div>
+        <div class="unseen"><Words syllables={performance.said} heard={none} mark="."/></div>
       }
       <Words
         id="said"
@@ -109,7 +109,7 @@ view CornerBadge(piece: Piece) {
 // Rides along the line at the point that's being said.
 view Bead(index: Int) {
   cue = performance.score.cues[index]
-  points = studio.pieces[index].points
+  points = performance.scene.pieces[index].points
   time = performance.time else return
   place = points[points.size * (time - cue.start) / cue.syllable.length]
 

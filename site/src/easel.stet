@@ -57,7 +57,7 @@ pub view Easel() {
         if studio.face.strokes.is_empty() and not @is_pen_down {
           <text class="prompt" x="300" y="305">"Draw any face you like!"</text>
         }
-        <Puppet/>
+        <Puppet face={studio.face} seat={0}/>
         if performance.time is none and studio.mouth is some(mouth) {
           <MouthTag mouth={studio.face.strokes[mouth]}/>
         }

@@ -5,7 +5,7 @@ import test_tabs { BrowserTab, css, open_tab, wait }
 import ./doodle { Doodle }
 import ./face { Face }
 import ./geometry { Dot }
-import ./play { Play }
+import ./play { Actor, Play }
 import ./samples
 import ./shapes { zigzag }
 import ./speaker { Speaker }
@@ -93,6 +93,14 @@ pub fn monologue() -> Play {
   play.add_line(0, 1, zigzag(line_b))
   play.add_line(1, 2, zigzag(line_c))
   play.set_mood(2, :complaint)
+  play
+}
+
+// The same lines, with B given to a cat that has the Giant's voice.
+pub fn argument() -> Play {
+  var play = monologue()
+  play.add_friend(Actor { id: 1, face: samples.faces[1], voice: :giant })
+  play.give_line(1, 1)
   play
 }
 

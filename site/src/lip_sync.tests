@@ -86,7 +86,7 @@ test "the speaker is given the line and the reply that are shown, in the voice t
   expect words(tab, "#reply") == "ah oh ee oo eh meh {mood.mark}"
   expect tab.attribute(voice.title, "aria-pressed") == "true"
   expect Speaker.play.calls.size == 1
-  expect Speaker.play.calls[0].args.samples == record(score_in(mood), voice)
+  expect Speaker.play.calls[0].args.samples == record(score_in(mood), voice, voice)
 }
 
 test "each syllable's shape is drawn from its first millisecond to its last" {

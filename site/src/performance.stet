@@ -1,9 +1,8 @@
 // Plays the score, and keeps the page at the moment that's being heard.
 import ./easel
 import ./phonetics { Voice }
-import ./reply { Mood, contrary_mood }
-import ./score { Score }
-import ./soundtrack { record }
+import ./reply { Mood }
+import ./scene { Scene }
 import ./speaker { Speaker }
 import ./studio
 import ./toolbox
@@ -15,19 +14,17 @@ pub var has_sound = true
 // Whether the pen has touched the face since it last performed.
 pub var is_held_still = false
 
-live reply_mood = studio.line.mood else contrary_mood(studio.line.speech, studio.said)
-pub live score = Score(studio.said, @reply_mood)
+pub live scenes = List.filled_by(studio.play.lines.size, at => Scene(studio.play, at))
+pub live scene = @scenes[studio.position]
+pub live score = @scene.score
+pub live said = @scene.pieces.map(piece => piece.syllable)
 pub live is_ready = studio.mouth is not none
 
 // Which syllable is being heard, of the line or of the reply.
 live cue_index = @score.index_at(@time else 0)
 pub live said_index = if @score.is_replying(@time else 0) { none } else { @cue_index }
 
-pub live reply_index = if @said_index is none {
-  @cue_index.map(i => i - studio.said.size)
-} else {
-  none
-}
+pub live reply_index = if @said_index is none { @cue_index.map(i => i - @said.size) } else { none }
 
 pub fn choose_mood(mood: Mood?) {
   if studio.set_mood(mood) { perform() }
@@ -47,22 +44,23 @@ pub action perform() {
   restart if running
 
   // What's played is a whole soundtrack, untouched. That it's this score's is left to the tests.
-  claim before Speaker.play(samples) { last record returned recorded and samples == recorded }
+  claim before Speaker.play(samples) {
+    last Scene.soundtrack returned recorded and samples == recorded
+  }
 
   fall_silent()
   if not @is_ready or easel.is_pen_down { return }
   @is_held_still = false
   toolbox.put_down()
-  playing = @score
-  (lines, voice) = (studio.play.lines, studio.actor.voice)
+  (playing, lines) = (@scene, studio.play.lines)
   @time = 0
-  @has_sound = await Speaker.play(record(playing, voice)) is :playing
+  @has_sound = await Speaker.play(playing.soundtrack()) is :playing
 
   // The lips follow the speaker's own clock, so they can't drift from it. With no sound, they mime.
   // A change to any line or to the voice, or the loss of the mouth, ends the performance.
   start = await Window.next_frame()
-  while @is_ready and @score == playing and (@time else 0) < playing.length() {
-    if studio.play.lines != lines or studio.actor.voice != voice { break }
+  while @is_ready and @scene == playing and (@time else 0) < playing.score.length() {
+    if studio.play.lines != lines { break }
     frame = await Window.next_frame()
     @time = if @has_sound { Speaker.position() } else { (frame - start).to_int_clamped(low: 0) }
   }

@@ -2,8 +2,11 @@ import json
 import test_tabs { BrowserTab, becomes_true, css, open_tab, wait }
 import ./doodle { Doodle }
 import ./helpers { FakeSpeaker, begin_line, chosen_tone, draw_speech, listen, open_saved, spikes }
+import ./reply { contrary_mood }
 import ./samples
+import ./score { Score }
 import ./shapes { zigzag }
+import ./soundtrack { record }
 import ./speech { read_line }
 
 with test_tabs
@@ -147,8 +150,9 @@ test "whatever changes in mid-performance, what's still playing is what's shown"
 
   tab.store(:unsent, "doodle", json.encode(doodle))
   listen(100ms)
-  said = read_line(doodle.speech).map(piece => piece.syllable)
-  shown = record(Score(said, doodle.mood else contrary_mood(doodle.speech, said)), doodle.voice)
+  syllables = read_line(doodle.speech).map(piece => piece.syllable)
+  timetable = Score(syllables, doodle.mood else contrary_mood(doodle.speech, syllables))
+  shown = record(timetable, doodle.voice, doodle.voice)
   expect is_quiet(tab) == (Speaker.play.calls[0].args.samples != shown)
 }
 

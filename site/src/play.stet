@@ -204,3 +204,27 @@ pub fn Play.move_line(edit self, id: Int, way: Way) {
   to = if way == :earlier { from - 1 } else { from + 1 }
   if 0 <= to < @lines.size { @lines.swap(from, to) }
 }
+
+pub fn Play.add_friend(edit self, friend: Actor) {
+  require every actor in @cast { actor.id != friend.id }
+  claim @lines == old @lines
+  claim @cast == if old @cast.size == 1 { old @cast + [friend] } else { old @cast }
+
+  if @cast.size == 1 { @cast.push(friend) }
+}
+
+// `to` is the id of the face that's to say it.
+pub fn Play.give_line(edit self, id: Int, to: Int) {
+  claim @cast == old @cast and @lines.size == old @lines.size
+  claim every i, before in old @lines {
+    if before.id == id and @cast.any(actor => actor.id == to) {
+      @lines[i] == Turn { ..before, speaker: @lines[i].speaker }
+        and @cast[@lines[i].speaker].id == to
+    } else {
+      @lines[i] == before
+    }
+  }
+
+  at = @position_of(id) else return
+  @lines[at].speaker = Seat(@seat_of(to) else return)
+}

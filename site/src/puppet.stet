@@ -1,40 +1,10 @@
-// The face as it's shown, at rest or talking.
-import ./geometry { bounds_of, points_of }
+// A face as it's shown, at rest or talking.
+import ./face { Face }
+import ./geometry { bounds_of }
 import ./lips { Lips, Opening }
 import ./paper { path_of }
 import ./performance
-import ./rig { limbs_of, opening_at }
-import ./studio
-
-live limbs = limbs_of(studio.face)
-live lips = studio.mouth.map(index => Lips(points_of(studio.face.strokes[index].line)))
-
-live opening = if performance.time is some(time) {
-  opening_at(performance.score, time)
-} else {
-  none
-}
-
-live paths = @limbs.map(limb => {
-  if @lips is some(lips) and @opening is some(opening) {
-    path_of(limb.posed(lips, opening))
-  } else {
-    path_of(limb.points)
-  }
-})
-
-live expression: Str = match performance.time {
-  none => "resting"
-  some(time) if performance.score.is_replying(time) => performance.score.mood.name
-  some(_) => "talking"
-}
-
-// The head bobs up for a high note.
-live lift = if performance.said_index is some(i) {
-  (studio.said[i].tune.middle - 40) / 4
-} else {
-  0
-}
+import ./rig { Limb, limbs_of }
 
 var is_blinking = false
 
@@ -47,7 +17,38 @@ task blink {
   }
 }
 
-pub view Puppet() {
+pub view Puppet(face: Face, seat: Int) {
+  live limbs = limbs_of(face)
+  live mouth = @limbs.find_where(limb => limb.motion == :lips)
+  live lips = @mouth.map(index => Lips(@limbs[index].points))
+  live opening = if performance.time is some(time) {
+    performance.scene.opening_of(seat, time)
+  } else {
+    none
+  }
+
+  live paths = @limbs.map(limb => {
+    if @lips is some(lips) and @opening is some(opening) {
+      path_of(limb.posed(lips, opening))
+    } else {
+      path_of(limb.points)
+    }
+  })
+
+  live expression: Str = match performance.time {
+    none => "resting"
+    some(time) if performance.scene.talker_at(time) != seat => "resting"
+    some(time) if performance.score.is_replying(time) => performance.score.mood.name
+    some(_) => "talking"
+  }
+
+  // The head bobs up for a high note.
+  live lift = if performance.said_index is some(i) and performance.scene.speaker == seat {
+    (performance.said[i].tune.middle - 40) / 4
+  } else {
+    0
+  }
+
   <g
     class="puppet"
     class.blinking={@is_blinking}
@@ -68,7 +69,7 @@ pub view Puppet() {
         />
       }
     </g>
-    if performance.time is none { <Highlights/> }
+    if performance.time is none { <Highlights limbs={@limbs} paths={@paths}/> }
     <g>
       for i, limb in @limbs key i {
         <path
@@ -81,7 +82,7 @@ pub view Puppet() {
       }
     </g>
     // The open mouth goes on top, so that it shows even if it has been colored over.
-    if @lips is some(lips) and @opening is some(opening) and studio.mouth is some(mouth) {
+    if @lips is some(lips) and @opening is some(opening) and @mouth is some(mouth) {
       <InsideOfMouth lips={lips} opening={opening}/>
       <path class="ink" stroke={@limbs[mouth].crayon.color} d={@paths[mouth]}/>
     }
@@ -89,11 +90,11 @@ pub view Puppet() {
 }
 
 // Shows the guess, as if with highlighter pens.
-view Highlights() {
+view Highlights(limbs: [Limb], paths: [Text]) {
   <g class="highlights">
-    for i, limb in @limbs key i {
+    for i, limb in limbs key i {
       if limb.part == :other or limb.motion == :pupil { continue }
-      <path class="ink" data-part={limb.part.name} data-motion={limb.motion.name} d={@paths[i]}/>
+      <path class="ink" data-part={limb.part.name} data-motion={limb.motion.name} d={paths[i]}/>
     }
   </g>
 }

@@ -89,8 +89,8 @@ pub fn opening_at(score: Score, time: Int) -> Opening? {
 }
 
 // No sound ever comes from a shut mouth.
-pub proof fn is_open_for_every_sound(score: Score, voice: Voice) {
-  claim every i, sample in record(score, voice) {
+pub proof fn is_open_for_every_sound(score: Score, voice: Voice, reply_voice: Voice) {
+  claim every i, sample in record(score, voice, reply_voice) {
     if sample != 0 and opening_at(score, i / samples_per_ms) returns shown {
       shown is some(opening) and opening.openness >= 0.2
     }

@@ -4,7 +4,7 @@ import ./speech { read_line }
 
 test "in every millisecond, there's sound if and only if the mouth has a shape" {
   score = Score(read_line(samples.lines[0]).map(piece => piece.syllable), each(Mood.all))
-  sound = record(score, :kid)
+  sound = record(score, :kid, :kid)
   for time, chunk in sound.chunks(24).list() {
     is_silent = chunk.all(sample => sample == 0)
     if score.index_at(time) is some(index) {

@@ -8,7 +8,6 @@ import ./phonetics { Voice }
 import ./play { Actor, Play, Way }
 import ./reply { Mood }
 import ./samples
-import ./speech { read_line }
 import ./stroke { Crayon, Part }
 
 const first_doodle = Doodle { face: samples.faces[0], speech: samples.lines[0] }
@@ -47,8 +46,6 @@ pub live actor = @play.cast[0]
 pub live face = @actor.face
 pub live parts = @face.parts()
 pub live mouth = @face.mouth()
-pub live pieces = read_line(@line.speech)
-pub live said = @pieces.map(piece => piece.syllable)
 
 // A tab that was frozen, or kept for the Back button, may not have heard what another has saved.
 pub fn catch_up() {

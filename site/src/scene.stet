@@ -1,0 +1,72 @@
+// One line of the play and its reply: who says each, in what voice, and whose mouth moves.
+import ./lips { Opening }
+import ./phonetics { Voice }
+import ./play { Play, Seat }
+import ./reply { contrary_mood }
+import ./rig { opening_at }
+import ./score { Score }
+import ./soundtrack { is_heard, record }
+import ./speech { Piece, read_line }
+
+pub type Scene {
+  pub readonly pieces: List<Piece>,
+  pub readonly score: Score,
+  pub readonly speaker: Seat,
+  pub readonly answerer: Seat,
+  voice: Voice,
+  reply_voice: Voice,
+}
+
+pub fn Scene.new(play: Play, position: Int) -> Scene {
+  require 0 <= position < play.lines.size
+
+  // The line's face says it, and the other answers. A lone face answers itself.
+  claim result.speaker == play.lines[position].speaker
+  claim result.answerer == if play.cast.size == 1 { 0 } else { 1 - result.speaker }
+
+  line = play.lines[position]
+  pieces = read_line(line.speech)
+  said = pieces.map(piece => piece.syllable)
+  answerer = play.partner_of(line.speaker)
+  Scene {
+    pieces,
+    score: Score(said, line.mood else contrary_mood(line.speech, said)),
+    speaker: line.speaker,
+    answerer,
+    voice: play.cast[line.speaker].voice,
+    reply_voice: play.cast[answerer].voice,
+  }
+}
+
+pub fn Scene.soundtrack(self) -> List<i16> { record(@score, @voice, @reply_voice) }
+
+// Whose turn it is.
+pub fn Scene.talker_at(self, time: Int) -> Seat {
+  if @score.is_replying(time) { @answerer } else { @speaker }
+}
+
+pub fn Scene.opening_of(self, seat: Int, time: Int) -> Opening? {
+  if seat == @talker_at(time) { opening_at(@score, time) } else { none }
+}
+
+// Two mouths are never open at once.
+pub proof fn has_one_talker(scene: Scene, time: Int) {
+  claim scene.opening_of(0, time) is none or scene.opening_of(1, time) is none
+}
+
+// Each syllable is heard in one face's voice, and has its shape on that face's mouth and no other.
+pub proof fn matches_voice_to_mouth(play: Play, position: Int, index: Int, time: Int) {
+  require 0 <= position < play.lines.size
+
+  spec scene = Scene(play, position)
+
+  require 0 <= index < scene.score.cues.size and scene.score.cues[index].covers(time)
+
+  spec cue = scene.score.cues[index]
+  spec is_reply = index >= scene.score.cues.size / 2
+  spec speaker = play.lines[position].speaker
+  spec talker = if is_reply and play.cast.size == 2 { 1 - speaker } else { speaker }
+  claim is_heard(cue, play.cast[talker].voice, scene.soundtrack())
+  claim scene.opening_of(talker, time)?.shape == cue.syllable.sound.vowel.shape
+  claim scene.opening_of(1 - talker, time) is none
+}
