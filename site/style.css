@@ -12,7 +12,7 @@
   --font-size: 0.875rem;
 
   /* Everything is sized in rems, so this fits the whole theater to the window. */
-  font-size: clamp(0.68rem, min(1.25vw, 1.83svh), 1.5rem);
+  font-size: clamp(0.68rem, min(1.25vw, 1.73svh), 1.5rem);
 
   /* A long line's words can bring in the scroll bar, which mustn't move the paper under the pen. */
   scrollbar-gutter: stable;
@@ -21,7 +21,7 @@
 
 .theater {
   min-height: 100dvh;
-  padding: 0.9rem max(1.6rem, 50vw - 38.4rem) 0.7rem;
+  padding: 0.9rem max(1.6rem, 50vw - 41rem) 0.7rem;
   color: var(--ink);
   background: radial-gradient(#f5c543 2px, transparent 2.5px) 0 0 / 26px 26px, var(--wall);
 }
@@ -66,10 +66,13 @@ button[aria-pressed="true"]:enabled {
 
 .acts {
   display: grid;
-  grid-template-columns: 44% minmax(0, 1fr);
+  grid-template-columns: min(44%, 33.6rem) minmax(0, 1fr);
   gap: 2.8rem;
   margin-top: 0.8rem;
 }
+
+.theater.duet { padding-inline: max(1.6rem, 50vw - 45rem) }
+.duet .acts { grid-template-columns: minmax(44%, 1fr) minmax(0, 38rem) }
 
 .act { display: flex; flex-direction: column; gap: 0.7rem; min-width: 0 }
 .bar { display: flex; flex-wrap: wrap; align-items: center; gap: 0.45rem }
@@ -112,6 +115,10 @@ button[aria-pressed="true"]:enabled {
 [data-part="eye"] { --part: #58b7ff }
 [data-part="brow"] { --part: #5ed37f }
 
+/* A face has the same color round its paper as round its lines. */
+[data-seat="0"] { --seat: #c05e00 }
+[data-seat="1"] { --seat: #1d6fd0 }
+
 /* A vowel has the same color in the line, in the words and in the reply. */
 [data-vowel="ah"] { --vowel: #d62f4b }
 [data-vowel="oh"] { --vowel: #1d6fd0 }
@@ -142,9 +149,12 @@ button[aria-pressed="true"]:enabled {
 /* In one column, the tools go above the face, so that it can be seen while its line is drawn. */
 @media (orientation: portrait), (max-width: 44rem) {
   :root { font-size: clamp(0.8rem, 4.1vw, 1rem) }
-  .theater { padding-inline: max(0.8rem, 50vw - max(13rem, 22dvh)) }
-  .acts { grid-template-columns: minmax(0, 1fr); gap: 0.9rem }
-  .easel > .mount { order: 1 }
+  .theater, .theater.duet { padding-inline: max(0.8rem, 50vw - max(13rem, 22dvh)) }
+  .acts, .duet .acts { grid-template-columns: minmax(0, 1fr); gap: 0.9rem }
+  .stage { order: 1 }
+
+  /* Two faces take any room that there is beside the column. */
+  .duet .stage { margin-inline: calc(50% - clamp(50%, 50vw - 1.5rem, 75%)) }
 
   .bar { gap: 0.45rem 0.3rem }
   .bar h2 { font-size: 1rem }

@@ -24,6 +24,10 @@ claim before studio.replace_face(seen, _) {
   not is_childs_own(seen.face) or dialog.confirm returned true
 }
 
+claim before studio.remove_friend(seen) {
+  not is_childs_own(seen.face) or dialog.confirm returned true
+}
+
 // A link also needs a yes to replace a friend or a second line.
 claim before studio.replace_play(seen, _) {
   (seen.cast.size == 1 and seen.lines.size == 1 and not is_childs_own(seen.cast[0].face))
@@ -48,7 +52,7 @@ fn press_key(event: KeyEvent) {
 }
 
 view Page() {
-  <main class="theater light" on.keydown={press_key(event)}>
+  <main class="theater light" class.duet={studio.has_friend} on.keydown={press_key(event)}>
     <header class="bar">
       <h1>"The Doodle " <span>"Talks Back"</span></h1>
       <button disabled={not studio.history.can_undo()} on.click={studio.step_back()}>

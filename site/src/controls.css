@@ -12,6 +12,8 @@
 .say:enabled { color: white; background: #d62f4b; font-size: 1.6rem }
 .say:hover:enabled { background: #b92440 }
 
+.say:disabled { opacity: 0.8; white-space: normal }
+
 p { margin: 0; font-weight: 700; text-align: center }
 
 @media (orientation: portrait), (max-width: 44rem) {

@@ -4,6 +4,13 @@ import ./performance
 import ./phonetics { Voice }
 import ./studio
 
+live missing_mouth: Str = match studio.mouthless {
+  _ if not studio.has_friend => "Draw a mouth first"
+  [0] => "The first face needs a mouth"
+  [1] => "The friend needs a mouth"
+  else => "Both faces need a mouth"
+}
+
 pub view Controls() {
   <div class="bar controls">
     <div class="bar" role="group" aria-label="Voice">
@@ -23,7 +30,7 @@ pub view Controls() {
       on.click={if performance.time is none { performance.perform() } else { performance.stop() }}
     >
       if not performance.is_ready {
-        "Draw a mouth first"
+        {@missing_mouth}
       } else if performance.time is none {
         <Icon name={icons.play}/>"Say it!"
       } else {

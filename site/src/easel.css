@@ -4,17 +4,32 @@
 .target { stroke-width: 28; outline: none; pointer-events: none }
 .target:focus-visible { stroke: rgb(29 95 180 / 0.5) }
 
+.cast { display: flex; align-items: flex-end; justify-content: center; gap: 0.6rem }
+.cast.reversed { flex-direction: row-reverse }
+.cast > .mount { flex: 2 1 0; min-width: 0 }
+:global(.duet) .cast > .mount { border-color: var(--seat) }
+
+.wings { display: flex; align-items: center; gap: 0.5rem; margin-top: 0.6rem }
+
+/* Its height is fixed, so that what it says can't move a paper under the pen. */
 .advice {
-  position: absolute;
-  inset: auto 0 0;
+  display: grid;
+  flex: 1;
+  place-items: center;
+  height: 2.8rem;
   margin: 0;
-  padding: 0.35rem;
-  border-radius: 0 0 0.9rem 0.9rem;
+  padding: 0 0.4rem;
+  border-radius: 0.9rem;
   color: #5c556a;
-  background: rgb(255 253 247 / 0.8);
+  background: var(--paper);
+  line-height: 1.15;
   text-align: center;
-  pointer-events: none;
 }
 
 .picking :global(.paper) { cursor: pointer }
-.picking .advice { color: var(--paper); background: rgb(47 42 61 / 0.85); font-weight: 700 }
+.advice.urgent { color: var(--paper); background: var(--ink); font-weight: 700 }
+
+/* On a short phone, the paper leaves room for what's under it, down to Say it. */
+@media (orientation: portrait) {
+  .cast > .mount { max-width: max(100svh - 22rem, 16rem) }
+}

@@ -1,5 +1,6 @@
-// The side of the page where the face is drawn.
+// The side of the page where the faces are drawn.
 import icons { Icon }
+import ./cast { FriendButton, OtherFace }
 import ./geometry { Dot, bounds_of, points_of }
 import ./paper { Paper, path_of }
 import ./performance
@@ -20,7 +21,7 @@ live advice: Text = match toolbox.tool {
   :label(:eye) => "Tap a line that's an eye."
   :label(:brow) => "Tap a line that's a brow."
   :label(:other) => "Tap a line that isn't a mouth, eye or brow."
-  :crayon if studio.face.is_full() => "The paper is full! Rub something out."
+  :crayon if studio.is_full => "The paper is full! Rub something out."
   :crayon => sighting()
 }
 
@@ -43,35 +44,48 @@ pub view Easel() {
         <Icon name={icons.file}/>"Blank page"
       </button>
     </div>
-    <div class="mount" class.picking={toolbox.tool != :crayon}>
-      <Paper
-        id="face"
-        role="group"
-        aria-label="Paper for the face"
-        width={paper_size}
-        height={paper_size}
-        draft={edit @draft}
-        on.begin={toolbox.touch_paper()}
-        on.finish={toolbox.use_along(value)}
-      >
-        if studio.face.strokes.is_empty() and not @is_pen_down {
-          <text class="prompt" x="300" y="305">"Draw any face you like!"</text>
-        }
-        <Puppet face={studio.face} seat={0}/>
-        if performance.time is none and studio.mouth is some(mouth) {
-          <MouthTag mouth={studio.face.strokes[mouth]}/>
-        }
-        if toolbox.tool == :crayon {
-          <path class="ink" stroke={toolbox.crayon.color} d={path_of(points_of(@draft))}/>
-        } else {
-          <KeyboardTargets/>
-        }
-      </Paper>
-      <p class="advice" role="status">{@advice}</p>
+    <div id="stage" class="stage">
+      <div class="cast" class.reversed={studio.seat == 1}>
+        <ChosenFace/>
+        if studio.has_friend { <OtherFace seat={studio.other_seat}/> }
+      </div>
+      <div class="wings">
+        <p class="advice" class.urgent={toolbox.tool != :crayon} role="status">{@advice}</p>
+        <FriendButton/>
+      </div>
     </div>
     <toolbox.Crayons/>
     <toolbox.Labels/>
   </section>
+}
+
+// There's one paper, whichever face is on it, so that it's never taken from under the pen.
+view ChosenFace() {
+  <div class="mount" class.picking={toolbox.tool != :crayon} data-seat={studio.seat}>
+    <Paper
+      id="face"
+      role="group"
+      aria-label={if studio.seat == 1 { "Paper for the friend" } else { "Paper for the face" }}
+      width={paper_size}
+      height={paper_size}
+      draft={edit @draft}
+      on.begin={toolbox.touch_paper()}
+      on.finish={toolbox.use_along(value)}
+    >
+      if studio.face.strokes.is_empty() and not @is_pen_down {
+        <text class="prompt" x="300" y="305">"Draw any face you like!"</text>
+      }
+      <Puppet key={studio.actor.id} face={studio.face} seat={studio.seat}/>
+      if performance.time is none and studio.mouth is some(mouth) {
+        <MouthTag mouth={studio.face.strokes[mouth]}/>
+      }
+      if toolbox.tool == :crayon {
+        <path class="ink" stroke={toolbox.crayon.color} d={path_of(points_of(@draft))}/>
+      } else {
+        <KeyboardTargets/>
+      }
+    </Paper>
+  </div>
 }
 
 view MouthTag(mouth: Stroke) {

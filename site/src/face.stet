@@ -7,9 +7,6 @@ import ./stroke { Crayon, Part, Stroke }
 // Every stroke is redrawn on every frame of a performance, so there has to be a limit.
 pub const most_strokes = 200
 
-// This only stops new strokes. A face that was saved or sent can have more.
-const dots_when_full = 100_000
-
 pub type Face { pub readonly strokes: List<Stroke> }
   claim @strokes.size <= most_strokes
   // Only one stroke at a time has been named as the mouth.
@@ -30,19 +27,10 @@ pub Face is Json
 
 pub fn Face.new() -> Face { Face { strokes: [] } }
 
-pub fn Face.is_full(self) -> Bool {
-  spec dots = @strokes.sum(stroke => stroke.line.size)
-  claim result == (@strokes.size >= 200 or dots >= 100_000)
+pub fn Face.dot_count(self) -> Int {
+  claim result == @strokes.sum(stroke => stroke.line.size)
 
-  // While there's room, even the longest stroke leaves a face that's small enough to save and show.
-  claim every line: Line { result or dots + line.size < 102_000 }
-
-  @strokes.size == most_strokes or @strokes.sum(stroke => stroke.line.size) >= dots_when_full
-}
-
-// A stroke that was begun while there was room is kept, even if another tab has since used that up.
-pub fn Face.takes_stroke(self, had_room: Bool) -> Bool {
-  @strokes.size < most_strokes and (had_room or not @is_full())
+  @strokes.sum(stroke => stroke.line.size)
 }
 
 pub fn Face.add(edit self, line: Line, crayon: Crayon) {

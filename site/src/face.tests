@@ -1,4 +1,3 @@
-import ./helpers { scribbles }
 import ./shapes { bow, oval, zigzag }
 
 // A head, two eyes, a nose and a smile, in that order.
@@ -60,10 +59,4 @@ test "a saved face with two chosen mouths is refused" {
   mouth = `{"line":[{"x":1,"y":2}],"correction":"mouth"}`
   expect json.try_decode<Face>("\{\"strokes\":[{mouth}]}") is not none
   expect json.try_decode<Face>("\{\"strokes\":[{mouth},{mouth}]}") is none
-}
-
-test "the paper is full at 200 strokes, or at 100,000 points" {
-  expect not scribbles(List.filled(199, 1)).is_full() and scribbles(List.filled(200, 1)).is_full()
-  expect not scribbles(List.filled(49, 2000) + [1999]).is_full()
-  expect scribbles(List.filled(50, 2000)).is_full()
 }

@@ -72,7 +72,7 @@ pub fn attributes(tab: BrowserTab, selector: Str, name: Str) -> List<Text> {
 }
 
 // What the page takes each stroke for.
-pub fn parts(tab: BrowserTab) -> Text { attributes(tab, ".stroke", "data-part").join(" ") }
+pub fn parts(tab: BrowserTab) -> Text { attributes(tab, "#face .stroke", "data-part").join(" ") }
 
 pub fn draw_speech(tab: BrowserTab, corners: [(Int, Int)]) {
   begin_line(tab, "#speech", corners)
@@ -111,7 +111,9 @@ pub fn open_play(play: Play) -> BrowserTab {
 }
 
 // Lines are counted from 1, as they are on the page.
-pub fn choose_line(tab: BrowserTab, number: Int) { tab.click(css(".line-card:nth-child({number})")) }
+pub fn choose_line(tab: BrowserTab, number: Int) {
+  tab.click(css(".line-card:nth-child({number})"))
+}
 
 pub fn chosen_line(tab: BrowserTab) -> Int? {
   attributes(tab, ".line-card", "aria-pressed").find("true").map(position => position + 1)
@@ -137,6 +139,23 @@ pub fn words(tab: BrowserTab, bubble: Str) -> Text { tab.texts(css("{bubble} > s
 
 pub fn chosen_tone(tab: BrowserTab) -> Text {
   tab.texts(css("[aria-label='Its tone'] [aria-pressed=true]")).join(" ")
+}
+
+pub fn chosen_voice(tab: BrowserTab) -> Text {
+  tab.texts(css("[aria-label=Voice] [aria-pressed=true]")).join(" ")
+}
+
+// Who says each line, as 0 for the first face and 1 for the friend.
+pub fn speakers(tab: BrowserTab) -> Text { attributes(tab, ".line-card", "data-seat").join(" ") }
+
+// Case 1 of the ticket, which gives the same lines, speakers and voices as `argument`.
+pub fn write_argument(tab: BrowserTab) {
+  draw_speech(tab, line_a)
+  for button in ["Add a friend", "Giant", "Add a line"] { tab.click(button) }
+  draw_speech(tab, line_b)
+  tab.click("Add a line")
+  draw_speech(tab, line_c)
+  tab.click("Complaint")
 }
 
 // Presses Copy link, and gives the address for another tab to open.

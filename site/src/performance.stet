@@ -18,7 +18,7 @@ pub live scenes = List.filled_by(studio.play.lines.size, at => Scene(studio.play
 pub live scene = @scenes[studio.position]
 pub live score = @scene.score
 pub live said = @scene.pieces.map(piece => piece.syllable)
-pub live is_ready = studio.mouth is not none
+pub live is_ready = studio.mouthless.is_empty()
 
 // Which syllable is being heard, of the line or of the reply.
 live cue_index = @score.index_at(@time else 0)
@@ -35,9 +35,13 @@ pub fn choose_line(id: Int) {
   studio.choose_line(id)
 }
 
+pub fn choose_face(id: Int) {
+  stop()
+  studio.choose_face(id)
+}
+
 pub fn choose_voice(choice: Voice) {
-  studio.set_voice(choice)
-  perform()
+  if studio.set_voice(choice) { perform() }
 }
 
 pub action perform() {

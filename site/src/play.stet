@@ -3,12 +3,17 @@
 // place.
 import json { Json }
 import ./doodle { Doodle }
-import ./face { Face }
+import ./face { Face, most_strokes }
 import ./geometry { Line }
 import ./phonetics { Voice }
 import ./reply { Mood }
+import ./stroke { Crayon }
 
 pub const most_lines = 6
+
+// It's for both faces together, and only stops new strokes. A play that was saved or sent can have
+// more.
+const dots_when_full = 100_000
 
 pub data Actor { id: Int, face: Face, voice: Voice }
 
@@ -118,6 +123,30 @@ pub fn Play.set_face(edit self, id: Int, face: Face) {
   if @seat_of(id) is some(seat) { @cast[seat].face = face }
 }
 
+pub fn Play.is_full(self, seat: Int) -> Bool {
+  require 0 <= seat < @cast.size
+  spec dots = @cast.sum(actor => actor.face.strokes.sum(stroke => stroke.line.size))
+  claim result == (@cast[seat].face.strokes.size >= 200 or dots >= 100_000)
+
+  // While there's room, even the longest stroke leaves faces that are small enough to save and
+  // show.
+  claim every line: Line { result or dots + line.size < 102_000 }
+
+  @cast[seat].face.strokes.size == most_strokes
+    or @cast.sum(actor => actor.face.dot_count()) >= dots_when_full
+}
+
+// A stroke that was begun while there was room is kept, even if another tab has since used that up.
+pub fn Play.add_stroke(edit self, id: Int, line: Line, crayon: Crayon, had_room: Bool) {
+  claim @lines == old @lines and @cast.size == old @cast.size
+  claim every i, before in old @cast { before.id == id or @cast[i] == before }
+
+  seat = @seat_of(id) else return
+  if @cast[seat].face.strokes.size < most_strokes and (had_room or not @is_full(seat)) {
+    @cast[seat].face.add(line, crayon)
+  }
+}
+
 pub fn Play.set_voice(edit self, id: Int, voice: Voice) {
   claim @lines == old @lines and @cast.size == old @cast.size
   claim every i, before in old @cast {
@@ -211,6 +240,14 @@ pub fn Play.add_friend(edit self, friend: Actor) {
   claim @cast == if old @cast.size == 1 { old @cast + [friend] } else { old @cast }
 
   if @cast.size == 1 { @cast.push(friend) }
+}
+
+pub fn Play.remove_friend(edit self) {
+  claim @cast == (old @cast)[..1] and @lines.size == old @lines.size
+  claim every i, before in old @lines { @lines[i] == Turn { ..before, speaker: 0 } }
+
+  @lines = @lines.map(line => Turn { ..line, speaker: 0 })
+  @cast.truncate(1)
 }
 
 // `to` is the id of the face that's to say it.

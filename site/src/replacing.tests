@@ -106,7 +106,8 @@ test "with no yes, no button changes a child's own face, whichever tab drew it"
     tab.click(label)
     if tab.is_visible(css("dialog")) { tab.press("escape") }
     if tab.is_visible("Shush!") { tab.click("Shush!") }
-    expect saved_doodle(tab)?.face == face
+    if tab.is_visible("Choose the first face") { tab.click("Choose the first face") }
+    expect saved_play(tab)?.cast[0].face == face
   }
 }
 

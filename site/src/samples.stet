@@ -2,6 +2,8 @@
 // for any drawing.
 import ./face { Face }
 import ./geometry { Line }
+import ./phonetics { Voice }
+import ./play { Actor }
 import ./shapes { bow, curls, oval, wave, zigzag }
 
 pub const faces: List<Face> = [rascal(), cat(), monster(), robot()]
@@ -30,6 +32,17 @@ pub fn after<T: Copy + Equal>(shown: T, all: [T]) -> T {
 }
 
 pub fn is_childs_own(face: Face) -> Bool { not face.strokes.is_empty() and not faces.has(face) }
+
+// A ready-made face with a stroke or a label added still has its look, so it's strokes that count.
+pub fn friend_for(first: Actor, id: Int) -> Actor {
+  claim result.id == id and result.voice != first.voice
+
+  face = faces.min_by(it => {
+    it.strokes.count(stroke => first.face.strokes.any(own => own.line == stroke.line))
+  }) else panic("there are ready-made faces")
+
+  Actor { id, face, voice: after(first.voice, Voice.all) }
+}
 
 fn rascal() -> Face {
   var face = Face()

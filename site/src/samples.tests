@@ -14,3 +14,18 @@ test "each line fits the bubble, and shows off a loop and a corner" {
     expect sounds.any(it => it.vowel != :ah) and sounds.any(it => it.consonant is not none)
   }
 }
+
+test "a friend is ready-made, and looks and sounds unlike the first face, however that was touched" {
+  var face = each(faces)
+  match each("as it is", "labeled", "erased", "added") {
+    "labeled" => face.correct(0, :mouth)
+    "erased" => face.erase(0)
+    "added" => face.add(zigzag([(30, 30)]), :black)
+    else => {}
+  }
+
+  voice = each(Voice.all)
+  friend = friend_for(Actor { id: 0, face, voice }, 1)
+  expect faces.has(friend.face) and friend.voice != voice
+  expect friend.face.strokes.all(stroke => face.strokes.all(own => own.line != stroke.line))
+}

@@ -1,10 +1,14 @@
-.script { flex-wrap: nowrap; gap: 0.8rem; margin-top: 0.5rem }
+.script { flex-wrap: nowrap; gap: 0.8rem; margin-top: 0.8rem }
 .script h2 { margin: 0; white-space: nowrap }
 
 .cards { display: grid; flex: 1; grid-template-columns: repeat(6, minmax(0, 1fr)); gap: 0.35rem }
-.line-card { height: 3.7rem; min-width: 0; padding: 0.15rem 0.2rem; border-radius: 0.6rem }
-.line-card svg { width: 100%; height: 100% }
-.squiggle path { stroke: currentColor; stroke-width: 30 }
+.line-card { gap: 0.1rem; height: 3.7rem; min-width: 0; padding: 0.15rem; border: 3px solid var(--seat) }
+.line-card[data-seat="1"] { flex-direction: row-reverse }
+
+.portrait { flex: none; width: 2.1rem; height: 2.1rem; border-radius: 50%; background: var(--paper) }
+.portrait path { stroke-width: 26 }
+.squiggle { flex: 1; min-width: 0; height: 100% }
+.squiggle path { stroke: currentColor; stroke-width: 36 }
 
 .edits { flex-wrap: nowrap; gap: 0.3rem }
 .edits button { flex-direction: column; gap: 0.1rem; height: 3.4rem; padding: 0 0.45rem }
@@ -12,5 +16,7 @@
 @media (orientation: portrait), (max-width: 54rem) {
   .script { flex-wrap: wrap; gap: 0.6rem }
   .cards, .edits { flex-basis: 100% }
-  .edits button { flex: auto; min-width: 0; padding: 0 0.2rem; font-size: 0.75rem; white-space: normal }
+  .line-card, .line-card[data-seat="1"] { flex-direction: column; height: 4.2rem }
+  .squiggle { width: 100%; min-height: 0 }
+  .edits button { flex: 1; padding: 0 0.2rem; font-size: 0.75rem; line-height: 1; white-space: normal }
 }

@@ -1,5 +1,6 @@
 // The play's lines in order, and the buttons that arrange them.
 import icons { Icon }
+import ./cast { name_of }
 import ./geometry { Line, points_of }
 import ./paper { path_of }
 import ./performance
@@ -26,6 +27,9 @@ pub view Script() {
       <button disabled={studio.position == @count - 1} on.click={studio.move_line(:later)}>
         <Icon name={icons.arrow_right}/>"Later"
       </button>
+      <button disabled={not studio.has_friend} on.click={studio.give_line()}>
+        <Icon name={icons.users}/>"Swap speaker"
+      </button>
       <button disabled={@count == 1} on.click={studio.remove_line()}>
         <Icon name={icons.trash_2}/>"Remove line"
       </button>
@@ -36,12 +40,24 @@ pub view Script() {
 view Card(position: Int, line: Turn) {
   <button
     class="line-card"
-    aria-label="Line {position + 1} of the play"
+    data-seat={line.speaker}
+    aria-label="Line {position + 1}, said by {name_of(line.speaker)}"
     aria-pressed={position == studio.position}
     on.click={performance.choose_line(line.id)}
   >
+    <svg class="portrait" viewBox="0 0 600 600" aria-hidden="true">
+      for i, stroke in studio.faces[line.speaker].strokes key i {
+        <path class="ink" stroke={stroke.crayon.color} d={sketch_of(stroke.line)}/>
+      }
+    </svg>
     <svg class="squiggle" viewBox="-20 -20 840 370" aria-hidden="true">
       <path class="ink" d={path_of(points_of(line.speech))}/>
     </svg>
   </button>
+}
+
+// Six small copies of a full paper would be slow to draw, and a few dots of each stroke will do.
+fn sketch_of(line: Line) -> Text {
+  dots = line.chunks(1 + line.size / 24).map(chunk => chunk[0])
+  path_of(points_of(dots + [line[line.size - 1]]))
 }

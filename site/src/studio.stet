@@ -5,7 +5,7 @@ import ./doodle { Doodle }
 import ./face { Face }
 import ./geometry { Line }
 import ./phonetics { Voice }
-import ./play { Actor, Play, Way }
+import ./play { Actor, Play, Seat, Way }
 import ./reply { Mood }
 import ./samples
 import ./stroke { Crayon, Part }
@@ -27,8 +27,10 @@ pub live play = @saved.found else @saved_earlier.value
 // The chosen line is followed wherever it's moved. If it goes, the one in its place is chosen.
 var chosen_line: Int? = none
 var last_position = 0
-pub live position = @play.lines.find_where(it => it.id == @chosen_line)
-  else min(@last_position, @play.lines.size - 1)
+
+pub live position =
+  @play.lines.find_where(it => it.id == @chosen_line) else min(@last_position, @play.lines.size - 1)
+
 pub live line = @play.lines[@position]
 
 task follow_chosen_line {
@@ -42,10 +44,24 @@ pub fn choose_line(id: Int) {
   @chosen_line = id
 }
 
-pub live actor = @play.cast[0]
+var chosen_face: Int? = none
+pub live has_friend = @play.cast.size == 2
+pub live seat: Seat = if @has_friend and @play.cast[1].id == @chosen_face { 1 } else { 0 }
+pub live other_seat = @play.partner_of(@seat)
+pub live actor = @play.cast[@seat]
+
+pub fn choose_face(id: Int) { @chosen_face = id }
+
+pub live faces = @play.faces()
+pub live mouthless = seats_without_mouths(@faces)
+pub live is_full = @play.is_full(@seat)
 pub live face = @actor.face
 pub live parts = @face.parts()
 pub live mouth = @face.mouth()
+
+fn seats_without_mouths(all: [Face]) -> List<Int> {
+  List.filled_by(all.size, at => at).filter(at => all[at].mouth() is none)
+}
 
 // A tab that was frozen, or kept for the Back button, may not have heard what another has saved.
 pub fn catch_up() {
@@ -63,17 +79,14 @@ fn change(make_change: fn(edit Play)) {
   @saved.set(changed)
 }
 
-fn change_face(id: Int, make_change: fn(edit Face)) {
-  change(it => {
-    var changed = it.face_of(id) else return
-    make_change(edit changed)
-    it.set_face(id, changed)
-  })
-}
-
 // A stroke's position or a yes is about the face that was seen, and means nothing for a newer one.
 fn change_if_face_is(seen: Actor, make_change: fn(edit Face)) {
-  change_face(seen.id, it => if it == seen.face { make_change(edit it) })
+  change(it => {
+    if it.face_of(seen.id) != seen.face { return }
+    var changed = copy seen.face
+    make_change(edit changed)
+    it.set_face(seen.id, changed)
+  })
 }
 
 fn change_picked_stroke(make_change: fn(edit Face)) {
@@ -81,7 +94,8 @@ fn change_picked_stroke(make_change: fn(edit Face)) {
   change_if_face_is(shown, make_change)
 }
 
-// It's for the line that was shown as chosen before this tab caught up. Returns false if that has gone.
+// It's for the line that was shown as chosen before this tab caught up. Returns false if that has
+// gone.
 fn change_line(make_change: fn(edit Play, Int)) -> Bool {
   id = @line.id
   change(it => make_change(edit it, id))
@@ -105,7 +119,7 @@ pub fn step_forward() {
 
 pub fn add_stroke(line: Line, crayon: Crayon, had_room: Bool) {
   id = @actor.id
-  change_face(id, it => if it.takes_stroke(had_room) { it.add(line, crayon) })
+  change(it => it.add_stroke(id, line, crayon, had_room))
 }
 
 pub fn erase(index: Int) { change_picked_stroke(it => it.erase(index)) }
@@ -113,9 +127,11 @@ pub fn correct(index: Int, part: Part) { change_picked_stroke(it => it.correct(i
 pub fn set_speech(speech: Line) -> Bool { change_line((it, id) => it.set_speech(id, speech)) }
 pub fn set_mood(mood: Mood?) -> Bool { change_line((it, id) => it.set_mood(id, mood)) }
 
-pub fn set_voice(voice: Voice) {
+// Returns false if the face that was shown as chosen has gone.
+pub fn set_voice(voice: Voice) -> Bool {
   id = @actor.id
   change(it => it.set_voice(id, voice))
+  @play.seat_of(id) is not none
 }
 
 pub fn replace_face(seen: Actor, replacement: Face) {
@@ -145,3 +161,19 @@ pub fn add_line() {
 
 pub fn remove_line() { _ = change_line((it, id) => it.remove_line(id)) }
 pub fn move_line(way: Way) { _ = change_line((it, id) => it.move_line(id, way)) }
+
+pub fn give_line() {
+  to = @play.cast[@play.partner_of(@line.speaker)].id
+  _ = change_line((it, id) => it.give_line(id, to))
+}
+
+pub fn add_friend() {
+  catch_up()
+  added = new_id()
+  change(it => it.add_friend(samples.friend_for(it.cast[0], added)))
+  choose_face(added)
+}
+
+pub fn remove_friend(seen: Actor) {
+  change(it => if it.seat_of(seen.id) == 1 and it.cast[1].face == seen.face { it.remove_friend() })
+}

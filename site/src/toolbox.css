@@ -5,6 +5,7 @@ strong { flex: 1 1 0; line-height: 1.1 }
 
 @media (orientation: portrait), (max-width: 54rem) {
   .crayon { flex: 0 1 2.6rem }
-  .crayons { flex-wrap: nowrap }
+  .crayons, .labels { flex-wrap: nowrap }
+  strong { white-space: normal }
   .labels button { gap: 0.25rem; padding-inline: 0.45rem }
 }

@@ -14,6 +14,9 @@ var chosen = Tool.crayon
 // Whether the paper had room for a stroke as the pen came down.
 var had_room = true
 
+// The face that was chosen then, which is the only one that the pen may change.
+var touched_face = 0
+
 // There's nothing to erase or label on a blank page.
 pub live tool = if studio.face.strokes.is_empty() { Tool.crayon } else { @chosen }
 
@@ -33,6 +36,7 @@ fn draw_with(color: Crayon) {
 
 pub fn touch_paper() {
   performance.hold_still()
+  @touched_face = studio.actor.id
   if @tool == :crayon {
     // An eraser that emptied the page mustn't come back once there's a stroke again.
     put_down()
@@ -41,10 +45,11 @@ pub fn touch_paper() {
     studio.catch_up()
   }
 
-  @had_room = not studio.face.is_full()
+  @had_room = not studio.is_full
 }
 
 pub fn use_along(line: Line) {
+  if studio.actor.id != @touched_face { return }
   if @tool == :crayon {
     studio.add_stroke(line, @crayon, @had_room)
   } else if stroke_under(line, studio.face.strokes) is some(index) {
