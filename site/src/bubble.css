@@ -6,10 +6,6 @@
 
 .bead { fill: var(--wall); stroke: var(--ink); stroke-width: 4 }
 
-.layers { display: grid }
-.layers > :global(*) { grid-area: 1 / 1 }
-.unseen { visibility: hidden }
-
 @media (max-width: 38rem) {
   .guides text { font-size: 26px }
   .corner > * { scale: 1.4 }

@@ -26,7 +26,7 @@ fn touch_paper() {
 // A stray tap isn't a line, and mustn't wipe out the last one, so it just has that said again.
 fn say(line: Line) {
   if studio.line.id != @touched_line { return }
-  if not is_line(line) or studio.set_speech(line) { performance.perform() }
+  if not is_line(line) or studio.set_speech(line) { performance.say_line() }
 }
 
 fn is_line(dots: [Dot]) -> Bool { length_of(points_of(dots)) >= 20.0 }
@@ -34,7 +34,7 @@ fn is_line(dots: [Dot]) -> Bool { length_of(points_of(dots)) >= 20.0 }
 pub view Bubble() {
   <div class="bar">
     <h2><span class="step">"2"</span>"Draw what it says"</h2>
-    <button on.click={if studio.next_sample_line() { performance.perform() }}>
+    <button on.click={if studio.next_sample_line() { performance.say_line() }}>
       <Icon name={icons.dices}/><span class="caption">"Another line"</span>
     </button>
   </div>
@@ -69,19 +69,13 @@ pub view Bubble() {
         <text class="prompt" x="400" y="36">"Phew! I'm out of breath."</text>
       }
     </Paper>
-    <div class="layers">
-      // The last line's words keep their room until the pen lifts. If the page got shorter, it
-      // could scroll, and move the paper under the pen.
-      if not @draft.is_empty() {
-        <div class="unseen"><Words syllables={performance.said} heard={none} mark="."/></div>
-      }
-      <Words
-        id="said"
-        syllables={@pieces.map(piece => piece.syllable)}
-        heard={performance.said_index}
-        mark="."
-      />
-    </div>
+    <Words
+      id="said"
+      syllables={@pieces.map(piece => piece.syllable)}
+      heard={performance.said_index}
+      mark="."
+      is_drawing={not @draft.is_empty()}
+    />
   </div>
 }
 

@@ -27,7 +27,7 @@ pub view Controls() {
     <button
       class="say"
       disabled={not performance.is_ready}
-      on.click={if performance.time is none { performance.perform() } else { performance.stop() }}
+      on.click={if performance.time is none { performance.say_line() } else { performance.stop() }}
     >
       if not performance.is_ready {
         {@missing_mouth}

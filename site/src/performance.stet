@@ -1,13 +1,15 @@
-// Plays the score, and keeps the page at the moment that's being heard.
+// Plays one line or all of them, and keeps the page at the moment that's being heard.
 import ./easel
 import ./phonetics { Voice }
+import ./play { Turn }
 import ./reply { Mood }
 import ./scene { Scene }
 import ./speaker { Speaker }
 import ./studio
 import ./toolbox
 
-// How far into the score the performance is, if there is one.
+// The position of the line that's being performed, if there is one, and how far into its score.
+pub var on_stage: Int? = none
 pub var time: Int? = none
 pub var has_sound = true
 
@@ -15,10 +17,20 @@ pub var has_sound = true
 pub var is_held_still = false
 
 pub live scenes = List.filled_by(studio.play.lines.size, at => Scene(studio.play, at))
-pub live scene = @scenes[studio.position]
+
+// What the bubbles show.
+pub live scene = match @on_stage {
+  some(at) if at < @scenes.size => @scenes[at]
+  else => @scenes[studio.position]
+}
+
 pub live score = @scene.score
 pub live said = @scene.pieces.map(piece => piece.syllable)
 pub live is_ready = studio.mouthless.is_empty()
+
+// A performance ends if any of this changes. The strokes may, so long as there's still a mouth.
+type Program = (List<Turn>, List<(Int, Voice)>)
+live program: Program = (studio.play.lines, studio.play.cast.map(it => (it.id, it.voice)))
 
 // Which syllable is being heard, of the line or of the reply.
 live cue_index = @score.index_at(@time else 0)
@@ -27,7 +39,7 @@ pub live said_index = if @score.is_replying(@time else 0) { none } else { @cue_i
 pub live reply_index = if @said_index is none { @cue_index.map(i => i - @said.size) } else { none }
 
 pub fn choose_mood(mood: Mood?) {
-  if studio.set_mood(mood) { perform() }
+  if studio.set_mood(mood) { say_line() }
 }
 
 pub fn choose_line(id: Int) {
@@ -41,13 +53,16 @@ pub fn choose_face(id: Int) {
 }
 
 pub fn choose_voice(choice: Voice) {
-  if studio.set_voice(choice) { perform() }
+  if studio.set_voice(choice) { say_line() }
 }
 
-pub action perform() {
+pub fn say_line() { perform(studio.position, studio.position) }
+pub fn play_all() { perform(0, @scenes.size - 1) }
+
+pub action perform(first: Int, last: Int) {
   restart if running
 
-  // What's played is a whole soundtrack, untouched. That it's this score's is left to the tests.
+  // What's played is a whole soundtrack, untouched. That it's this line's is left to the tests.
   claim before Speaker.play(samples) {
     last Scene.soundtrack returned recorded and samples == recorded
   }
@@ -56,20 +71,40 @@ pub action perform() {
   if not @is_ready or easel.is_pen_down { return }
   @is_held_still = false
   toolbox.put_down()
-  (playing, lines) = (@scene, studio.play.lines)
-  @time = 0
-  @has_sound = await Speaker.play(playing.soundtrack()) is :playing
+  (playing, begun_with) = (@scenes, @program)
 
-  // The lips follow the speaker's own clock, so they can't drift from it. With no sound, they mime.
-  // A change to any line or to the voice, or the loss of the mouth, ends the performance.
-  start = await Window.next_frame()
-  while @is_ready and @scene == playing and (@time else 0) < playing.score.length() {
-    if studio.play.lines != lines { break }
+  // Six long lines would take seconds to record, so each is left for the silence before it.
+  var samples = playing[first].soundtrack()
+  for at in first..=last {
+    @on_stage = at
+    @time = 0
+
+    // A speaker can take seconds to give up, so once the faces have begun to mime, they go on.
+    if at == first or @has_sound { @has_sound = await Speaker.play(samples) is :playing }
+    start = await Window.next_frame()
+    if not await keep_time(begun_with, start, playing[at].score.last_sound()) { break }
+    if at < last {
+      // Nothing is drawn during a recording, so the mouth has to be seen to shut first.
+      _ = await Window.next_frame()
+      samples = playing[at + 1].soundtrack()
+    }
+
+    if not await keep_time(begun_with, start, playing[at].score.length()) { break }
+  }
+
+  fall_silent()
+}
+
+// The lips follow the speaker's own clock, so they can't drift from it. With no sound, they mime.
+// Returns false if the performance has to stop short of `end`.
+fn keep_time(begun_with: Program, start: F64, end: Int) -> Bool {
+  while @is_ready and @program == begun_with {
+    if (@time else 0) >= end { return true }
     frame = await Window.next_frame()
     @time = if @has_sound { Speaker.position() } else { (frame - start).to_int_clamped(low: 0) }
   }
 
-  fall_silent()
+  false
 }
 
 pub fn stop() {
@@ -85,6 +120,7 @@ pub fn hold_still() {
 
 fn fall_silent() {
   Speaker.stop()
+  @on_stage = none
   @time = none
 }
 

@@ -1,5 +1,5 @@
-// The timetable of one performance. The voice and the lips both work from it, which is what keeps
-// them together. Times are in milliseconds from its start.
+// The timetable of one line and its reply. The voice and the lips both work from it, which is what
+// keeps them together. Times are in milliseconds from its start.
 import ./reply { Mood, reply_to }
 import ./syllable { MouthShape, Syllable }
 
@@ -78,8 +78,14 @@ pub fn Score.length(self) -> Int {
   // The curtain never falls on a syllable.
   claim every cue in @cues { cue.end() <= result }
 
+  if @cues.is_empty() { 0 } else { @last_sound() + last_look }
+}
+
+pub fn Score.last_sound(self) -> Int {
+  claim every cue in @cues { cue.end() <= result }
+
   ending = @cues.last() else return 0
-  ending.end() + last_look
+  ending.end()
 }
 
 pub fn Score.reply(self) -> List<Syllable> { @cues[@cues.size / 2..].map(cue => cue.syllable) }

@@ -1,4 +1,4 @@
-// The play's lines in order, and the buttons that arrange them.
+// The play's lines in order, and the buttons that arrange and play them.
 import icons { Icon }
 import ./cast { name_of }
 import ./geometry { Line, points_of }
@@ -34,12 +34,16 @@ pub view Script() {
         <Icon name={icons.trash_2}/>"Remove line"
       </button>
     </div>
+    <button class="play-all" disabled={not performance.is_ready} on.click={performance.play_all()}>
+      <Icon name={icons.drama}/>"Play it all"
+    </button>
   </section>
 }
 
 view Card(position: Int, line: Turn) {
   <button
     class="line-card"
+    class.on-stage={position == performance.on_stage}
     data-seat={line.speaker}
     aria-label="Line {position + 1}, said by {name_of(line.speaker)}"
     aria-pressed={position == studio.position}

@@ -15,6 +15,10 @@
 /* With no width of its own, it never wraps onto a line by itself. */
 .mark { width: 0 }
 
+.layers { display: grid }
+.layers > * { grid-area: 1 / 1 }
+.unseen { visibility: hidden }
+
 .many { font-size: 0.9rem }
 .word { padding: 0.05em 0.25em; border-radius: 0.5em; color: var(--vowel) }
 .heard { color: white; background: var(--vowel); scale: 1.12 }
