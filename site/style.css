@@ -148,7 +148,12 @@ button[aria-pressed="true"]:enabled {
 
 /* In one column, the tools go above the face, so that it can be seen while its line is drawn. */
 @media (orientation: portrait), (max-width: 44rem) {
-  :root { font-size: clamp(0.8rem, 4.1vw, 1rem) }
+  /* Whatever is scrolled into view has to clear the bar that Say it is on. */
+  :root { font-size: clamp(0.8rem, 4.1vw, 1rem); scroll-padding: 0.3rem 0 4.5rem }
+
+  /* In a performance, the faces may be at the top of the window. */
+  .theater:has(.subtitle) .toasts { --toasts-inset: auto auto 0.3rem 0.3rem }
+
   .theater, .theater.duet { padding-inline: max(0.8rem, 50vw - max(13rem, 22dvh)) }
   .acts, .duet .acts { grid-template-columns: minmax(0, 1fr); gap: 0.9rem }
   .stage { order: 1 }

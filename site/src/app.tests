@@ -16,7 +16,9 @@ test "the page opens with a face and a line, and offers others" {
 
 test "the face and the button are in view on a phone, a tablet and a laptop" {
   tab = open_tab("/")
-  for (width, height) in [(360, 700), (768, 1024), (1024, 768), (1366, 650), (1920, 1080)] {
+  for (width, height) in [
+    (360, 700), (390, 664), (768, 1024), (1024, 768), (1366, 650), (1920, 1080),
+  ] {
     tab.resize(width, height)
     (face, button) = (tab.bounding_box(css("#face")), tab.bounding_box("Say it!"))
     expect not tab.overflows_horizontally(css("html")) and not face.overlaps(button)

@@ -8,6 +8,7 @@ import ./studio
 import ./words { Words }
 
 var draft: List<Dot> = []
+pub live is_pen_down = not @draft.is_empty()
 
 // The line that was chosen as the pen came down, which is the only one that it may replace.
 var touched_line = 0
@@ -74,7 +75,7 @@ pub view Bubble() {
       syllables={@pieces.map(piece => piece.syllable)}
       heard={performance.said_index}
       mark="."
-      is_drawing={not @draft.is_empty()}
+      is_drawing={@is_pen_down}
     />
   </div>
 }

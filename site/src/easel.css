@@ -10,11 +10,11 @@
 :global(.duet) .cast > .mount { border-color: var(--seat) }
 
 .wings { display: flex; align-items: center; gap: 0.5rem; margin-top: 0.6rem }
+.prompter { position: relative; flex: 1 }
 
 /* Its height is fixed, so that what it says can't move a paper under the pen. */
 .advice {
   display: grid;
-  flex: 1;
   place-items: center;
   height: 2.8rem;
   margin: 0;

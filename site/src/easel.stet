@@ -8,6 +8,7 @@ import ./puppet { Puppet }
 import ./replacing
 import ./stroke { Stroke }
 import ./studio
+import ./subtitle { Subtitle }
 import ./toolbox
 
 const paper_size = 600.0
@@ -50,7 +51,10 @@ pub view Easel() {
         if studio.has_friend { <OtherFace seat={studio.other_seat}/> }
       </div>
       <div class="wings">
-        <p class="advice" class.urgent={toolbox.tool != :crayon} role="status">{@advice}</p>
+        <div class="prompter">
+          <p class="advice" class.urgent={toolbox.tool != :crayon} role="status">{@advice}</p>
+          <Subtitle/>
+        </div>
         <FriendButton/>
       </div>
     </div>

@@ -1,4 +1,5 @@
 // Plays one line or all of them, and keeps the page at the moment that's being heard.
+import ./bubble
 import ./easel
 import ./phonetics { Voice }
 import ./play { Turn }
@@ -71,6 +72,9 @@ pub action perform(first: Int, last: Int) {
   if not @is_ready or easel.is_pen_down { return }
   @is_held_still = false
   toolbox.put_down()
+
+  // The faces and their words come into view, unless that would move the bubble under the pen.
+  if not bubble.is_pen_down { Window.scroll_into_view("stage") }
   (playing, begun_with) = (@scenes, @program)
 
   // Six long lines would take seconds to record, so each is left for the silence before it.

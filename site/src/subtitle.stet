@@ -1,0 +1,26 @@
+// The words that are being heard, shown under the faces, since the bubbles may be out of view.
+import ./performance
+
+// So many fit on a phone.
+const words_at_once = 6
+
+pub view Subtitle() {
+  time = performance.time else return
+  is_replying = performance.score.is_replying(time)
+  count = performance.said.size
+  cues = if is_replying { performance.score.cues[count..] } else { performance.score.cues[..count] }
+  latest = cues.find_last_where(cue => cue.start <= time) else 0
+  from = latest - latest % words_at_once
+  to = min(from + words_at_once, count)
+
+  <p class="subtitle" data-seat={performance.scene.talker_at(time)} aria-hidden="true">
+    for i, cue in cues[from..to] key i {
+      <span class.lit={cue.covers(time)} data-vowel={cue.syllable.sound.vowel.name}>
+        {cue.syllable.sound.spelling()}
+      </span>
+    }
+    <b>
+      if to < count { "…" } else if is_replying { {performance.score.mood.mark} } else { "." }
+    </b>
+  </p>
+}

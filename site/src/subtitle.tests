@@ -1,0 +1,121 @@
+import test_tabs { BoundingBox, BrowserTab, css, open_blank_tab, open_tab, wait }
+import ./helpers { FakeSpeaker, argument, draw_speech, listen, open_play, speakers }
+import ./shapes { zigzag }
+import ./speaker { Speaker }
+
+with test_tabs, Speaker = FakeSpeaker {}
+
+test "the subtitle has each syllable as it's heard, six at a time" {
+  set_time_limit(120s)
+  tab = open_tab("/")
+  tab.click("Say it!")
+  var seen = List<Text>()
+  while tab.is_visible("Shush!") {
+    expect tab.texts(css(".lit")) == tab.texts(css(".word.heard"))
+    now = tab.texts(css(".subtitle > *")).join(" ")
+    if seen.last() != now { seen.push(now) }
+    listen(140ms)
+  }
+
+  start = "ah bah kah ah oh moh …"
+  expect seen == [start, "koh ee oo .", start, "koh ee oo ?"] and tab.count(css(".subtitle")) == 0
+}
+
+fn holds(outer: BoundingBox, inner: BoundingBox) -> Bool {
+  outer.x <= inner.x
+    and outer.y <= inner.y
+    and inner.x + inner.width <= outer.x + outer.width
+    and inner.y + inner.height <= outer.y + outer.height
+}
+
+fn expect_in_view(tab: BrowserTab, width: Int, height: Int) {
+  window = BoundingBox { x: 0.0, y: 0.0, width: F64(width), height: F64(height) }
+  covers = tab.bounding_boxes(css(".controls, .toast"))
+  for box in tab.bounding_boxes(css("#face, #other-face, .subtitle")) {
+    expect holds(window, box) and not covers.any(cover => cover.overlaps(box))
+  }
+
+  subtitle = tab.bounding_box(css(".subtitle"))
+  expect tab.bounding_boxes(css(".subtitle span")).all(word => holds(subtitle, word))
+  expect holds(window, tab.bounding_box("Shush!")) and not tab.overflows_horizontally(css("html"))
+}
+
+const screens: List<(Int, Int)> = [(390, 664), (820, 1100), (1280, 800)]
+
+test "the face and the words are in view for a line that's just been drawn, and for its reply" {
+  set_time_limit(120s)
+  (width, height) = each(screens)
+  tab = open_tab("/")
+  tab.resize(width, height)
+  tab.scroll_by(css("h1"), 0.0, 2000.0)
+  draw_speech(tab, [(40, 60), (110, 270), (180, 60), (250, 270), (320, 60)])
+  for (time, bubble) in [(300ms, "#said"), (2100ms, "#reply")] {
+    listen(time)
+    expect tab.texts(css(".lit")) == ["ah"] and tab.count(css("{bubble} .heard")) == 1
+    expect_in_view(tab, width, height)
+  }
+}
+
+// It has some 180 syllables.
+fn chatter() -> List<(Int, Int)> {
+  List.filled_by(190, i => (40 + (10 * i % 1400 - 700).abs(), 100 + i % 2 * 25))
+}
+
+test "both faces and the words are in view, whichever button starts them and however long they are" {
+  set_time_limit(120s)
+  (width, height) = each(screens)
+  var play = argument()
+  play.set_speech(each(0, 1), zigzag(chatter()))
+  tab = open_play(play)
+  tab.resize(width, height)
+  tab.click("Copy link")
+  for button in ["Play it all", "Question", "Robot", "Another line"] {
+    tab.press_in(button, "enter")
+    listen(300ms)
+    expect_in_view(tab, width, height)
+  }
+}
+
+test "no paper moves as the show goes from a long line to a short one, or is stopped" {
+  set_time_limit(120s)
+  (width, height) = each(screens)
+  var play = argument()
+  play.set_speech(0, zigzag(chatter()))
+  tab = open_play(play)
+  tab.resize(width, height)
+  helpers.choose_line(tab, 3)
+  tab.press_in("Play it all", "enter")
+  listen(300ms)
+  tab.scroll_by(css("#said"), 0.0, 5000.0)
+  before = tab.bounding_boxes(css(".paper, .line-card"))
+  tab.press_in("Shush!", "enter")
+  expect helpers.words(tab, "#said") == "ah ."
+  expect tab.bounding_boxes(css(".paper, .line-card")) == before
+}
+
+test "all of a play's buttons work by touch on a phone, and by keyboard" {
+  set_time_limit(120s)
+  is_touch = each(true, false)
+  tab = open_blank_tab()
+  if is_touch { tab.add_touch_screen() }
+  tab.visit("/")
+  tab.resize(390, 664)
+  for (button, said_by) in [
+    ("Add a friend", "0"),
+    ("Choose the first face", "0"),
+    ("Add a line", "0 1"),
+    ("Earlier", "1 0"),
+    ("Later", "0 1"),
+    ("Line 1, said by the first face", "0 1"),
+    ("Swap speaker", "1 1"),
+    ("Remove line", "1"),
+    ("Remove friend", "0"),
+    ("Play it all", "0"),
+  ] {
+    if is_touch { tab.tap(button) } else { tab.press_in(button, "space") }
+    expect speakers(tab) == said_by
+    if button == "Choose the first face" { expect tab.is_visible("Choose the friend") }
+  }
+
+  expect tab.is_visible("Shush!")
+}
