@@ -7,6 +7,7 @@ import ./geometry { Bounds, Line, Point, bounds_of }
 import ./helpers { attributes, open_saved, words }
 import ./phonetics { Voice }
 import ./reply { Mood }
+import ./scene { Scene }
 import ./score { Score }
 import ./shapes { curls, zigzag }
 import ./soundtrack { record }
@@ -124,4 +125,35 @@ test "the mouth is as it was drawn in the millisecond before and after each half
     expect attributes(tab, ".stroke", "d") == at_rest and tab.count(css(".throat, .heard")) == 0
     expect tab.is_visible("Shush!")
   }
+}
+
+test "with six whole breaths, the right lips are in time at both ends of every line and reply" {
+  set_time_limit(120s)
+  breath = zigzag(List.filled_by(9, i => (50 + i % 2 * 700, 40 + 20 * i)))
+  var play = helpers.argument()
+  for id in 0..3 {
+    play.set_speech(id, breath)
+    play.add_line(2, 3 + id, breath)
+  }
+
+  tab = helpers.open_play(play)
+  tab.click("Play it all")
+  for position, line in play.lines {
+    expect Speaker.play.calls.size == position + 1
+    score = Scene(play, position).score
+    half = score.cues.size / 2
+    for i in [0, half - 1, half, 2 * half - 1] {
+      Playhead.skip_to(score.cues[i].end() - 1)
+      wait(40ms)
+      seat = if i < half { line.speaker } else { 1 - line.speaker }
+      expect tab.count(css(".inside")) == 1
+      expect tab.count(css(".cast > [data-seat='{seat}'] .inside")) == 1
+      expect tab.count(css(".word.heard:nth-child({i % half + 1})")) == 1
+    }
+
+    Playhead.skip_to(score.length())
+    wait(100ms)
+  }
+
+  expect tab.is_visible("Say it!")
 }

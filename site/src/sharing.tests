@@ -88,3 +88,20 @@ test "a broken link says so, and leaves the page as it was" {
   expect tab.is_visible("That link is broken. Was some of it cut off?")
   expect tab.count(css(".stroke")) == 12
 }
+
+// The last version made this, with Robot, Complaint, and the upper of two strokes as the mouth.
+const sent_before_plays: Text =
+  "hHpG21blsWK2wFHZgjQH9GFCZACCi634shhkGKWiA_wBVT7Z_oI0B_RhQsgAgout-LIYyBiWwPn1wCjAgjQH9GFCyACC"
+    + "i634shjIGaQB4MArHcDL_g"
+
+test "a link from before there were plays asks first, and gives one face with one line" {
+  tab = helpers.open_play(helpers.argument())
+
+  // This moves the test to Chromium, for the reason that's given above.
+  tab.point_at(css("#face"), 30.0, 30.0)
+  tab.visit("/#doodle={sent_before_plays}")
+  wait(1s)
+  tab.click("Open it")
+  expect tab.count(css(".puppet")) == 1 and helpers.read_script(tab) == ["ah . Complaint"]
+  expect parts(tab) == "mouth other" and helpers.chosen_voice(tab) == "Robot"
+}
