@@ -8,6 +8,7 @@ import ./bubble { Bubble }
 import ./controls { Controls }
 import ./easel { Easel }
 import ./performance
+import ./play { Play }
 import ./samples { is_childs_own }
 import ./script { Script }
 import ./sharing { ShareButton }
@@ -30,8 +31,11 @@ claim before studio.remove_friend(seen) {
 
 // A link also needs a yes to replace a friend or a second line.
 claim before studio.replace_play(seen, _) {
-  (seen.cast.size == 1 and seen.lines.size == 1 and not is_childs_own(seen.cast[0].face))
-    or dialog.confirm returned true
+  not has_work_to_lose(seen) or dialog.confirm returned true
+}
+
+spec fn has_work_to_lose(play: Play) -> Bool {
+  play.cast.size > 1 or play.lines.size > 1 or any actor in play.cast { is_childs_own(actor.face) }
 }
 
 type Command = undo | redo

@@ -27,11 +27,7 @@ pub Face is Json
 
 pub fn Face.new() -> Face { Face { strokes: [] } }
 
-pub fn Face.dot_count(self) -> Int {
-  claim result == @strokes.sum(stroke => stroke.line.size)
-
-  @strokes.sum(stroke => stroke.line.size)
-}
+pub fn Face.dot_count(self) -> Int { @strokes.sum(stroke => stroke.line.size) }
 
 pub fn Face.add(edit self, line: Line, crayon: Crayon) {
   require @strokes.size < most_strokes

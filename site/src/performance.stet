@@ -60,7 +60,7 @@ pub fn choose_voice(choice: Voice) {
 pub fn say_line() { perform(studio.position, studio.position) }
 pub fn play_all() { perform(0, @scenes.size - 1) }
 
-pub action perform(first: Int, last: Int) {
+pub action perform(first: Int, final: Int) {
   restart if running
 
   // What's played is a whole soundtrack, untouched. That it's this line's is left to the tests.
@@ -79,7 +79,9 @@ pub action perform(first: Int, last: Int) {
 
   // Six long lines would take seconds to record, so each is left for the silence before it.
   var samples = playing[first].soundtrack()
-  for at in first..=last {
+  for at in first..=final {
+    invariant last Scene.soundtrack returned recorded and samples == recorded
+
     @on_stage = at
     @time = 0
 
@@ -87,7 +89,7 @@ pub action perform(first: Int, last: Int) {
     if at == first or @has_sound { @has_sound = await Speaker.play(samples) is :playing }
     start = await Window.next_frame()
     if not await keep_time(begun_with, start, playing[at].score.last_sound()) { break }
-    if at < last {
+    if at < final {
       // Nothing is drawn during a recording, so the mouth has to be seen to shut first.
       _ = await Window.next_frame()
       samples = playing[at + 1].soundtrack()

@@ -110,8 +110,21 @@ pub fn Play.highest_id(self) -> Int {
 }
 
 pub fn Play.faces(self) -> List<Face> { @cast.map(actor => actor.face) }
-pub fn Play.seat_of(self, id: Int) -> Int? { @cast.find_where(actor => actor.id == id) }
-pub fn Play.position_of(self, id: Int) -> Int? { @lines.find_where(line => line.id == id) }
+
+pub fn Play.seat_of(self, id: Int) -> Int? {
+  claim if result is some(seat) { 0 <= seat < @cast.size }
+  claim every i, actor in @cast { (result == i) == (actor.id == id) }
+
+  @cast.find_where(actor => actor.id == id)
+}
+
+pub fn Play.position_of(self, id: Int) -> Int? {
+  claim if result is some(at) { 0 <= at < @lines.size }
+  claim every i, line in @lines { (result == i) == (line.id == id) }
+
+  @lines.find_where(line => line.id == id)
+}
+
 pub fn Play.face_of(self, id: Int) -> Face? { @cast[try @seat_of(id)].face }
 
 pub fn Play.set_face(edit self, id: Int, face: Face) {

@@ -66,7 +66,10 @@ pub proof fn matches_voice_to_mouth(play: Play, position: Int, index: Int, time:
   spec is_reply = index >= scene.score.cues.size / 2
   spec speaker = play.lines[position].speaker
   spec talker = if is_reply and play.cast.size == 2 { 1 - speaker } else { speaker }
-  claim is_heard(cue, play.cast[talker].voice, scene.soundtrack())
-  claim scene.opening_of(talker, time)?.shape == cue.syllable.sound.vowel.shape
+  claim if scene.soundtrack() returns samples { is_heard(cue, play.cast[talker].voice, samples) }
+  claim if scene.opening_of(talker, time) returns shown {
+    shown?.shape == cue.syllable.sound.vowel.shape
+  }
+
   claim scene.opening_of(1 - talker, time) is none
 }
