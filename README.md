@@ -5,6 +5,7 @@ Draw a face and a wiggly line. The face says the line aloud with moving lips, an
     stet run --watch                # serves the page, and prints its address
     stet prove --thorough
     stet test --thorough --scripts
+    stet build && SITE=site/tmp/site slow/long-show.py    # four minutes, and not in the gate
 
 It's written in Stet, whose pages are experimental. It has been tried only in Chromium.
 
@@ -13,7 +14,7 @@ It's written in Stet, whose pages are experimental. It has been tried only in Ch
 1. **Draw a face,** or take a ready-made one. The page highlights what it takes for the mouth, the eyes and the brows. If it's wrong, press Mouth, Eye, Brow or Other, and tap the stroke.
 2. **Draw what it says,** as one line in the bubble. A higher line is a higher note. Each loop moves on to the next vowel: ah, oh, ee, oo, eh. Each sharp corner adds a consonant: peaks give p, t or k, valleys m, b or d, and sideways corners sh, s or z, from blunt to sharp.
 3. **Let go, and it talks back.** Contrary complains about a line that ends going up, and questions any other. You can also choose the tone, and one of four voices.
-4. **Put on a play.** Add a friend brings a second face, with its own strokes, corrections and voice. Add up to six lines, put them in order, and give each to either face. Play it all has each line said by its face, and answered by the other.
+4. **Put on a play.** Add a friend brings a second face, with its own strokes, corrections and voice. The chosen face is the big one, and a tap on the other chooses that. Add up to six lines, put them in order, and give each to either face. Play it all has each line said by its face, and answered by the other.
 
 The whole play is saved in the browser. Copy link puts it in an address, to send to a friend.
 
@@ -27,11 +28,17 @@ The whole play is saved in the browser. Copy link puts it in an address, to send
 - **In view.** A performance shows every face and the words being heard, uncovered, without the child scrolling.
 - **Keeping it.** Each change is one step of Undo. Choosing a face or a line isn't a change, and a reload chooses the first of each. Older saves and links open as one face with one line.
 - **Zigzags.** Where a syllable before the last ends 60 or more higher or lower than it began, its reply goes the other way, by at least half as much.
-- **Must hold.** Only one face speaks at a time. Each syllable is heard in that face's voice, and is shown on its mouth alone. Changing one face never changes the other. A sleeping tab's edit never lands on a different line or face.
+
+What's proved of these:
+
+- Proved: a play has one or two faces and one to six lines, and every line has a face to say it. A save or a link that doesn't is refused.
+- Proved: adding, moving, giving away and removing a line, and adding and removing the friend, do just that to the play. A new friend's voice differs from the first's.
+- Proved: in a reply, a syllable before the last goes the other way, by at least half as much, if the line's note moved by 17 hundredths of the voice's range or more. That a slope of 60 comes to that, and that it's heard and pictured, is only tested.
+- Only tested: a friend's look, which face and line are chosen, Undo, the order and the silences of a show, the expressions, what stops it, and what's in view at 390 by 664, 820 by 1100 and 1280 by 800.
 
 ## The rules that it keeps
 
-The proofs are about the code that works out the sound, the shapes, the labels and the text of a save or a link, and about when two of the page's calls are made. That the page shows and plays its answers is only tested. They don't rule out a panic, except in reading a link's text.
+The proofs are about the code that works out the sound, the shapes, the labels, the changes to a play and the text of a save or a link, and about when a few of the page's calls are made. That the page shows and plays its answers is only tested. They don't rule out a panic, except in reading a link's text.
 
 **Every syllable heard has exactly one mouth shape, shown at the same time.** The sound and the lips are made from one timetable, the score.
 
@@ -42,6 +49,16 @@ The proofs are about the code that works out the sound, the shapes, the labels a
 - Only tested: that this soundtrack has the line, the tone and the voice that are shown, and that each vowel can be heard and sounds like itself.
 - Only tested: that the five shapes look different and suit their vowels, that the lips keep time with the speaker, and that an interruption stops both.
 - The lips change once a frame. They can lag or miss a syllable on a slow device, on a full paper whose strokes all go round and round the face, or on a bigger face from an older save or link.
+
+**Only one face speaks at a time. Each syllable is heard in that face's voice, and is shown on its mouth alone.**
+
+- Proved: a line's syllables are recorded in its face's voice, and its reply's in the other's. For all of a syllable's time, that face's mouth is given its shape, and the other's is given none.
+- Only tested: that each face is drawn with the mouth that it's given, and that one line's sound is over before the next begins.
+
+**Changing one face never changes the other, and a sleeping tab's edit never lands on a different line or face.** Each face and line has an id, by which a change names it.
+
+- Proved: a change of strokes, corrections or voice touches only the face that it names, and a change of speech or tone only the line that it names. If that has gone, nothing changes.
+- Only tested: that the page names the one that it showed as chosen, and that a new face or line, or a play from a link, doesn't take an old id. New ids are random, so that's very likely but not certain.
 
 **The reply keeps the number and order of the syllables.**
 
@@ -70,16 +87,16 @@ Within 3 of either number, either answer will do. It makes no difference whether
 - Only tested: that a correction outlasts a reload, a killed browser, a new line, tone or voice, the undoing of later changes, and a change in a tab that hadn't heard of it.
 - Checked at run time: a saved face is refused if it has two chosen mouths or too many strokes.
 
-**Another face, Blank page and a link never replace a child's own face without a yes.** A face is the child's own if it has a stroke and isn't exactly a ready-made one. So one added stroke, erased stroke or correction is enough.
+**Another face, Blank page, Remove friend and a link never replace or remove a child's own face without a yes.** A face is the child's own if it has a stroke and isn't exactly a ready-made one. So one added stroke, erased stroke or correction is enough.
 
-- Proved, on Stet's experimental model of pages: when a button or a link says which face it's replacing, and that's a child's own, it has had a yes.
+- Proved, on Stet's experimental model of pages: when a button or a link says which face it's replacing, and that's a child's own, it has had a yes. So has a link that replaces a friend or a second line.
 - Only tested: which faces are the child's own, that the face that it names is the one that's saved, even if another tab drew it, and that no other button replaces it.
-- Only tested: that Keep mine and Escape change nothing, that Replace it is one step of Undo, and that Replace it or Open it does nothing if the face is no longer the one that was asked about.
+- Only tested: that Keep mine and Escape change nothing, that Replace it is one step of Undo, and that Replace it, Remove it or Open it does nothing if a face is no longer the one that was asked about.
 
-**A doodle that's saved or sent comes back the same, and older saves and links still open.** Contrary is kept as Contrary, and not as the tone that it picked. A save or a link that has no tone opens with Contrary.
+**A play that's saved or sent comes back the same, and older saves and links still open.** Contrary is kept as Contrary, and not as the tone that it picked. A save or a link that has no tone opens with Contrary.
 
-- Proved: the text of a link, and the text that's saved, read back as the same face, corrections, line, voice and choice of tone.
-- Only tested: that the page saves and sends the doodle that it shows, that other tabs follow it, and that a link or a save from an earlier version still opens.
+- Proved: the text of a link, and the text that's saved, read back as the same faces, corrections, voices, lines, speakers and choices of tone.
+- Only tested: that the page saves and sends the play that it shows, that other tabs follow it, and that a link or a save from an earlier version still opens.
 
 Whether the guess is a good one, how height, loops and corners become syllables, and the voice are only tested. The guess was tried on made-up faces and not on children's drawings. The voice's pitch, resonances and loudness were measured, but nobody has listened to it.
 
@@ -93,15 +110,20 @@ Whether the guess is a good one, how height, loops and corners become syllables,
 - A long smooth stretch is several syllables, and so is a quick wave, so that the note stays within about a semitone of the line.
 - A loop and a short stretch after it are one syllable, unless the loop is more than 1,200 round. That syllable glides through the heights of its start, middle and end, so the loop's top needn't be heard. The one tight end of a loop isn't a corner.
 - A line can be about six bubbles long. A stroke can have 2,000 points.
-- A paper is full at 200 strokes of its own, or at 100,000 points on both faces together, and then takes no new stroke until enough is rubbed out. A stroke that's begun below 100,000 is kept whole. It's proved that the paper counts as full just at those limits. That the page then refuses a stroke is only tested.
+- A paper is full at 200 strokes of its own, or at 100,000 points on both faces together, and then takes no new stroke until enough is rubbed out. A stroke that's begun below 100,000 is kept whole. Another face and Add a friend still work. It's proved that a paper counts as full just at those limits. That the page then refuses a stroke is only tested.
 - A bigger face from an older save or link, of up to 200 strokes of 2,000 points, still opens whole, and can be corrected, erased, performed and sent. The browser has room to save somewhat over half of the very biggest, and the page says so if a save fails.
-- A performance stops if its line, voice or choice of tone changes, its mouth goes or its tab is hidden. Choosing the voice or the tone that's already chosen plays it again, and isn't a step for Undo.
+- A performance stops if any line, voice or choice of tone changes, a mouth goes or its tab is hidden. Choosing the voice or the tone that's already chosen plays it again, and isn't a step for Undo.
 - The face holds still to be tapped: picking up a label or the eraser stops a performance, and starting a performance puts them down.
 - It holds still to be drawn on too: putting the pen down on its paper stops a performance, and none starts until the pen lifts.
 - One play is kept. A link asks unless there's just one face and one line, and both are ready-made. Another line, and drawing a new line, don't ask. Undo goes back 100 steps, until a reload or a change in another tab.
 - If a link is the first thing opened after a browser was killed, the work that's recovered can take its place. The link then has to be opened again.
-- A tab that slept through another's change catches up before it changes anything. If the face has changed, a label or the eraser does nothing that time. Of two saves within a few milliseconds, in different tabs, one can still be lost.
-- Drawing takes a pointer. The ready-made doodles, the corrections and the eraser also work by keyboard.
+- A tab that slept through another's change catches up before it changes anything. Its edit follows a line that was moved, and does nothing, and plays nothing, if its line or face has gone. A face is still the same one after Another face or Blank page, but not after a link. If the face has changed, a label or the eraser does nothing that time. Of two saves within a few milliseconds, in different tabs, one can still be lost.
+- A press on the face that isn't chosen stops the show and chooses it, but doesn't draw. If the chosen face or line changes while the pen is down, that stroke is dropped.
+- The chosen line stays chosen when Undo or another tab moves it. During a show, the tone buttons still show and change the chosen line's tone.
+- The words being heard are shown under the faces, six at a time, in place of the advice. A performance scrolls the page just far enough to show them and the faces, unless the pen is down in the bubble, and doesn't scroll back.
+- The silence after a reply is about 0.85 seconds. The next line is recorded in it, which took up to 0.4 seconds here, so before the very longest line, a device that's over three times slower would leave more than 1.5. If the first line has no sound, the whole show is mimed.
+- An earlier version of the page can't read a play. After a rollback, or in a tab that's still open from before, it shows the ready-made doodle, and its next change replaces the play.
+- Drawing takes a pointer. All else also works by keyboard.
 
 ## The code
 
@@ -110,13 +132,13 @@ It's all in site/src, and tests are beside the files that they test.
 | Job | Files |
 |-|-|
 | From a line to syllables | geometry, bends, speech, syllable |
-| The reply and its timing | reply, score |
+| The reply, its timing and who says it | reply, score, scene |
 | The voice | phonetics, synth, soundtrack, speaker |
 | The face and how it moves | stroke, guess, face, picking, lips, rig |
-| Whole doodles | doodle, link, samples, shapes |
+| Whole plays | play, doodle (as older versions saved it), link, samples, shapes |
 | The page's state | studio, performance |
-| Input and views | app, pen, paper, easel, toolbox, puppet, bubble, answer, words, controls, replacing, sharing |
+| Input and views | app, pen, paper, easel, cast, toolbox, puppet, subtitle, bubble, answer, words, controls, script, replacing, sharing |
 
-Page tests of timing use a fake speaker. lip_sync.tests compares what that's given with the mouth that's drawn, and test/real-audio.py checks the built page against Chromium's own audio, measuring each vowel from the samples. test/killed-browser.py kills Chromium after each kind of change. test/still-face.py watches each frame after the pen comes down on a talking face. test/full-paper.py draws and saves the biggest face that the paper takes. corrections.tests compares the page with a plain model, over generated steps.
+Page tests of timing use a fake speaker. lip_sync.tests compares what that's given with the mouth that's drawn, and test/real-audio.py checks the built page against Chromium's own audio, measuring each vowel from the samples. test/killed-browser.py kills Chromium after each kind of change. test/still-face.py watches each frame after the pen comes down on a talking face. test/full-paper.py draws and saves the biggest face that the paper takes. show.tests watches whole plays, and slow/long-show.py times six whole breaths on Chromium's audio. corrections.tests compares the page with a plain model, over generated steps.
 
-Of Stet's parts, the page uses the look, icons, dialog, toasts, shortcuts and extra/undo. It leaves out tooltips, since buttons lose their words only on narrow or upright screens, which seldom have hover, and tabs, since the face and its speech have to be seen together.
+Of Stet's parts, the page uses the look, icons, dialog, toasts, shortcuts and extra/undo. It leaves out tooltips, since buttons lose their words only on narrow or upright screens, which seldom have hover. It leaves out tabs, since the faces and their speech have to be seen together, and in a show the bubbles aren't the chosen line's panel. It leaves out extra/sortable, since a tap on a line has to choose it, and six lines are easily moved by Earlier and Later.
