@@ -31,7 +31,7 @@ The whole play is saved in the browser. Copy link puts it in an address, to send
 
 What's proved of these:
 
-- Proved: a play has one or two faces and one to six lines, and every line has a face to say it. A save or a link that doesn't is refused.
+- Proved: a play has one or two faces and one to six lines, and every line has a face to say it. A save or a link is checked for that as it's read.
 - Proved: adding, moving, giving away and removing a line, and adding and removing the friend, do just that to the play. A new friend's voice differs from the first's.
 - Proved: in a reply, a syllable before the last goes the other way, by at least half as much, if the line's note moved by 17 hundredths of the voice's range or more. That a slope of 60 comes to that, and that it's heard and pictured, is only tested.
 - Only tested: a friend's look, which face and line are chosen, Undo, the order and the silences of a show, the expressions, what stops it, and what's in view at 390 by 664, 820 by 1100 and 1280 by 800.
