@@ -11,7 +11,7 @@ It's written in Stet, whose pages are experimental. It has been tried only in Ch
 
 ## How to play
 
-1. **Draw a face,** or take a ready-made one. The page highlights what it takes for the mouth, the eyes and the brows. If it's wrong, press Mouth, Eye, Brow or Other, and tap the stroke.
+1. **Draw a face,** or take a ready-made one. The page highlights what it takes for the mouth, the eyes and the brows. If it's wrong, press Mouth, Eye, Brow or Other, and tap the stroke. Eraser takes a whole stroke, and Snip cuts a small gap in one.
 2. **Draw what it says,** as one line in the bubble. A higher line is a higher note. Each loop moves on to the next vowel: ah, oh, ee, oo, eh. Each sharp corner adds a consonant: peaks give p, t or k, valleys m, b or d, and sideways corners sh, s or z, from blunt to sharp.
 3. **Let go, and it talks back.** Contrary complains about a line that ends going up, and questions any other. You can also choose the tone, and one of four voices.
 4. **Put on a play.** Add a friend brings a second face, with its own strokes, corrections and voice. The chosen face is the big one, and a tap on the other chooses that. Add up to six lines, put them in order, and give each to either face. Play it all has each line said by its face, and answered by the other.
@@ -25,6 +25,7 @@ The whole play is saved in the browser. Copy link puts it in an address, to send
 - **One line at a time.** Drawing in the bubble, Another line and the tones change only the chosen line. These, the voices and Say it play only that line and its reply.
 - **The show.** Play it all leaves 0.5 to 1.5 seconds of silence after each reply. The bubbles follow the line that's being performed, and then return to the chosen one. Only the face that answers pulls the reply's expression, and a lone face answers itself. If either face has no mouth, nothing plays, and the page says which.
 - **Stopping.** Whatever stops one line stops the whole show. So does choosing a face or a line, or any change to the lines or to who's in the play.
+- **Who's talking.** With two faces, each bubble has a small picture of the face that says its words. It's beside the words, and covers neither them nor the line.
 - **In view.** A performance shows every face and the words being heard, uncovered, without the child scrolling.
 - **Keeping it.** Each change is one step of Undo. Choosing a face or a line isn't a change, and a reload chooses the first of each. Older saves and links open as one face with one line.
 - **Zigzags.** Where a syllable before the last ends 60 or more higher or lower than it began, its reply goes the other way, by at least half as much.
@@ -35,6 +36,14 @@ What's proved of these:
 - Proved: adding, moving, giving away and removing a line, and adding and removing the friend, do just that to the play. A new friend's voice differs from the first's.
 - Proved: in a reply, a syllable before the last goes the other way, by at least half as much, if the line's note moved by 17 hundredths of the voice's range or more. That a slope of 60 comes to that, and that it's heard and pictured, is only tested.
 - Only tested: a friend's look, which face and line are chosen, Undo, the order and the silences of a show, the expressions, what stops it, and what's in view at 390 by 664, 820 by 1100 and 1280 by 800.
+
+## The rules of a snip
+
+- **The gap.** A tap picks a stroke as the eraser would. The gap takes 20 on each side, along the stroke, of the place that's nearest to where the pen came down, or by keyboard of its halfway point. The paper is 600 wide, and within 3 will do.
+- **What's left** keeps its color and its place among the strokes. Each side of the gap is a stroke of its own, and goes too if it's shorter than 10.
+- **Corrections stick.** Both pieces keep Eye, Brow or Other. There's only one mouth, so the longer piece keeps Mouth, and the other has no correction.
+- **A full paper.** A face can't have more than 200 strokes, so at 200, a snip that would leave two pieces does nothing, and the page says that the paper is full. One that shortens or removes a stroke still works. The limit of 100,000 points doesn't stop a snip.
+- **In hand.** Each snip is one step of Undo. Snip is picked up, kept and put down as the eraser is.
 
 ## The rules that it keeps
 
@@ -87,7 +96,7 @@ Within 3 of either number, either answer will do. It makes no difference whether
 - Only tested: that a correction outlasts a reload, a killed browser, a new line, tone or voice, the undoing of later changes, and a change in a tab that hadn't heard of it.
 - Checked at run time: a saved face is refused if it has two chosen mouths or too many strokes.
 
-**Another face, Blank page, Remove friend and a link never replace or remove a child's own face without a yes.** A face is the child's own if it has a stroke and isn't exactly a ready-made one. So one added stroke, erased stroke or correction is enough.
+**Another face, Blank page, Remove friend and a link never replace or remove a child's own face without a yes.** A face is the child's own if it has a stroke and isn't exactly a ready-made one. So one added stroke, erased stroke, snip or correction is enough.
 
 - Proved, on Stet's experimental model of pages: when a button or a link says which face it's replacing, and that's a child's own, it has had a yes. So has a link that replaces a friend or a second line.
 - Only tested: which faces are the child's own, that the face that it names is the one that's saved, even if another tab drew it, and that no other button replaces it.
@@ -102,7 +111,7 @@ Whether the guess is a good one, how height, loops and corners become syllables,
 
 ## What the brief left open
 
-- A correction ends only when its stroke is erased or labeled again, another mouth is chosen, the face is replaced, or the correction itself is undone.
+- A correction ends only when its stroke is erased, snipped away altogether or labeled again, another mouth is chosen, the face is replaced, or the correction itself is undone.
 - A face with no mouth makes no sound. A browser with no sound gets a mime, and a notice.
 - A new line replaces the last one, and a tap in the bubble has the last one said again.
 - Contrary judges the line as it's inked. That leaves out a move of less than 4, and ends where the breath runs out, even if the hand goes on.
@@ -111,13 +120,13 @@ Whether the guess is a good one, how height, loops and corners become syllables,
 - A loop and a short stretch after it are one syllable, unless the loop is more than 1,200 round. That syllable glides through the heights of its start, middle and end, so the loop's top needn't be heard. The one tight end of a loop isn't a corner.
 - A line can be about six bubbles long. A stroke can have 2,000 points.
 - A paper is full at 200 strokes of its own, or at 100,000 points on both faces together, and then takes no new stroke until enough is rubbed out. A stroke that's begun below 100,000 is kept whole. Another face and Add a friend still work. It's proved that a paper counts as full just at those limits. That the page then refuses a stroke is only tested.
-- A bigger face from an older save or link, of up to 200 strokes of 2,000 points, still opens whole, and can be corrected, erased, performed and sent. The browser has room to save somewhat over half of the very biggest, and the page says so if a save fails.
+- A bigger face from an older save or link, of up to 200 strokes of 2,000 points, still opens whole, and can be corrected, erased, snipped, performed and sent. The browser has room to save somewhat over half of the very biggest, and the page says so if a save fails.
 - A performance stops if any line, voice or choice of tone changes, a mouth goes or its tab is hidden. Choosing the voice or the tone that's already chosen plays it again, and isn't a step for Undo.
-- The face holds still to be tapped: picking up a label or the eraser stops a performance, and starting a performance puts them down.
+- The face holds still to be tapped: picking up a label, the eraser or Snip stops a performance, and starting a performance puts them down.
 - It holds still to be drawn on too: putting the pen down on its paper stops a performance, and none starts until the pen lifts.
 - One play is kept. A link asks unless there's just one face and one line, and both are ready-made. Another line, and drawing a new line, don't ask. Undo goes back 100 steps, until a reload or a change in another tab.
 - If a link is the first thing opened after a browser was killed, the work that's recovered can take its place. The link then has to be opened again.
-- A tab that slept through another's change catches up before it changes anything. Its edit follows a line that was moved, and does nothing, and plays nothing, if its line or face has gone. A face is still the same one after Another face or Blank page, but not after a link. If the face has changed, a label or the eraser does nothing that time. Of two saves within a few milliseconds, in different tabs, one can still be lost.
+- A tab that slept through another's change catches up before it changes anything. Its edit follows a line that was moved, and does nothing, and plays nothing, if its line or face has gone. A face is still the same one after Another face or Blank page, but not after a link. If the face has changed, a label, the eraser or Snip does nothing that time. Of two saves within a few milliseconds, in different tabs, one can still be lost.
 - A press on the face that isn't chosen stops the show and chooses it, but doesn't draw. If the chosen face or line changes while the pen is down, that stroke is dropped.
 - The chosen line stays chosen when Undo or another tab moves it. During a show, the tone buttons still show and change the chosen line's tone.
 - The words being heard are shown under the faces, six at a time, in place of the advice. A performance scrolls the page just far enough to show them and the faces, unless the pen is down in the bubble, and doesn't scroll back.
