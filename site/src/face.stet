@@ -1,7 +1,8 @@
 // A face, and the child's corrections to the guess. The guess proposes, and this file decides.
 import json { Json }
-import ./geometry { Line }
+import ./geometry { Dot, Line, length_of, points_of }
 import ./guess { guess_parts }
+import ./snip { pieces_of }
 import ./stroke { Crayon, Part, Stroke }
 
 // Every stroke is redrawn on every frame of a performance, so there has to be a limit.
@@ -17,7 +18,7 @@ pub type Face { pub readonly strokes: List<Stroke> }
     }
   }
   // No other method, even one that's added later, loses a stroke or changes a correction.
-  claim every method except [erase, correct] {
+  claim every method except [erase, snip, correct] {
     every i, before in old @strokes {
       i < @strokes.size and @strokes[i].correction == before.correction
     }
@@ -47,6 +48,47 @@ pub fn Face.erase(edit self, index: Int) {
   }
 
   _ = @strokes.remove(index)
+}
+
+// Puts a stroke's pieces in its place, unless there's no room for a second.
+pub fn Face.snip(edit self, index: Int, tap: Dot?) {
+  require 0 <= index < @strokes.size
+  spec picked = (old @strokes)[index]
+  spec left = pieces_of(picked.line, tap)
+  spec has_room = old @strokes.size < 200 or left.size < 2
+  claim has_room or @strokes == old @strokes
+  claim if has_room {
+    @strokes.size == old @strokes.size - 1 + left.size and every i, line in left {
+      @strokes[index + i].line == line and @strokes[index + i].crayon == picked.crayon
+    }
+  }
+
+  // Every other stroke is as it was, and is over or under the pieces as it was the whole.
+  spec added = if has_room { left.size - 1 } else { 0 }
+  claim every i, before in old @strokes {
+    i == index or @strokes[if i < index { i } else { i + added }] == before
+  }
+
+  // The pieces keep the correction, though only one of them can be the mouth.
+  claim if picked.correction != :mouth {
+    every i in index..=index + added { @strokes[i].correction == picked.correction }
+  }
+
+  claim if picked.correction == :mouth and added >= 0 {
+    @chosen_mouth() is some(after) and index <= after <= index + added
+  }
+
+  stroke = @strokes[index]
+  var pieces = pieces_of(stroke.line, tap).map(line => Stroke { ..stroke, line })
+  if pieces.size == 2 {
+    if @strokes.size == most_strokes { return }
+    is_first_shorter = length_of(points_of(pieces[0].line)) < length_of(points_of(pieces[1].line))
+    if stroke.correction == :mouth {
+      pieces[if is_first_shorter { 0 } else { 1 }].correction = none
+    }
+  }
+
+  @strokes = @strokes[..index] + pieces + @strokes[index + 1..]
 }
 
 pub fn Face.correct(edit self, index: Int, part: Part) {

@@ -49,6 +49,37 @@ test "erasing the chosen mouth brings back the guess" {
   expect face.parts() == [:other, :eye, :eye, :mouth]
 }
 
+test "the longer piece of a chosen mouth is still the mouth, wherever it's snipped" {
+  (x, mouth) = each((200, 6), (400, 5), (300, 5), (105, 5))
+  var face = smiley()
+  face.add(zigzag([(100, 40), (500, 40)]), :blue)
+  face.correct(5, :mouth)
+  face.snip(5, Dot { x, y: 40 })
+  expect face.mouth() == mouth and face.strokes.count(it => it.correction is not none) == 1
+}
+
+test "both pieces keep any other correction, and the chosen mouth is the same stroke" {
+  part = each(Part.eye, :brow, :other)
+  var face = smiley()
+  face.correct(3, :mouth)
+  face.correct(1, part)
+  face.snip(1, none)
+  expect face.strokes.map(it => it.correction) == [none, part, part, none, :mouth, none]
+}
+
+test "a snip can make the 200th stroke but not the 201st, and can still shorten or remove one" {
+  var face = Face()
+  for row in 0..199 { face.add(zigzag([(100, row), (220, row)]), :black) }
+  face.snip(0, none)
+  full = copy face
+  face.snip(2, none)
+  expect face == full and face.strokes.size == 200
+  face.snip(2, Dot { x: 100, y: 1 })
+  expect face.strokes[2].line == zigzag([(120, 1), (220, 1)])
+  face.snip(0, none)
+  expect face.strokes.size == 199
+}
+
 test "a saved face with too many strokes is refused" {
   count = each(200, 201)
   strokes = List.filled_by(count, _ => `{"line":[{"x":1,"y":2}]}`).join(",")

@@ -29,3 +29,17 @@ test "a friend is ready-made, and looks and sounds unlike the first face, howeve
   expect faces.has(friend.face) and friend.voice != voice
   expect friend.face.strokes.all(stroke => face.strokes.all(own => own.line != stroke.line))
 }
+
+test "wherever a ready-made face is snipped, its mouth is still its mouth, or a piece of that" {
+  whole = each(faces)
+  mouth = whole.mouth() else panic("it has no mouth")
+  for index, stroke in whole.strokes {
+    for dot in stroke.line {
+      var snipped = copy whole
+      snipped.snip(index, dot)
+      moved = mouth + snipped.strokes.size - whole.strokes.size
+      expect snipped.mouth() is some(now)
+        and ((index >= mouth and now == mouth) or (index <= mouth and now == moved))
+    }
+  }
+}
