@@ -49,12 +49,14 @@ test "lines can be moved and given away, and Undo steps over the choosing" {
 fn change_face(tab: BrowserTab, how: Str) {
   match how {
     "draw" => draw(tab, [(30, 30)])
-    "Eraser" | "Mouth" => label(tab, how, 0)
+    "Eraser" | "Snip" | "Mouth" => label(tab, how, 0)
     button => tab.click(button)
   }
 }
 
-const face_changes: List<Text> = ["draw", "Eraser", "Mouth", "Robot", "Another face", "Blank page"]
+const face_changes: List<Text> = [
+  "draw", "Eraser", "Snip", "Mouth", "Robot", "Another face", "Blank page",
+]
 
 test "whatever is done to the chosen face leaves the other, and the lines, as they were" {
   set_time_limit(120s)

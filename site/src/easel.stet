@@ -1,6 +1,7 @@
 // The side of the page where the faces are drawn.
 import icons { Icon }
 import ./cast { FriendButton, OtherFace }
+import ./face { most_strokes }
 import ./geometry { Dot, bounds_of, points_of }
 import ./paper { Paper, path_of }
 import ./performance
@@ -16,13 +17,17 @@ const paper_size = 600.0
 var draft: List<Dot> = []
 pub live is_pen_down = not @draft.is_empty()
 
+const full_advice: Str = "The paper is full! Rub something out."
+
 live advice: Text = match toolbox.tool {
   :eraser => "Tap a line to rub it out."
+  :snip if studio.face.strokes.size == most_strokes => full_advice
+  :snip => "Tap a line to snip a gap in it."
   :label(:mouth) => "Tap the line that's my mouth."
   :label(:eye) => "Tap a line that's an eye."
   :label(:brow) => "Tap a line that's a brow."
   :label(:other) => "Tap a line that isn't a mouth, eye or brow."
-  :crayon if studio.is_full => "The paper is full! Rub something out."
+  :crayon if studio.is_full => full_advice
   :crayon => sighting()
 }
 

@@ -131,7 +131,7 @@ fn expect_the_end(tab: BrowserTab) {
 test "whatever stops a line stops the whole show, and the bubble goes back to the chosen line" {
   set_time_limit(120s)
   tab = open_mid_show()
-  match each("#face", "#speech", ".other-face", "hide", "Shush!", "Eraser", "Later") {
+  match each("#face", "#speech", ".other-face", "hide", "Shush!", "Eraser", "Snip", "Later") {
     "hide" => tab.hide()
     paper if paper[0] is '#' | '.' => begin_line(tab, paper, [(100, 100)])
     button => tab.click(button)

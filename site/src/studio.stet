@@ -3,7 +3,7 @@ import storage
 import extra/undo
 import ./doodle { Doodle }
 import ./face { Face }
-import ./geometry { Line }
+import ./geometry { Dot, Line }
 import ./phonetics { Voice }
 import ./play { Actor, Play, Seat, Way }
 import ./reply { Mood }
@@ -123,6 +123,7 @@ pub fn add_stroke(line: Line, crayon: Crayon, had_room: Bool) {
 }
 
 pub fn erase(index: Int) { change_picked_stroke(it => it.erase(index)) }
+pub fn snip(index: Int, tap: Dot?) { change_picked_stroke(it => it.snip(index, tap)) }
 pub fn correct(index: Int, part: Part) { change_picked_stroke(it => it.correct(index, part)) }
 pub fn set_speech(speech: Line) -> Bool { change_line((it, id) => it.set_speech(id, speech)) }
 pub fn set_mood(mood: Mood?) -> Bool { change_line((it, id) => it.set_mood(id, mood)) }

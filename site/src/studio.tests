@@ -133,7 +133,7 @@ test "a tab that missed another's correction doesn't save over it" {
   var corrected = first_doodle
   corrected.face.correct(10, :mouth)
   tab.store(:unsent, "doodle", json.encode(corrected), is_heard: false)
-  match each("draw", "Undo", "Redo", "Eraser", "Mouth") {
+  match each("draw", "Undo", "Redo", "Eraser", "Snip", "Mouth") {
     "draw" => draw(tab, [(30, 30)])
     "Undo" => tab.click("Undo")
     "Redo" => tab.click("Redo")
@@ -148,9 +148,9 @@ test "a tab that missed another's correction doesn't save over it" {
     .starts_with("other other other other eye eye eye eye brow brow mouth other")
 }
 
-test "a tap in a tab that missed a change neither erases nor labels the newer face" {
+test "a tap in a tab that missed a change doesn't erase, snip or label the newer face" {
   tab = open_tab("/")
-  tab.click(each("Eraser", "Mouth"))
+  tab.click(each("Eraser", "Snip", "Mouth"))
   newer = json.encode(Doodle { ..first_doodle, face: scribbles([2, 2]) })
   tab.store(:unsent, "doodle", newer, is_heard: false)
   draw(tab, [(200, 100)])

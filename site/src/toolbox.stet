@@ -1,12 +1,12 @@
-// What's in the child's hand: a crayon, the eraser, or a label to put on a stroke.
+// What's in the child's hand: a crayon, the eraser, Snip, or a label to put on a stroke.
 import icons { Icon }
-import ./geometry { Line }
+import ./geometry { Dot, Line }
 import ./performance
 import ./picking { stroke_under }
 import ./stroke { Crayon, Part }
 import ./studio
 
-pub type Tool = crayon | eraser | label(Part)
+pub type Tool = crayon | eraser | snip | label(Part)
 
 pub var crayon = Crayon.black
 var chosen = Tool.crayon
@@ -17,7 +17,7 @@ var had_room = true
 // The face that was chosen then, which is the only one that the pen may change.
 var touched_face = 0
 
-// There's nothing to erase or label on a blank page.
+// There's nothing to erase, snip or label on a blank page.
 pub live tool = if studio.face.strokes.is_empty() { Tool.crayon } else { @chosen }
 
 // A talking face's strokes aren't where they were drawn, so a tap would pick the wrong one. Picking
@@ -53,15 +53,17 @@ pub fn use_along(line: Line) {
   if @tool == :crayon {
     studio.add_stroke(line, @crayon, @had_room)
   } else if stroke_under(line, studio.face.strokes) is some(index) {
-    use_on(index)
+    use_on(index, tap: line[0])
   }
 }
 
-// A label is used once, so that the next stroke isn't taken for another correction.
-pub fn use_on(index: Int) {
+// A label is used once, so that the next stroke isn't taken for another correction. `tap` is where
+// the pen came down, and the keyboard has none.
+pub fn use_on(index: Int, tap: Dot? = none) {
   match @tool {
     :crayon => {}
     :eraser => studio.erase(index)
+    :snip => studio.snip(index, tap)
     :label(part) => {
       studio.correct(index, part)
       put_down()
@@ -83,6 +85,9 @@ pub view Crayons() {
         if is_held { <Icon name={icons.pencil}/> }
       </button>
     }
+    <ToolButton choice={:snip}>
+      <Icon name={icons.scissors}/><span class="caption">"Snip"</span>
+    </ToolButton>
     <ToolButton choice={:eraser}>
       <Icon name={icons.eraser}/><span class="caption">"Eraser"</span>
     </ToolButton>

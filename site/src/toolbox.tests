@@ -1,6 +1,6 @@
-import test_tabs { css, open_tab }
+import test_tabs { BrowserTab, css, open_blank_tab, open_tab }
 import ./helpers { FakeSpeaker, attributes, draw, draw_face, draw_speech, listen }
-import ./helpers { open_blank_page, parts }
+import ./helpers { copy_link, monologue, open_blank_page, open_play, parts, saved_play, scribbles }
 import ./speaker { Speaker }
 
 with test_tabs
@@ -77,7 +77,7 @@ test "the eraser rubs out the brow that's tapped, even if it's picked up during 
 test "whenever a tap would pick a stroke, every stroke is where it was drawn"
     with Speaker = FakeSpeaker {} {
   set_time_limit(120s)
-  picker = each("Eraser", "Mouth", "Eye", "Brow", "Other")
+  picker = each("Eraser", "Snip", "Mouth", "Eye", "Brow", "Other")
   starter = each("Say it!", "Question", "Robot", "Another line")
   tab = open_tab("/")
   at_rest = attributes(tab, ".stroke", "d")
@@ -93,4 +93,172 @@ test "whenever a tap would pick a stroke, every stroke is where it was drawn"
       expect tab.attribute(css(".puppet"), "data-expression") == "resting"
     }
   }
+}
+
+const stroke_s: List<(Int, Int)> = [(100, 300), (500, 300)]
+const whole_s: Str = "M100 300L100 300L500 300"
+const halves: List<Text> = ["M100 300L100 300L280 300", "M320 300L320 300L500 300"]
+
+fn paths(tab: BrowserTab) -> List<Text> { attributes(tab, "#face .stroke", "d") }
+fn colors(tab: BrowserTab) -> List<Text> { attributes(tab, "#face .stroke", "stroke") }
+fn holds_snip(tab: BrowserTab) -> Bool { tab.attribute("Snip", "aria-pressed") == "true" }
+
+test "a snip leaves two strokes, which are rubbed out alone, undone, saved and sent" {
+  set_time_limit(120s)
+  tab = open_blank_page()
+  tab.click("blue crayon")
+  draw(tab, stroke_s)
+  tab.click("Snip")
+  draw(tab, [(300, 310)])
+  expect paths(tab) == halves and colors(tab) == ["#2878d8", "#2878d8"]
+  expect holds_snip(tab) and tab.is_visible("Tap a line to snip a gap in it.")
+  tab.click("Eraser")
+  draw(tab, [(200, 300)])
+  expect paths(tab) == halves[1..]
+  tab.click("Undo")
+  expect paths(tab) == halves
+  tab.click("Undo")
+  expect paths(tab) == [whole_s]
+  tab.click("Redo")
+  tab.reload()
+  for shown in [tab, open_tab(copy_link(tab), browser: "friend")] {
+    expect paths(shown) == halves and colors(shown) == ["#2878d8", "#2878d8"]
+  }
+}
+
+test "a snip near an end shortens a stroke, a miss is no step, and a tiny stroke goes" {
+  tab = open_blank_page()
+  draw(tab, stroke_s)
+  tab.click("Snip")
+  for tap in [(125, 300), (300, 400)] {
+    draw(tab, [tap])
+    expect paths(tab) == ["M145 300L145 300L500 300"] and holds_snip(tab)
+  }
+
+  tab.click("Undo")
+  expect paths(tab) == [whole_s]
+  tab.click("Redo")
+  tab.click("Snip")
+  draw(tab, [(100, 100), (130, 100)])
+  expect paths(tab).size == 2
+  tab.click("Snip")
+  draw(tab, [(115, 100)])
+  expect paths(tab) == ["M145 300L145 300L500 300"]
+}
+
+test "a quick stroke is cut between its points, and round its corner" {
+  tab = open_blank_page()
+  draw(tab, [(100, 100), (300, 100), (300, 300)])
+  tab.click("Snip")
+  draw(tab, [(290, 95)])
+  expect paths(tab) == ["M100 100L100 100L270 100", "M300 110L300 110L300 300"]
+}
+
+test "both pieces stay under the strokes that were drawn later" {
+  tab = open_blank_page()
+  tab.click("red crayon")
+  draw(tab, stroke_s)
+  tab.click("green crayon")
+  for x in [200, 400] { draw(tab, [(x, 200), (x, 400)]) }
+  tab.click("Snip")
+  draw(tab, [(300, 300)])
+  expect paths(tab) == halves + ["M200 200L200 200L200 400", "M400 200L400 200L400 400"]
+  expect colors(tab) == ["#e5383b", "#e5383b", "#2a9d54", "#2a9d54"]
+}
+
+test "a rub snips the stroke that it follows, where the pen came down" {
+  tab = open_blank_page()
+  draw(tab, stroke_s)
+  draw(tab, [(300, 100), (300, 500)])
+  tab.click("Snip")
+  draw(tab, [(300, 310), (380, 310), (460, 310)])
+  expect paths(tab) == halves + ["M300 100L300 100L300 500"]
+}
+
+test "the keyboard snips halfway along" {
+  tab = open_blank_page()
+  draw(tab, stroke_s)
+  tab.press_in("Snip", "enter")
+  for _ in 0..12 {
+    if not tab.is_focused(css(".target")) { tab.press("shift+tab") }
+  }
+
+  tab.press(each("enter", "space"))
+  expect paths(tab) == halves and holds_snip(tab)
+}
+
+test "on a phone, Snip is in view with the paper, and works by touch" {
+  tab = open_blank_tab()
+  tab.add_touch_screen()
+  tab.visit("/")
+  tab.resize(390, 664)
+  tab.tap("Blank page")
+  draw(tab, stroke_s)
+  tab.tap("Snip")
+  expect not tab.overflows_horizontally(css("html"))
+  for box in [tab.bounding_box("Snip"), tab.bounding_box(css("#face"))] {
+    expect box.x >= 0.0 and box.y >= 0.0 and box.x + box.width <= 390.0
+    expect box.y + box.height <= tab.bounding_box(css(".controls")).y
+  }
+
+  tab.finger_down(css("#face"), 300.0, 310.0)
+  tab.finger_up()
+  expect paths(tab) == halves
+}
+
+test "Snip stops a show, changes only the chosen face, and is put down for it to talk"
+    with Speaker = FakeSpeaker {} {
+  set_time_limit(120s)
+  tab = open_tab("/")
+  for button in ["Add a friend", "Choose the first face", "Play it all"] { tab.click(button) }
+  listen(300ms)
+  expect tab.is_visible("Shush!")
+  tab.click("Snip")
+  expect Speaker.position() == -1 and tab.count(css(".inside")) == 0
+  (before, friend) = (paths(tab), saved_play(tab)?.cast[1])
+  draw(tab, [(300, 55)])
+  expect paths(tab)[..3] == before[..3] and paths(tab)[5..] == before[4..]
+  expect saved_play(tab)?.cast[1] == friend
+  expect tab.attribute(css("#face .stroke[data-motion=lips]"), "d") == before[11]
+  tab.click("Say it!")
+  listen(300ms)
+  expect not holds_snip(tab) and tab.count(css("#face .inside")) == 1
+  expect tab.attribute(css("#face .stroke:last-child"), "data-motion") == "lips"
+  tab.click("Blank page")
+  expect tab.is_visible("Replace the face that you made?")
+}
+
+test "one Undo brings back a snipped mouth whole, with its correction" {
+  tab = open_blank_page()
+  draw_face(tab)
+  tab.click("Mouth")
+  draw(tab, [(300, 420)])
+  before = saved_play(tab)
+  tab.click("Snip")
+  draw(tab, [(250, 420)])
+  expect parts(tab) == "eye eye other other mouth" and tab.is_visible("mouth ✓")
+  tab.click("Undo")
+  expect saved_play(tab) == before
+}
+
+test "after snipping everything away, the crayon is back in hand" {
+  tab = open_blank_page()
+  draw(tab, [(100, 100)])
+  tab.click("Snip")
+  draw(tab, [(100, 100)])
+  expect tab.is_disabled("Snip")
+  draw_face(tab)
+  expect parts(tab) == "eye eye other mouth"
+}
+
+test "at 200 strokes, Snip says that the paper is full, and doesn't cut one in two" {
+  set_time_limit(120s)
+  var play = monologue()
+  play.set_face(0, scribbles(List.filled(200, 2)))
+  tab = open_play(play)
+  tab.click("Snip")
+  draw(tab, [(200, 100)])
+  expect tab.is_visible("The paper is full! Rub something out.") and tab.is_disabled("Undo")
+  draw(tab, [(100, 100)])
+  expect tab.attribute(css(".stroke:first-child"), "d") == "M120 100L120 100L300 100"
 }
