@@ -1,6 +1,7 @@
 // The second bubble, which shows how the face answers back.
 import ./geometry { Point }
 import ./performance
+import ./portrait { SaidBy }
 import ./reply { Mood }
 import ./studio
 import ./syllable { Pitch, Syllable }
@@ -29,12 +30,14 @@ pub view Answer() {
       }
       <text class="big-mark" x="750" y="100">{performance.score.mood.mark}</text>
     </svg>
-    <Words
-      id="reply"
-      syllables={@reply}
-      heard={performance.reply_index}
-      mark={performance.score.mood.mark}
-    />
+    <SaidBy seat={performance.scene.answerer}>
+      <Words
+        id="reply"
+        syllables={@reply}
+        heard={performance.reply_index}
+        mark={performance.score.mood.mark}
+      />
+    </SaidBy>
   </div>
 }
 

@@ -3,6 +3,7 @@ import icons { Icon }
 import ./geometry { Dot, Line, length_of, points_of }
 import ./paper { Paper, path_of }
 import ./performance
+import ./portrait { SaidBy }
 import ./speech { Piece, one_breath, paper_height, paper_width, read_line }
 import ./studio
 import ./words { Words }
@@ -70,13 +71,15 @@ pub view Bubble() {
         <text class="prompt" x="400" y="36">"Phew! I'm out of breath."</text>
       }
     </Paper>
-    <Words
-      id="said"
-      syllables={@pieces.map(piece => piece.syllable)}
-      heard={performance.said_index}
-      mark="."
-      is_drawing={@is_pen_down}
-    />
+    <SaidBy seat={performance.scene.speaker}>
+      <Words
+        id="said"
+        syllables={@pieces.map(piece => piece.syllable)}
+        heard={performance.said_index}
+        mark="."
+        is_drawing={@is_pen_down}
+      />
+    </SaidBy>
   </div>
 }
 

@@ -1,7 +1,7 @@
 // Steps and questions that the page tests share.
 import json
 import math { tau }
-import test_tabs { BrowserTab, css, open_tab, wait }
+import test_tabs { BoundingBox, BrowserTab, css, open_tab, wait }
 import ./doodle { Doodle }
 import ./face { Face }
 import ./geometry { Dot }
@@ -69,6 +69,13 @@ pub fn attributes(tab: BrowserTab, selector: Str, name: Str) -> List<Text> {
   List.filled_by(tab.count(css(selector)), i => {
     tab.attribute(css("{selector}:nth-child({i + 1})"), name) else panic("there's no {name}")
   })
+}
+
+pub fn holds(outer: BoundingBox, inner: BoundingBox) -> Bool {
+  outer.x <= inner.x
+    and outer.y <= inner.y
+    and inner.x + inner.width <= outer.x + outer.width
+    and inner.y + inner.height <= outer.y + outer.height
 }
 
 // What the page takes each stroke for.

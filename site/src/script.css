@@ -6,8 +6,6 @@
 .line-card[data-seat="1"] { flex-direction: row-reverse }
 .line-card.on-stage { box-shadow: 0 0 0 2px var(--paper), 0 0 0 5px #d62f4b }
 
-.portrait { flex: none; width: 2.1rem; height: 2.1rem; border-radius: 50%; background: var(--paper) }
-.portrait path { stroke-width: 26 }
 .squiggle { flex: 1; min-width: 0; height: 100% }
 .squiggle path { stroke: currentColor; stroke-width: 36 }
 

@@ -1,10 +1,11 @@
 // The play's lines in order, and the buttons that arrange and play them.
 import icons { Icon }
 import ./cast { name_of }
-import ./geometry { Line, points_of }
+import ./geometry { points_of }
 import ./paper { path_of }
 import ./performance
 import ./play { Turn, most_lines }
+import ./portrait { Portrait }
 import ./studio
 
 live count = studio.play.lines.size
@@ -49,19 +50,9 @@ view Card(position: Int, line: Turn) {
     aria-pressed={position == studio.position}
     on.click={performance.choose_line(line.id)}
   >
-    <svg class="portrait" viewBox="0 0 600 600" aria-hidden="true">
-      for i, stroke in studio.faces[line.speaker].strokes key i {
-        <path class="ink" stroke={stroke.crayon.color} d={sketch_of(stroke.line)}/>
-      }
-    </svg>
+    <Portrait seat={line.speaker} aria-hidden="true"/>
     <svg class="squiggle" viewBox="-20 -20 840 370" aria-hidden="true">
       <path class="ink" d={path_of(points_of(line.speech))}/>
     </svg>
   </button>
-}
-
-// Six small copies of a full paper would be slow to draw, and a few dots of each stroke will do.
-fn sketch_of(line: Line) -> Text {
-  dots = line.chunks(1 + line.size / 24).map(chunk => chunk[0])
-  path_of(points_of(dots + [line[line.size - 1]]))
 }

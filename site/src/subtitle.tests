@@ -1,5 +1,5 @@
 import test_tabs { BoundingBox, BrowserTab, css, open_blank_tab, open_tab, wait }
-import ./helpers { FakeSpeaker, argument, draw_speech, listen, open_play, speakers }
+import ./helpers { FakeSpeaker, argument, draw_speech, holds, listen, open_play, speakers }
 import ./shapes { zigzag }
 import ./speaker { Speaker }
 
@@ -19,13 +19,6 @@ test "the subtitle has each syllable as it's heard, six at a time" {
 
   start = "ah bah kah ah oh moh …"
   expect seen == [start, "koh ee oo .", start, "koh ee oo ?"] and tab.count(css(".subtitle")) == 0
-}
-
-fn holds(outer: BoundingBox, inner: BoundingBox) -> Bool {
-  outer.x <= inner.x
-    and outer.y <= inner.y
-    and inner.x + inner.width <= outer.x + outer.width
-    and inner.y + inner.height <= outer.y + outer.height
 }
 
 fn expect_in_view(tab: BrowserTab, width: Int, height: Int) {
