@@ -1,5 +1,5 @@
 #!/usr/bin/env python3
-"""Draws the biggest face that the paper takes, and checks that the browser has room to save it."""
+"""Draws the biggest face that the paper takes, and checks that it can be saved and snipped."""
 import os
 import signal
 import tempfile
@@ -20,6 +20,11 @@ async function shown() {
     points: points.reduce((a, b) => a + b),
     is_full: all(".advice")[0].textContent.startsWith("The paper is full!"),
   }
+}
+
+function snipLastInHalf() {
+  all(".target").at(-1).dispatchEvent(new KeyboardEvent("keydown", { key: "Enter", bubbles: true }))
+  return shown()
 }
 
 // It's saved as an earlier version saved it, which then goes on taking up room too.
@@ -57,6 +62,15 @@ def check_page(browser, url):
     assert draw(browser, [(300 + i % 2 * 9, 400) for i in range(2000)]) == biggest
     assert draw(browser, [(300, 500)]) == biggest, "A full paper took a stroke."
     assert open_page(browser, url) == biggest, "The biggest face wasn't saved."
+
+    # With Snip in hand, the page doesn't call this paper full, since it can still be snipped.
+    browser.run("press('Snip')")
+    assert draw(browser, [(304, 400)]) == {**biggest, "points": 101_997, "is_full": False}
+    browser.run("press('Undo')")
+    assert browser.run("snipLastInHalf()") == {"strokes": 52, "points": 101_997, "is_full": False}
+    browser.run("press('Undo'); press('Snip')")
+    assert browser.run("shown()") == biggest
+
     browser.run("press('Eraser')")
     assert draw(browser, [(304, 400)]) == nearly_full
     browser.run("press('Eraser')")

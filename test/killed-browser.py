@@ -53,6 +53,11 @@ def erase_an_ear(browser):
     tap_face(browser, 60, 315)
 
 
+def snip_the_hair(browser):
+    browser.run("press('Snip')")
+    tap_face(browser, 300, 55)
+
+
 def change_and_undo(browser):
     browser.run("press('Another line'); press('Another line'); press('Undo')")
 
@@ -61,6 +66,7 @@ CHANGES = {
     "a stroke": lambda browser: tap_face(browser, 30, 30),
     "a correction": choose_the_nose,
     "an erasure": erase_an_ear,
+    "a snip": snip_the_hair,
     "a voice": lambda browser: browser.run("press('Robot')"),
     "a tone": lambda browser: browser.run("press('Complaint')"),
     "a line that Undo brought back": change_and_undo,
