@@ -35,14 +35,15 @@ What's proved of these:
 - Proved: a play has one or two faces and one to six lines, and every line has a face to say it. A save or a link is checked for that as it's read.
 - Proved: adding, moving, giving away and removing a line, and adding and removing the friend, do just that to the play. A new friend's voice differs from the first's.
 - Proved: in a reply, a syllable before the last goes the other way, by at least half as much, if the line's note moved by 17 hundredths of the voice's range or more. That a slope of 60 comes to that, and that it's heard and pictured, is only tested.
-- Only tested: a friend's look, which face and line are chosen, Undo, the order and the silences of a show, the expressions, what stops it, and what's in view at 390 by 664, 820 by 1100 and 1280 by 800.
+- Only tested: a friend's look, which face and line are chosen, Undo, the order and the silences of a show, the bubbles' pictures, the expressions, what stops it, and what's in view at 390 by 664, 820 by 1100 and 1280 by 800.
 
 ## The rules of a snip
 
 - **The gap.** A tap picks a stroke as the eraser would. The gap takes 20 on each side, along the stroke, of the place that's nearest to where the pen came down, or by keyboard of its halfway point. The paper is 600 wide, and within 3 will do.
 - **What's left** keeps its color and its place among the strokes. Each side of the gap is a stroke of its own, and goes too if it's shorter than 10.
 - **Corrections stick.** Both pieces keep Eye, Brow or Other. There's only one mouth, so the longer piece keeps Mouth, and the other has no correction.
-- **A full paper.** A face can't have more than 200 strokes, so at 200, a snip that would leave two pieces does nothing, and the page says that the paper is full. One that shortens or removes a stroke still works. The limit of 100,000 points doesn't stop a snip.
+- **The guess is made afresh,** from the pieces, as if they'd been drawn that way. So a ring that's cut open can lose its tint, and a head in two pieces can spoil the guess about an eye or the mouth, until that's corrected.
+- **A full paper.** A face can't have more than 200 strokes, so at 200, a snip that would leave two pieces does nothing, and the page says that the paper is full. One that shortens or removes a stroke still works. The limit of 100,000 points doesn't stop a snip, which adds two at most.
 - **In hand.** Each snip is one step of Undo. Snip is picked up, kept and put down as the eraser is.
 
 ## The rules that it keeps
@@ -91,10 +92,17 @@ Within 3 of either number, either answer will do. It makes no difference whether
 
 - Proved: a correction always beats the guess. A stroke with no correction is what it's guessed to be, except that a guessed mouth gives way to a chosen one.
 - Proved: at most one stroke is the mouth, and only that one moves as lips. It's never one that's labeled Eye, Brow or Other.
-- Proved: the chosen stroke stays the mouth when others are added, erased or labeled as other parts. Labeling changes no stroke's line or crayon, and no other label but a former mouth's.
-- Only tested: that a tap picks the right stroke.
+- Proved: the chosen stroke stays the mouth when others are added, erased, snipped or labeled as other parts. Labeling changes no stroke's line or crayon, and no other label but a former mouth's.
+- Proved: if a snip leaves anything of a chosen mouth, one of its pieces is the chosen mouth. Both pieces keep any other correction.
+- Only tested: that a tap picks the right stroke, and that it's the longer piece that stays the mouth.
 - Only tested: that a correction outlasts a reload, a killed browser, a new line, tone or voice, the undoing of later changes, and a change in a tab that hadn't heard of it.
 - Checked at run time: a saved face is refused if it has two chosen mouths or too many strokes.
+
+**A snip takes ink only from the stroke that was picked, and never adds any. One Undo brings back the face exactly.**
+
+- Proved: every other stroke keeps its line, crayon, correction and order, and at most two pieces take the picked one's place, in its crayon. At 200 strokes, a snip that would leave two changes nothing.
+- Proved: each piece is at least 10 long, and follows the stroke's own points from one of its ends. Its one new point is on the stroke, apart from rounding by up to half a unit across and down. That rounding can add up, if one long straight stretch is snipped many times.
+- Only tested: which stroke is picked, where the gap is and how wide, that no more than that goes, and Undo.
 
 **Another face, Blank page, Remove friend and a link never replace or remove a child's own face without a yes.** A face is the child's own if it has a stroke and isn't exactly a ready-made one. So one added stroke, erased stroke, snip or correction is enough.
 
@@ -143,11 +151,11 @@ It's all in site/src, and tests are beside the files that they test.
 | From a line to syllables | geometry, bends, speech, syllable |
 | The reply, its timing and who says it | reply, score, scene |
 | The voice | phonetics, synth, soundtrack, speaker |
-| The face and how it moves | stroke, guess, face, picking, lips, rig |
+| The face and how it moves | stroke, guess, face, picking, snip, lips, rig |
 | Whole plays | play, doodle (as older versions saved it), link, samples, shapes |
 | The page's state | studio, performance |
-| Input and views | app, pen, paper, easel, cast, toolbox, puppet, subtitle, bubble, answer, words, controls, script, replacing, sharing |
+| Input and views | app, pen, paper, easel, cast, toolbox, puppet, portrait, subtitle, bubble, answer, words, controls, script, replacing, sharing |
 
-Page tests of timing use a fake speaker. lip_sync.tests compares what that's given with the mouth that's drawn, and test/real-audio.py checks the built page against Chromium's own audio, measuring each vowel from the samples. test/killed-browser.py kills Chromium after each kind of change. test/still-face.py watches each frame after the pen comes down on a talking face. test/full-paper.py draws and saves the biggest face that the paper takes. show.tests watches whole plays, and slow/long-show.py times six whole breaths on Chromium's audio. corrections.tests compares the page with a plain model, over generated steps.
+Page tests of timing use a fake speaker. lip_sync.tests compares what that's given with the mouth that's drawn, and test/real-audio.py checks the built page against Chromium's own audio, measuring each vowel from the samples. test/killed-browser.py kills Chromium after each kind of change. test/still-face.py watches each frame after the pen comes down on a talking face. test/full-paper.py draws, saves and snips the biggest face that the paper takes. show.tests watches whole plays, and slow/long-show.py times six whole breaths on Chromium's audio. corrections.tests compares the page with a plain model, over generated steps, and snip.tests compares snips with a slow walk along the line.
 
 Of Stet's parts, the page uses the look, icons, dialog, toasts, shortcuts and extra/undo. It leaves out tooltips, since buttons lose their words only on narrow or upright screens, which seldom have hover. It leaves out tabs, since the faces and their speech have to be seen together, and in a show the bubbles aren't the chosen line's panel. It leaves out extra/sortable, since a tap on a line has to choose it, and six lines are easily moved by Earlier and Later.
