@@ -27,3 +27,25 @@ The review raised six questions, and the owner has answered them all. README.md 
 - **Drawing on the face stops the show.** A stroke that was drawn while the head was tilted had jumped by 18 of the paper's 600.
 - **The paper is full at 100,000 points.** With 100 strokes of 2,000, a frame took 400 ms, and 2 of 18 syllables were never shown. With 150, the doodle didn't fit in the browser's storage. Bigger faces that were already saved or sent still open.
 - **Two tabs may lose a change.** With a script pressing a button in each, one change was lost every time that they were up to 5 ms apart, and never at 20 ms. One child can't do that.
+
+## 2027-01-08: a second review, after plays and Snip
+
+I read the spec, the ticket, the claims and the code, and drove the built page in Chromium. About 2,600 random steps by mouse and by touch mixed drawing, snips, labels, lines, friends, shows, Undo and reloads. Undo was checked against a model, and about 420 snips against a walk along the line. I also tried a show at 24 window sizes, snips by keyboard, full papers, cut links, damaged saves, a frozen tab, a killed browser and a question that opens under the pen. I didn't try a rollback. I found nothing against any claim, and one bug.
+
+### Bugs, worst first
+
+1. **On a small phone that's held sideways, the face talks out of view.** Use a touch screen of 667 by 331, as a small phone has under its browser's bar. Press Blank page, and draw a head 240 across at (300, 140), with two eyes and a smile whose corners are at (240, 170) and (360, 170). Then draw a line in the bubble. README.md says that a performance shows every face without the child scrolling, and the spec that each syllable's mouth shape is shown. The page scrolled to the empty bottom of the paper, and the voice spoke with none of the face in view.
+   - On a first visit, Say it left the top 209 of the paper's 410 pixels out of view, with the brows and nearly all of the eyes. At 667 by 375 it was 165, and at 568 by 320 it was 220.
+   - With a friend, Play it all cut off the big face at those sizes too, and in a window of 700 by 400.
+   - At 844 by 340, Play it all cut 50 pixels off a lone face. Every upright size was fine, and so were 740 by 360 and 844 by 390.
+
+### For the owner to decide
+
+README.md names each of these gaps. I tried them, and they could upset a child.
+
+1. **Should a snip of the head be able to move the mouth?** On a first visit, snip at (275, 507) and (485, 341). The right eye becomes the mouth. On the third ready-made face, snip at (367, 508) and (458, 455). The page says "Draw a mouth first", though the mouth is untouched. Of 160 random pairs of snips on the ready-made heads, 25 moved or lost the mouth. On a plain drawn face with a nose, one snip of the chin made the nose the mouth. Labeling the mouth mends it.
+2. **Should a snip be able to change how other strokes look?** The ticket says that it takes ink only from the picked stroke, and never adds any. That holds for lines, but not for what's filled in. On a first visit, snip the chin at (359, 503). The whole head loses its tint, the left eye turns from white to yellow, and its solid black pupil becomes a hollow ring. A snip can add color too: cut the tail off a 6, and its loop is tinted.
+3. **Should Snip cut a stroke in two on a face of 200 strokes?** It does nothing, and the page says that the paper is full. The ticket makes no such exception.
+4. **Should a link that's opened just after a killed browser ask, or say that it didn't open?** In 8 tries of 8, the child's own face came back safely. But the friend's play was gone without a word, and the link had been cleared from the address.
+
+Two other named gaps did little harm. Snipping a nearly level line 28 times moved its end by under 3. With 98,000 points that go round and round the face, 1 syllable of 46 was never shown, and with as many in ordinary coloring, all were.
