@@ -33,9 +33,10 @@ The whole play is saved in the browser. Copy link puts it in an address, to send
 What's proved of these:
 
 - Proved: a play has one or two faces and one to six lines, and every line has a face to say it. A save or a link is checked for that as it's read.
-- Proved: adding, moving, giving away and removing a line, and adding and removing the friend, do just that to the play. A new friend's voice differs from the first's.
-- Proved: in a reply, a syllable before the last goes the other way, by at least half as much, if the line's note moved by 17 hundredths of the voice's range or more. That a slope of 60 comes to that, and that it's heard and pictured, is only tested.
-- Only tested: a friend's look, which face and line are chosen, Undo, the order and the silences of a show, the bubbles' pictures, the expressions, what stops it, and what's in view at 390 by 664, 820 by 1100 and 1280 by 800.
+- Proved: adding, moving or removing a line, or giving it to a face, changes no other line and neither face. Adding a friend changes nothing else, and removing one only gives its lines to the first face. A new friend's voice differs from the first's.
+- Proved: if a syllable before the last rises or falls by 17% of the voice's range or more, its reply goes the other way, by at least half as much. It's only tested that a slope of 60 moves the note that far, and that the reply is heard and pictured that way.
+- Only tested: a friend's look, which face and line are chosen, Undo, the order and the silences of a show, the bubbles' pictures, the expressions, and what stops a show.
+- Only tested: what's in view, at 390 by 664, 820 by 1100 and 1280 by 800. On a small phone that's held sideways, the face can be out of view (see REVIEWS.md).
 
 ## The rules of a snip
 
@@ -48,7 +49,7 @@ What's proved of these:
 
 ## The rules that it keeps
 
-The proofs are about the code that works out the sound, the shapes, the labels, the changes to a play and the text of a save or a link, and about when a few of the page's calls are made. That the page shows and plays its answers is only tested. They don't rule out a panic, except in reading a link's text.
+The proofs cover the code that works out the timing, the mouth shapes, the labels, the changes to a play, and the text of a save or a link. Except where a rule says so, they don't cover the page around that code. So it's only tested that each button or tap asks for the right change, and that the page shows and plays the result. The proofs don't rule out a panic, except in reading a link's text.
 
 **Every syllable heard has exactly one mouth shape, shown at the same time.** The sound and the lips are made from one timetable, the score.
 
@@ -86,6 +87,7 @@ Within 3 of either number, either answer will do. It makes no difference whether
 
 - Proved: Contrary follows those three steps, apart from rounding and one exception. If that reply would end on exactly the line's own tune, it gives the other.
 - Proved: a slip of under 12 is never a climb. A last move that rises 12 or more, at 1 in 8 or steeper, always is.
+- Only tested: that the reply is given the tone that Contrary picks, or the one that the child chose.
 - Only tested: that rounding stays within the 3 that's allowed, and that the exception doesn't change the tone of a line that fits the bubble and one breath.
 
 **The guess about the mouth can be corrected, and the correction sticks.**
@@ -102,12 +104,13 @@ Within 3 of either number, either answer will do. It makes no difference whether
 
 - Proved: every other stroke keeps its line, crayon, correction and order, and at most two pieces take the picked one's place, in its crayon. At 200 strokes, a snip that would leave two changes nothing.
 - Proved: each piece is at least 10 long, and follows the stroke's own points from one of its ends. Its one new point is on the stroke, apart from rounding by up to half a unit across and down. That rounding can add up, if one long straight stretch is snipped many times.
-- Only tested: which stroke is picked, where the gap is and how wide, that no more than that goes, and Undo.
+- Only tested: which stroke is picked, that a gap is cut at all, where it is and how wide, that no more than that goes, and Undo.
+- The proofs are about lines, and not about the color that's filled in. That follows the shapes and the guess, so a snip can add or remove a tint, or change how another stroke is filled. Snipping the chin can leave a pupil hollow.
 
 **Another face, Blank page, Remove friend and a link never replace or remove a child's own face without a yes.** A face is the child's own if it has a stroke and isn't exactly a ready-made one. So one added stroke, erased stroke, snip or correction is enough.
 
-- Proved, on Stet's experimental model of pages: when a button or a link says which face it's replacing, and that's a child's own, it has had a yes. So has a link that replaces a friend or a second line.
-- Only tested: which faces are the child's own, that the face that it names is the one that's saved, even if another tab drew it, and that no other button replaces it.
+- Proved, on Stet's experimental model of pages: if one of those four finds a face that's the child's own, it goes on only after a yes. A link also needs a yes if it finds a friend or a second line.
+- Only tested: telling which faces are the child's own, that each of the four looks at the face that's saved, even if another tab drew it, and that no other button replaces a face.
 - Only tested: that Keep mine and Escape change nothing, that Replace it is one step of Undo, and that Replace it, Remove it or Open it does nothing if a face is no longer the one that was asked about.
 
 **A play that's saved or sent comes back the same, and older saves and links still open.** Contrary is kept as Contrary, and not as the tone that it picked. A save or a link that has no tone opens with Contrary.
