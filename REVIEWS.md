@@ -49,3 +49,24 @@ README.md names each of these gaps. I tried them, and they could upset a child.
 4. **Should a link that's opened just after a killed browser ask, or say that it didn't open?** In 8 tries of 8, the child's own face came back safely. But the friend's play was gone without a word, and the link had been cleared from the address.
 
 Two other named gaps did little harm. Snipping a nearly level line 28 times moved its end by under 3. With 98,000 points that go round and round the face, 1 syllable of 46 was never shown, and with as many in ordinary coloring, all were.
+
+## 2027-01-08: a third review, where the second didn't look
+
+I drove the built page in headless Chromium, with scripted input. I tried held keys, double taps, a change of tab in mid-stroke, drawing over selected text, twelve ways of drawing a mouth, and high contrast. I tried audio that's slow to start or is interrupted, a show on a processor that's six times slower, and 100 changes to a nearly full paper. I built three earlier versions, and tried their saves, their links and their open tabs against this one, and a rollback to one of them. I also tried links that arrive during a question, or have text added. I found nothing against any claim, and three bugs.
+
+### Bugs, worst first
+
+1. **A key that's held down snips away the whole face, further than Undo can go back.** On a first visit, draw one stroke. Pick up Snip, go to the head by keyboard, and hold Enter or Space, with the key repeating 30 times a second after half a second. One press should cut one gap. The ticket says that a snip takes ink only from the stroke that was picked, and that one Undo brings the face back. The page kept snipping, and went on to strokes that were never picked.
+   - After 1 second, it took 16 Undos to get the face back. After 2 seconds, 4 of the 13 strokes were cut or gone.
+   - After 5 seconds, the paper was blank. After 4 seconds or more, all 100 steps of Undo didn't bring back the face as it was.
+   - With the eraser, 1 second rubbed out all 13 strokes. It took 13 Undos to get them back.
+2. **After a change of tab in mid-stroke, the pen stays down and the face won't talk.** Begin a stroke on the face with the mouse, go to another tab, let go there, and come back. The pen has lifted, so the stroke should be over, and Say it should work. The line went on following the mouse with no button held. Say it, Play it all and a voice's button made no sound, and the page didn't say why. That lasted until the next click on the paper, which threw the stroke away and left a dot. In the bubble, the unfinished line stayed on show while Say it played the saved one, so the words that were shown weren't the ones heard.
+3. **Some mouths open badly.** This harms only the look. On a blank page, draw a head and two eyes, then one of these mouths, and press Say it. The spec says that the drawn mouth opens to match, and a plain smile shows a throat, teeth and a tongue.
+   - Draw a smile from (200, 380) to (400, 380), 45 deep, and go back over it without lifting the pen. For ah, oh, ee and oo, it was an empty outline with the skin showing through. A crescent whose lips are 60 and 42 deep was hollow too, except for ee.
+   - Draw a slanting mouth from (260, 450) to (330, 340). For ee, it stayed one shut line.
+
+### For the owner to decide
+
+1. **Should a rollback be able to lose a play?** README.md names this gap. Make a play with two faces and two lines, and serve the version from before plays (a5a30e3). It showed the ready-made doodle, with no notice. After one press of Giant there, this version showed only that doodle too. The play's text was still in the browser's storage, but the page has no way to open it. With no press, the play came back. A tab that's still open from before did less harm than README.md says: it kept showing its own doodle, and its change didn't replace the play.
+2. **Should a double tap on the small face mark it?** Add a friend, choose the first face, and tap the friend twice, 150 ms apart. The first tap puts the friend's paper under the finger, so the second drew a dot on it. With the eraser or Snip in hand, it rubbed out or snipped a stroke. That happened by mouse at 1280 by 800, and by touch at 390 by 664.
+3. **Should the page work in high contrast?** With dark forced colors, as in Windows' contrast themes, the six crayons that aren't in hand are identical empty circles. The paper is black, and the black crayon can hardly be seen on it.
