@@ -1,4 +1,4 @@
-import test_tabs { BrowserTab, css, open_blank_tab, open_tab }
+import test_tabs { BrowserTab, css, open_blank_tab, open_tab, wait }
 import ./helpers { FakeSpeaker, attributes, draw, draw_face, draw_speech, listen }
 import ./helpers { copy_link, monologue, open_blank_page, open_play, parts, saved_play, scribbles }
 import ./speaker { Speaker }
@@ -185,6 +185,40 @@ test "the keyboard snips halfway along" {
 
   tab.press(each("enter", "space"))
   expect paths(tab) == halves and holds_snip(tab)
+}
+
+fn hold(tab: BrowserTab, target: Str, key: Str, repeats: Int) {
+  tab.focus(target)
+  tab.key_down(key)
+  for _ in 0..repeats {
+    wait(33ms)
+    tab.key_repeat(key)
+  }
+
+  tab.key_up(key)
+}
+
+test "a key that's held on the head for 5 seconds snips or erases it once" {
+  set_time_limit(120s)
+  (button, pieces) = each(("Snip", 2), ("Eraser", 0))
+  key = each("enter", "space")
+  tab = open_tab("/")
+  whole = paths(tab)
+  tab.click(button)
+  hold(tab, "Line 1, other", key, 150)
+  expect paths(tab).size == 11 + pieces and paths(tab)[pieces..] == whole[1..]
+  tab.click("Undo")
+  expect paths(tab) == whole and tab.is_disabled("Undo")
+}
+
+test "three separate presses act three times" {
+  (button, left) = each(("Snip", 15), ("Eraser", 9))
+  key = each("enter", "space")
+  tab = open_tab("/")
+  tab.click(button)
+  tab.focus("Line 1, other")
+  for _ in 0..3 { tab.press(key) }
+  expect paths(tab).size == left
 }
 
 test "on a phone, Snip is in view with the paper, and works by touch" {
