@@ -1,6 +1,7 @@
 import test_tabs { BrowserTab, css, open_blank_tab, open_tab, wait }
 import ./helpers { FakeSpeaker, attributes, draw, draw_face, draw_speech, listen }
 import ./helpers { copy_link, monologue, open_blank_page, open_play, parts, saved_play, scribbles }
+import ./samples
 import ./speaker { Speaker }
 
 with test_tabs
@@ -209,6 +210,26 @@ test "a key that's held on the head for 5 seconds snips or erases it once" {
   expect paths(tab).size == 11 + pieces and paths(tab)[pieces..] == whole[1..]
   tab.click("Undo")
   expect paths(tab) == whole and tab.is_disabled("Undo")
+}
+
+// The window is short, so that a key that's left to the browser would scroll it.
+test "with any tool, on any stroke, a held key leaves the page as one press does" {
+  set_time_limit(120s)
+  button = each("Snip", "Eraser", "Mouth", "Eye", "Brow", "Other")
+  target = css(".target:nth-last-child({each(1, 7)})")
+  key = each("enter", "space")
+  (pressed, held) = (open_tab("/"), open_tab("/", browser: "other"))
+  for (tab, repeats) in [(pressed, 0), (held, 3)] {
+    tab.resize(390, 664)
+    tab.click(button)
+    hold(tab, target, key, repeats)
+    wait(500ms)
+  }
+
+  expect saved_play(held) == saved_play(pressed) and held.screen() == pressed.screen()
+  expect held.bounding_box(css("#face")) == pressed.bounding_box(css("#face"))
+  held.click("Undo")
+  expect saved_play(held)?.cast[0].face == samples.faces[0] and held.is_disabled("Undo")
 }
 
 test "three separate presses act three times" {
