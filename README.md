@@ -45,7 +45,7 @@ What's proved of these:
 - **Corrections stick.** Both pieces keep Eye, Brow or Other. There's only one mouth, so the longer piece keeps Mouth, and the other has no correction.
 - **The guess is made afresh,** from the pieces, as if they'd been drawn that way. So a ring that's cut open can lose its tint, and a head in two pieces can spoil the guess about an eye or the mouth, until that's corrected.
 - **A full paper.** A face can't have more than 200 strokes, so at 200, a snip that would leave two pieces does nothing, and the page says that the paper is full. One that shortens or removes a stroke still works. The limit of 100,000 points doesn't stop a snip, which adds two at most.
-- **In hand.** Each snip is one step of Undo. Snip is picked up, kept and put down as the eraser is.
+- **In hand.** Each snip is one step of Undo. Snip is picked up, kept and put down as the eraser is. With either of them or a label, one press of Enter or Space acts once, however long it's held.
 
 ## The rules that it keeps
 

@@ -70,7 +70,13 @@ pub view Easel() {
 
 // There's one paper, whichever face is on it, so that it's never taken from under the pen.
 view ChosenFace() {
-  <div class="mount" class.picking={toolbox.tool != :crayon} data-seat={studio.seat}>
+  // This gets the focus when a picked stroke goes, and a Space that's still held mustn't scroll.
+  <div
+    class="mount"
+    class.picking={toolbox.tool != :crayon}
+    data-seat={studio.seat}
+    on.keydown.space={if event.repeat { event.prevent_default() }}
+  >
     <Paper
       id="face"
       role="group"
@@ -112,6 +118,11 @@ view MouthTag(mouth: Stroke) {
 
 // Lets Tab and Enter pick a stroke too.
 view KeyboardTargets() {
+  // Another stroke can move up into the focused place, so a held key would eat the whole face.
+  fn pick(index: Int, event: KeyEvent) {
+    if not event.repeat { toolbox.use_on(index) }
+  }
+
   for i, stroke in studio.face.strokes key i {
     <path
       class="ink target"
@@ -119,8 +130,8 @@ view KeyboardTargets() {
       tabindex="0"
       aria-label="Line {i + 1}, {studio.parts[i].name}"
       d={path_of(points_of(stroke.line))}
-      on.keydown.enter={toolbox.use_on(i)}
-      on.keydown.space.prevent={toolbox.use_on(i)}
+      on.keydown.enter={pick(i, event)}
+      on.keydown.space.prevent={pick(i, event)}
     />
   }
 }
