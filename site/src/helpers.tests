@@ -4,7 +4,7 @@ import math { tau }
 import test_tabs { BoundingBox, BrowserTab, css, open_tab, wait }
 import ./doodle { Doodle }
 import ./face { Face }
-import ./geometry { Dot }
+import ./geometry { Dot, Line, Point }
 import ./play { Actor, Play }
 import ./samples
 import ./shapes { zigzag }
@@ -52,6 +52,33 @@ pub fn draw_face(tab: BrowserTab) {
   draw(tab, [(380, 200)])
   draw(tab, [(300, 260), (280, 320), (320, 320)])
   draw(tab, [(200, 420), (400, 420)])
+}
+
+// Part of an oval, clockwise from one share of a turn to another. 0 is the top.
+pub fn arc(center: (Int, Int), radii: (Int, Int), from: F64, to: F64, steps: Size = 24) -> Line {
+  List.filled_by(steps + 1, i => {
+    angle = tau * (from + (to - from) * F64(i) / F64(steps))
+    Point {
+      x: F64(center.0) + F64(radii.0) * angle.sin(),
+      y: F64(center.1) - F64(radii.1) * angle.cos(),
+    }.nearest_dot()
+  })
+}
+
+pub const round_head: Line = arc((300, 300), (200, 200), 0.0, 1.0, steps: 48)
+pub const plain_smile: Line = arc((300, 380), (100, 45), 0.75, 0.25)
+
+pub const eyes_and_brows: List<Line> = [
+  arc((225, 240), (25, 25), 0.0, 1.0, steps: 12),
+  arc((375, 240), (25, 25), 0.0, 1.0, steps: 12),
+  arc((225, 240), (5, 5), 0.0, 1.0, steps: 6),
+  arc((375, 240), (5, 5), 0.0, 1.0, steps: 6),
+  zigzag([(195, 195), (255, 195)]),
+  zigzag([(345, 195), (405, 195)]),
+]
+
+pub fn draw_lines(tab: BrowserTab, lines: [Line]) {
+  for line in lines { draw(tab, line.map(dot => (Int(dot.x), Int(dot.y)))) }
 }
 
 // A face whose strokes have these numbers of points. Each runs to and fro in a row of its own.
