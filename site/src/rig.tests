@@ -1,5 +1,8 @@
+import ./geometry { Line, evenly_spaced, length_of }
+import ./helpers { arc, eyes_and_brows, plain_smile, round_head }
+import ./picking { stroke_under }
 import ./samples
-import ./shapes { zigzag }
+import ./shapes { curls, zigzag }
 import ./syllable { Sound, Syllable, Tune }
 
 test "each stroke of a face moves in its own way" {
@@ -24,4 +27,87 @@ test "the mouth turns down only for a complaint, and not for the line before it"
   expect opening_at(Score(said, :complaint), 200)?.is_grumpy == false
   expect opening_at(Score(said, :complaint), 1200)?.is_grumpy == true
   expect opening_at(Score(said, :question), 1200)?.is_grumpy == false
+}
+
+fn drawn(lines: [Line]) -> Face {
+  var face = Face()
+  for line in lines { face.add(line, :black) }
+  face
+}
+
+const features: List<Line> =
+  eyes_and_brows + [zigzag([(300, 280), (280, 335), (320, 335)]), plain_smile]
+
+// Each has its head first. Some have hair or an ear next, which begins where the head ends.
+const closed_heads: List<Face> = samples.faces + [
+  drawn([round_head] + features),
+  drawn([round_head.reversed(), plain_smile] + eyes_and_brows),
+  drawn([round_head, zigzag([(300, 100), (290, 30)]), zigzag([(310, 40), (320, 100)])] + features),
+  drawn([round_head, curls(300.0, 440.0, 105.0, 80.0, 3)] + features),
+  drawn(
+    [arc((300, 300), (200, 200), 0.25, 1.25), arc((530, 300), (30, 40), 0.75, 1.75)] + features
+  ),
+  drawn([arc((300, 300), (280, 170), 0.75, 1.75)] + features),
+  drawn([arc((300, 300), (170, 270), 0.5, 1.5)] + features),
+  drawn([round_head, zigzag([(230, 250)]), zigzag([(370, 250)])]),
+]
+
+// These stop short, overshoot, or are open at the top.
+const rough_heads: List<Face> = [
+  drawn([arc((300, 300), (200, 210), 0.03, 0.97)] + features),
+  drawn([arc((300, 300), (200, 210), 0.45, 1.53)] + features),
+  drawn([arc((300, 300), (200, 210), 0.13, 0.87)] + features),
+]
+
+// A place along a line, in thousandths of its length.
+type Place = Int where 0 <= it <= 1000
+type Snips = List<Place> where 1 <= it.size <= 3
+
+// Gives the number of pieces that the head is left in.
+fn snip_head(edit face: Face, pieces: Int, places: [Place]) -> Int {
+  rest = face.strokes.size - pieces
+  head = face.strokes[..pieces].flat_map(it => evenly_spaced(points_of(it.line), 1.0))
+  for place in places {
+    tap = head[(head.size - 1) * place / 1000].nearest_dot()
+    if stroke_under([tap], face.strokes[..face.strokes.size - rest]) is some(i) {
+      face.snip(i, tap)
+    }
+  }
+
+  face.strokes.size - rest
+}
+
+// A limb has all that decides what a stroke is taken for, how it's filled and how it moves.
+fn expect_like_whole(cut: Face, pieces: Int, whole: Face) {
+  (limbs, expected) = (limbs_of(cut), limbs_of(whole))
+  expect limbs[pieces..].map(it => it.motion) == expected[1..].map(it => it.motion)
+  expect limbs[pieces..] == expected[1..]
+  expect limbs[..pieces].all(it => it.part == :other and it.motion == :with_chin)
+}
+
+test "up to three snips of the head change no other stroke" (places: Snips) {
+  for whole in closed_heads + rough_heads {
+    var cut = copy whole
+    pieces = snip_head(edit cut, 1, places)
+    expect_like_whole(cut, pieces, whole)
+  }
+}
+
+test "a head in two halves is as good as a whole one, however they're drawn" (
+  start: Place,
+  reversed: (Bool, Bool),
+  crayon: Crayon,
+) {
+  for whole in closed_heads {
+    head = points_of(whole.strokes[0].line)
+    ring = evenly_spaced(head, length_of(head) / 100.5).map(it => it.nearest_dot())
+    from = ring.size * start / 1000
+    turned = ring[from..] + ring[..from]
+    one: Line = turned[..51]
+    other: Line = turned[50..] + [turned[0]]
+    var cut = drawn([if reversed.0 { one.reversed() } else { one }])
+    cut.add(if reversed.1 { other.reversed() } else { other }, crayon)
+    for stroke in whole.strokes[1..] { cut.add(stroke.line, stroke.crayon) }
+    expect_like_whole(cut, 2, whole)
+  }
 }
