@@ -43,9 +43,23 @@ What's proved of these:
 - **The gap.** A tap picks a stroke as the eraser would. The gap takes 20 on each side, along the stroke, of the place that's nearest to where the pen came down, or by keyboard of its halfway point. The paper is 600 wide, and within 3 will do.
 - **What's left** keeps its color and its place among the strokes. Each side of the gap is a stroke of its own, and goes too if it's shorter than 10.
 - **Corrections stick.** Both pieces keep Eye, Brow or Other. There's only one mouth, so the longer piece keeps Mouth, and the other has no correction.
-- **The guess is made afresh,** from the pieces, as if they'd been drawn that way. So a ring that's cut open can lose its tint, and a head in two pieces can spoil the guess about an eye or the mouth, until that's corrected.
+- **The guess is made afresh,** from the pieces, as if they'd been drawn that way. So a ring that's cut open can lose its tint.
 - **A full paper.** A face can't have more than 200 strokes, so at 200, a snip that would leave two pieces does nothing, and the page says that the paper is full. One that shortens or removes a stroke still works. The limit of 100,000 points doesn't stop a snip, which adds two at most.
 - **In hand.** Each snip is one step of Undo. Snip is picked up, kept and put down as the eraser is. With either of them or a label, one press of Enter or Space acts once, however long it's held.
+
+## A head in pieces
+
+A head that has been snipped up to three times, or is drawn as two halves whose ends meet, is still the head. Every other stroke is taken for the same part as with a whole head, and is filled in the same way. Corrections still beat the guess. The head itself may lose its tint.
+
+Nothing records a snip, so the page goes by the ink that's left. That sets the rule's limits:
+
+- **Snips.** It joins up to four strokes that follow each other in one crayon, with gaps that add up to 145 or less. A fourth snip, or rubbing out a piece, may spoil the guess.
+- **Halves** can be in any order, direction and crayon. Their ends have to be within 145 of each other, the gaps under a quarter of their length, and each has to hold over an eighth of the inside. Two that are over half again as wide as they're high, run from side to side and have two strokes above them are taken for lips.
+- **Close calls.** Snipping off the head's furthest point, such as a corner or the tips of an open head, makes it count as smaller. That can tip a stroke that was only just an eye, a brow or the mouth.
+- **Strays.** If the head overshoots its start, that tail can be taken for a brow once it's cut off. A stroke that bridges a gap, or runs on from an open end, can be taken for part of the head. On a face with no head, two such strokes can pass for one.
+- **Labels.** The pieces aren't a head if the longest is labeled Mouth, Eye or Brow. A ring that wasn't taken for the head when it was whole isn't in pieces either.
+
+The rule is only tested, on the ready-made faces and eleven made-up ones, with generated snips and halves.
 
 ## The rules that it keeps
 
@@ -105,7 +119,7 @@ Within 3 of either number, either answer will do. It makes no difference whether
 - Proved: every other stroke keeps its line, crayon, correction and order, and at most two pieces take the picked one's place, in its crayon. At 200 strokes, a snip that would leave two changes nothing.
 - Proved: each piece is at least 10 long, and follows the stroke's own points from one of its ends. Its one new point is on the stroke, apart from rounding by up to half a unit across and down. That rounding can add up, if one long straight stretch is snipped many times.
 - Only tested: which stroke is picked, that a gap is cut at all, where it is and how wide, that no more than that goes, and Undo.
-- The proofs are about lines, and not about the color that's filled in. That follows the shapes and the guess, so a snip can add or remove a tint, or change how another stroke is filled. Snipping the chin can leave a pupil hollow.
+- The proofs are about lines, and not about the color that's filled in. That follows the shapes and the guess, so a snip can add or remove a tint, or change how another stroke is filled.
 
 **Another face, Blank page, Remove friend and a link never replace or remove a child's own face without a yes.** A face is the child's own if it has a stroke and isn't exactly a ready-made one. So one added stroke, erased stroke, snip or correction is enough.
 
@@ -154,7 +168,7 @@ It's all in site/src, and tests are beside the files that they test.
 | From a line to syllables | geometry, bends, speech, syllable |
 | The reply, its timing and who says it | reply, score, scene |
 | The voice | phonetics, synth, soundtrack, speaker |
-| The face and how it moves | stroke, guess, face, picking, snip, lips, rig |
+| The face and how it moves | stroke, outline, guess, face, picking, snip, lips, rig |
 | Whole plays | play, doodle (as older versions saved it), link, samples, shapes |
 | The page's state | studio, performance |
 | Input and views | app, pen, paper, easel, cast, toolbox, puppet, portrait, subtitle, bubble, answer, words, controls, script, replacing, sharing |

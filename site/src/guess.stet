@@ -1,11 +1,15 @@
 // Guesses which strokes are the mouth, the eyes and the brows. It finds the head, then the
 // likeliest eyes in that, and then looks above and below those. These are rules of thumb, which
 // face.stet overrules wherever the child has.
-import ./geometry { Bounds, Point, bounds_of, is_ring, points_of }
+import ./geometry { Bounds, Point, bounds_of, is_ring, length_of, points_of }
+import ./outline { Outline, outlines_of }
 import ./stroke { Part, Stroke }
 
 // All that the guess knows about a stroke.
 data Figure { index: Int, bounds: Bounds, is_ring: Bool, correction: Part? }
+
+// `pieces` is empty for a head that's one stroke.
+data Head { figure: Figure, pieces: List<Int> = [] }
 
 pub fn guess_parts(strokes: [Stroke]) -> List<Part> {
   claim result.size == strokes.size
@@ -21,10 +25,9 @@ pub fn guess_parts(strokes: [Stroke]) -> List<Part> {
   }
 
   figures = List.filled_by(strokes.size, i => figure_of(i, strokes[i]))
-  head = find_head(figures)
-  frame = head else bounds_of(strokes.flat_map(stroke => points_of(stroke.line)))
-  var features =
-    figures.filter(it => head is none or it.is_inside(frame) or it.correction is not none)
+  head = find_head(strokes, figures)
+  frame = head?.figure.bounds else bounds_of(strokes.flat_map(stroke => points_of(stroke.line)))
+  var features = figures.filter(it => (head?.holds(it) else true) or it.correction is not none)
 
   var parts = List.filled(strokes.size, Part.other)
   eyes = find_eyes(features.filter(it => it.may_be(:eye)), frame)
@@ -80,21 +83,59 @@ fn Figure.roundness(self) -> F64 { likeness(@bounds.width(), @bounds.height()) }
 // This is 1 for equal sizes, and falls toward 0. A crayon's own width counts, so a dot has a size.
 fn likeness(a: F64, b: F64) -> F64 { (min(a, b) + 10.0) / (max(a, b) + 10.0) }
 
-fn find_head(figures: [Figure]) -> Bounds? {
-  head = try figures.max_by(it => head_score(it, figures))
-  if head_score(head, figures) > 0 { head.bounds } else { none }
+// The positions of the head's strokes, if it has more than one.
+pub fn pieces_of_head(strokes: [Stroke]) -> List<Int> {
+  figures = List.filled_by(strokes.size, i => figure_of(i, strokes[i]))
+  find_head(strokes, figures)?.pieces else []
+}
+
+fn find_head(strokes: [Stroke], figures: [Figure]) -> Head? {
+  joined = outlines_of(strokes)
+    .map(outline => head_from(outline, strokes))
+    .filter(it => head_score(it, figures) > 0 and not it.is_lips(figures))
+
+  // A piece is no rival to the head that it's part of.
+  singles = figures.filter(it => not joined.any(head => head.pieces.has(it.index)))
+  heads = singles.map(figure => Head { figure }) + joined
+  head = try heads.max_by(it => head_score(it, figures))
+  if head_score(head, figures) > 0 { head } else { none }
+}
+
+// It goes by its longest piece's correction, since that's the one that a snipped mouth keeps.
+fn head_from(outline: Outline, strokes: [Stroke]) -> Head {
+  index = outline.pieces.max_by(i => length_of(points_of(strokes[i].line)))
+    else panic("an outline has pieces")
+  (bounds, correction) = (bounds_of(outline.points), strokes[index].correction)
+  Head {
+    figure: Figure { index, bounds, is_ring: is_ring(outline.points), correction },
+    pieces: outline.pieces,
+  }
+}
+
+// A big grin with no head round it is two strokes that meet too, but it's flat and under the eyes.
+fn Head.is_lips(self, figures: [Figure]) -> Bool {
+  bounds = @figure.bounds
+  bounds.width() > 1.5 * bounds.height()
+    and @pieces.all(i => figures[i].bounds.width() > 0.8 * bounds.width())
+    and figures.count(it => it.bounds.bottom < bounds.top) >= 2
+}
+
+fn Head.holds(self, other: Figure) -> Bool {
+  other.is_inside(@figure.bounds) and not @pieces.has(other.index)
 }
 
 // A head goes round the other strokes, or is a ring that's too big to be anything else.
-fn head_score(figure: Figure, figures: [Figure]) -> Int {
+fn head_score(head: Head, figures: [Figure]) -> Int {
+  figure = head.figure
   span = figure.bounds.span()
   if not figure.may_be(:other) or span < 120.0 or figure.roundness() < 0.5 { return 0 }
-  held = figures.count(other => other.is_inside(figure.bounds))
+  held = figures.count(other => head.holds(other))
   if not figure.is_ring {
     return if held >= 3 { held } else { 0 }
   }
 
-  if held >= min(3, figures.size - 1) or span >= 280.0 { 2 * held + 1 } else { 0 }
+  others = figures.size - max(head.pieces.size, 1)
+  if held >= min(3, others) or span >= 280.0 { 2 * held + 1 } else { 0 }
 }
 
 // Each eye is a list of strokes, such as a ring and its pupil, with the largest first.

@@ -74,6 +74,20 @@ test "teeth and a tongue aren't the mouth" {
   expect_recognized(head + rings + grin + teeth)
 }
 
+test "a head can be two halves, with other strokes drawn between them" {
+  top = other(bow((100.0, 300.0), (500.0, 300.0), -220.0))
+  bottom = other(bow((104.0, 310.0), (494.0, 290.0), 220.0))
+  expect_recognized([top, bottom] + rings + dots + brows + nose + smile)
+  expect_recognized([top, bottom])
+}
+
+test "a big toothy grin in two strokes isn't taken for a head" {
+  lips = [bow((170.0, 400.0), (430.0, 400.0), -50.0), bow((430.0, 400.0), (170.0, 400.0), 90.0)]
+  teeth = [250, 300, 350].map(x => zigzag([(x, 365), (x, 400)]))
+  parts = guess_parts((rings.map(it => it.line) + lips + teeth).map(line => Stroke { line }))
+  expect parts[..2] == [:eye, :eye] and parts[2..4].has(:mouth)
+}
+
 test "sleepy eyes are told from their brows" {
   left = eye(bow((195.0, 250.0), (265.0, 250.0), 15.0))
   right = eye(bow((335.0, 250.0), (405.0, 250.0), 15.0))

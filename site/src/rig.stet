@@ -1,6 +1,7 @@
 // Turns a drawing into a puppet, by working out how each stroke moves when the face talks.
 import ./face { Face }
 import ./geometry { Bounds, Point, bounds_of, is_ring, points_of }
+import ./guess { pieces_of_head }
 import ./lips { Lips, Opening }
 import ./phonetics { Voice, onset_of }
 import ./score { Cue, Score }
@@ -23,7 +24,8 @@ pub fn limbs_of(face: Face) -> List<Limb> {
 
   parts = face.parts()
   lines = face.strokes.map(stroke => points_of(stroke.line))
-  mouth = if face.mouth() is some(index) { lines[index] } else { [] }
+  mouth = if parts.find(:mouth) is some(index) { lines[index] } else { [] }
+  head = pieces_of_head(face.strokes)
   var eyes = List<Bounds>()
   for i, part in parts {
     if part == :eye { eyes.push(bounds_of(lines[i])) }
@@ -33,12 +35,12 @@ pub fn limbs_of(face: Face) -> List<Limb> {
     points: lines[i],
     crayon: face.strokes[i].crayon,
     part: parts[i],
-    motion: motion_of(lines[i], parts[i], mouth, eyes),
+    motion: motion_of(lines[i], parts[i], mouth, eyes, head.has(i)),
     is_ring: is_ring(lines[i]),
   })
 }
 
-fn motion_of(points: [Point], part: Part, mouth: [Point], eyes: [Bounds]) -> Motion {
+fn motion_of(points: [Point], part: Part, mouth: [Point], eyes: [Bounds], is_head: Bool) -> Motion {
   bounds = bounds_of(points)
   match part {
     :mouth => :lips
@@ -46,7 +48,7 @@ fn motion_of(points: [Point], part: Part, mouth: [Point], eyes: [Bounds]) -> Mot
     :eye => :eyeball
     :brow if bounds.center().x < bounds_of(mouth).center().x => :left_brow
     :brow => :right_brow
-    :other if is_attached(points, mouth) => :with_lips
+    :other if not is_head and is_attached(points, mouth) => :with_lips
     :other => :with_chin
   }
 }

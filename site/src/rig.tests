@@ -52,11 +52,10 @@ const closed_heads: List<Face> = samples.faces + [
   drawn([round_head, zigzag([(230, 250)]), zigzag([(370, 250)])]),
 ]
 
-// These stop short, overshoot, or are open at the top.
+// These stop short and overshoot.
 const rough_heads: List<Face> = [
   drawn([arc((300, 300), (200, 210), 0.03, 0.97)] + features),
   drawn([arc((300, 300), (200, 210), 0.45, 1.53)] + features),
-  drawn([arc((300, 300), (200, 210), 0.13, 0.87)] + features),
 ]
 
 // A place along a line, in thousandths of its length.
@@ -64,9 +63,9 @@ type Place = Int where 0 <= it <= 1000
 type Snips = List<Place> where 1 <= it.size <= 3
 
 // Gives the number of pieces that the head is left in.
-fn snip_head(edit face: Face, pieces: Int, places: [Place]) -> Int {
-  rest = face.strokes.size - pieces
-  head = face.strokes[..pieces].flat_map(it => evenly_spaced(points_of(it.line), 1.0))
+fn snip_head(edit face: Face, places: [Place]) -> Int {
+  rest = face.strokes.size - 1
+  head = evenly_spaced(points_of(face.strokes[0].line), 1.0)
   for place in places {
     tap = head[(head.size - 1) * place / 1000].nearest_dot()
     if stroke_under([tap], face.strokes[..face.strokes.size - rest]) is some(i) {
@@ -88,9 +87,17 @@ fn expect_like_whole(cut: Face, pieces: Int, whole: Face) {
 test "up to three snips of the head change no other stroke" (places: Snips) {
   for whole in closed_heads + rough_heads {
     var cut = copy whole
-    pieces = snip_head(edit cut, 1, places)
+    pieces = snip_head(edit cut, places)
     expect_like_whole(cut, pieces, whole)
   }
+}
+
+// A snip of one of its tips leaves just a lower head, with no sign that it was ever higher.
+test "nor do three snips of a head that's open at the top, away from its tips" (places: Snips) {
+  whole = drawn([arc((300, 300), (200, 210), 0.13, 0.87)] + features)
+  var cut = copy whole
+  pieces = snip_head(edit cut, places.map(place => Place(150 + place * 7 / 10)))
+  expect_like_whole(cut, pieces, whole)
 }
 
 test "a head in two halves is as good as a whole one, however they're drawn" (
@@ -110,4 +117,17 @@ test "a head in two halves is as good as a whole one, however they're drawn" (
     for stroke in whole.strokes[1..] { cut.add(stroke.line, stroke.crayon) }
     expect_like_whole(cut, 2, whole)
   }
+}
+
+test "a head stays the head when a piece is labeled, but a snipped mouth doesn't become one" {
+  var face = drawn([round_head] + features)
+  _ = snip_head(edit face, [400, 600])
+  face.correct(1, :mouth)
+  expect face.parts().map(it => it.name).join(" ")
+    == "other mouth other eye eye eye eye brow brow other other"
+
+  var headless = drawn([arc((300, 430), (150, 140), 0.0, 1.0)] + eyes_and_brows)
+  headless.correct(0, :mouth)
+  _ = snip_head(edit headless, [300])
+  expect headless.parts().map(it => it.name).join(" ") == "other mouth eye eye eye eye brow brow"
 }
