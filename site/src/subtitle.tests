@@ -49,6 +49,40 @@ test "the face and the words are in view for a line that's just been drawn, and 
   }
 }
 
+fn open_touch_screen(width: Int, height: Int) -> BrowserTab {
+  tab = open_blank_tab()
+  tab.add_touch_screen()
+  tab.visit("/")
+  tab.resize(width, height)
+  tab
+}
+
+// A tap scrolls to its button first, and fails if that's covered.
+test "on a phone that's held sideways, the faces and their words are in view" {
+  set_time_limit(120s)
+  (width, height) = each((568, 320), (667, 331), (667, 375), (700, 400), (844, 340), (932, 380))
+  tab = open_touch_screen(width, height)
+  for change in ["Add a friend", "Remove friend"] {
+    for button in ["Say it!", "Play it all"] {
+      tab.tap(button)
+      listen(300ms)
+      expect tab.texts(css(".lit")) == ["ah"]
+      expect_in_view(tab, width, height)
+      tab.tap("Shush!")
+    }
+
+    tab.tap(change)
+  }
+
+  for button in ["Undo", "Choose the friend", "Another face", "pink crayon", "Snip", "Eraser"] {
+    tab.tap(button)
+  }
+
+  for button in ["Other", "Another line", "Complaint", "Robot", "Add a line", "Remove line"] {
+    tab.tap(button)
+  }
+}
+
 // It has some 180 syllables.
 fn chatter() -> List<(Int, Int)> {
   List.filled_by(190, i => (40 + (10 * i % 1400 - 700).abs(), 100 + i % 2 * 25))
