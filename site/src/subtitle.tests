@@ -1,5 +1,8 @@
+import json
 import test_tabs { BoundingBox, BrowserTab, css, open_blank_tab, open_tab, wait }
-import ./helpers { FakeSpeaker, argument, draw_speech, holds, listen, open_play, speakers }
+import ./helpers {
+  FakeSpeaker, argument, draw_speech, holds, listen, monologue, open_play, speakers,
+}
 import ./shapes { zigzag }
 import ./speaker { Speaker }
 
@@ -99,6 +102,26 @@ test "both faces and the words are in view, whichever button starts them and how
   for button in ["Play it all", "Question", "Robot", "Another line"] {
     tab.press_in(button, "enter")
     listen(300ms)
+    expect_in_view(tab, width, height)
+  }
+}
+
+// The sizes include both sides of each place where the layout changes.
+test "in any window of at least 568 by 320 or 320 by 568, a show is in view, even under a notice" {
+  set_time_limit(120s)
+  width = each(320, 440, 568, 640, 704, 705, 780, 865, 1400)
+  var play = each(monologue(), argument())
+  play.set_speech(0, zigzag(List.filled_by(12, i => (100 + i % 2 * 50, 20 + 27 * i))))
+  tab = open_touch_screen(width, 800)
+  tab.store(:unsent, "doodle", json.encode(play))
+  tab.reload()
+  tab.tap("Copy link")
+  for height in [320, 370, 440, 500, 560, 561, 568, 700] {
+    if width < 568 and height < 568 { continue }
+    tab.resize(width, height)
+    tab.press_in("Play it all", "enter")
+    listen(300ms)
+    expect tab.count(css(".lit")) == 1 and tab.count(css(".toast")) == 1
     expect_in_view(tab, width, height)
   }
 }
