@@ -26,7 +26,7 @@ The whole play is saved in the browser. Copy link puts it in an address, to send
 - **The show.** Play it all leaves 0.5 to 1.5 seconds of silence after each reply. The bubbles follow the line that's being performed, and then return to the chosen one. Only the face that answers pulls the reply's expression, and a lone face answers itself. If either face has no mouth, nothing plays, and the page says which.
 - **Stopping.** Whatever stops one line stops the whole show. So does choosing a face or a line, or any change to the lines or to who's in the play.
 - **Who's talking.** With two faces, each bubble has a small picture of the face that says its words. It's beside the words, and covers neither them nor the line.
-- **In view.** A performance shows every face and the words being heard, uncovered, without the child scrolling.
+- **In view.** A performance shows the whole of each face's paper and the words being heard, uncovered, without the child scrolling, in any window of at least 568 by 320, or 320 by 568. In a low window the paper is smaller, and in one that's narrow too, the words are beside it.
 - **Keeping it.** Each change is one step of Undo. Choosing a face or a line isn't a change, and a reload chooses the first of each. Older saves and links open as one face with one line.
 - **Zigzags.** Where a syllable before the last ends 60 or more higher or lower than it began, its reply goes the other way, by at least half as much.
 
@@ -36,7 +36,7 @@ What's proved of these:
 - Proved: adding, moving or removing a line, or giving it to a face, changes no other line and neither face. Adding a friend changes nothing else, and removing one only gives its lines to the first face. A new friend's voice differs from the first's.
 - Proved: if a syllable before the last rises or falls by 17% of the voice's range or more, its reply goes the other way, by at least half as much. It's only tested that a slope of 60 moves the note that far, and that the reply is heard and pictured that way.
 - Only tested: a friend's look, which face and line are chosen, Undo, the order and the silences of a show, the bubbles' pictures, the expressions, and what stops a show.
-- Only tested: what's in view, at 390 by 664, 820 by 1100 and 1280 by 800. On a small phone that's held sideways, the face can be out of view (see REVIEWS.md).
+- Only tested: what's in view, in some 70 sizes of window.
 
 ## The rules of a snip
 
@@ -154,7 +154,7 @@ Whether the guess is a good one, how height, loops and corners become syllables,
 - A tab that slept through another's change catches up before it changes anything. Its edit follows a line that was moved, and does nothing, and plays nothing, if its line or face has gone. A face is still the same one after Another face or Blank page, but not after a link. If the face has changed, a label, the eraser or Snip does nothing that time. Of two saves within a few milliseconds, in different tabs, one can still be lost.
 - A press on the face that isn't chosen stops the show and chooses it, but doesn't draw. If the chosen face or line changes while the pen is down, that stroke is dropped.
 - The chosen line stays chosen when Undo or another tab moves it. During a show, the tone buttons still show and change the chosen line's tone.
-- The words being heard are shown under the faces, six at a time, in place of the advice. A performance scrolls the page just far enough to show them and the faces, unless the pen is down in the bubble, and doesn't scroll back.
+- The words being heard are shown by the faces, six at a time, in place of the advice. A performance scrolls the page just far enough to show them and the faces, unless the pen is down in the bubble. It does that only as it starts, so not if the phone is then turned, and it doesn't scroll back.
 - The silence after a reply is about 0.85 seconds. The next line is recorded in it, which took up to 0.4 seconds here, so before the very longest line, a device that's over three times slower would leave more than 1.5. If the first line has no sound, the whole show is mimed.
 - An earlier version of the page can't read a play. After a rollback, or in a tab that's still open from before, it shows the ready-made doodle, and its next change replaces the play.
 - Drawing takes a pointer. All else also works by keyboard.

@@ -16,6 +16,9 @@
 
   /* A long line's words can bring in the scroll bar, which mustn't move the paper under the pen. */
   scrollbar-gutter: stable;
+
+  /* Scrolling goes by whole pixels, which could shave the edge off what's brought into view. */
+  scroll-padding-block: 0.3rem;
   background: var(--wall);
 }
 

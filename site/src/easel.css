@@ -33,3 +33,24 @@
 @media (orientation: portrait) {
   .cast > .mount { max-width: max(100svh - 22rem, 16rem) }
 }
+
+/* On a low window, the paper leaves room for the words under it. Two faces are half again as wide. */
+@media (orientation: landscape) {
+  .cast { --tallest: calc(100svh - 5rem); max-width: var(--tallest); margin-inline: auto }
+  :global(.duet) .cast { max-width: calc(1.5 * var(--tallest)) }
+}
+
+/* In one column, Say it takes that room, so the words go beside the faces. */
+@media (orientation: landscape) and (max-width: 44rem) and (max-height: 35rem) {
+  .stage, :global(.duet) .stage {
+    display: flex;
+    justify-content: center;
+    gap: 0.8rem;
+    margin-inline: calc(50% - 50vw + 1.5rem);
+  }
+
+  .cast { flex: 1; margin: 0 }
+  .wings { flex: 0 0 9.5rem; flex-direction: column; align-items: stretch; justify-content: end }
+  .prompter { flex: none }
+  .advice { height: 5.6rem }
+}

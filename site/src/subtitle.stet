@@ -1,4 +1,4 @@
-// The words that are being heard, shown under the faces, since the bubbles may be out of view.
+// The words that are being heard, shown by the faces, since the bubbles may be out of view.
 import ./performance
 
 // So many fit on a phone.

@@ -77,7 +77,7 @@ test "on a phone that's held sideways, the faces and their words are in view" {
     tab.tap(change)
   }
 
-  for button in ["Undo", "Choose the friend", "Another face", "pink crayon", "Snip", "Eraser"] {
+  for button in ["Undo", "Choose the first face", "Another face", "pink crayon", "Snip", "Eraser"] {
     tab.tap(button)
   }
 
