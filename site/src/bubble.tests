@@ -1,6 +1,8 @@
-import test_tabs { BoundingBox, BrowserTab, css, open_tab }
+import test_tabs { BoundingBox, BrowserTab, css, open_tab, wait }
 import ./helpers { attributes, begin_line, draw_speech, open_blank_page, spikes, words }
+import ./helpers { FakeSpeaker, line_a, listen }
 import ./shapes { curls }
+import ./speaker { Speaker }
 
 with test_tabs
 
@@ -99,4 +101,19 @@ test "the bubble stays put under the pen, on any screen, whatever its words were
 
     tab.pointer_up()
   }
+}
+
+test "a line ends in silence when the tab is changed, and is then the one that's said"
+    with Speaker = FakeSpeaker {} {
+  set_time_limit(120s)
+  tab = open_tab("/")
+  begin_line(tab, "#speech", line_a)
+  tab.hide()
+  wait(1s)
+  tab.show()
+  tab.point_at(css("#speech"), 600.0, 50.0)
+  expect Speaker.play.calls.is_empty() and words(tab, "#said") == "ah tah ."
+  tab.press_in("Say it!", "enter")
+  listen(300ms)
+  expect words(tab, ".subtitle") == "ah tah" and Speaker.play.calls.size == 1
 }

@@ -1,5 +1,5 @@
 import json
-import test_tabs { BrowserTab, css, open_tab }
+import test_tabs { BrowserTab, css, open_tab, wait }
 import ./doodle { Doodle }
 import ./helpers { FakeSpeaker, attributes, begin_line, draw, draw_face, draw_speech, listen }
 import ./helpers { open_blank_page, open_saved, parts }
@@ -146,4 +146,23 @@ test "the face can talk again after a stroke that's interrupted" with Speaker = 
   tab.click("Say it!")
   listen(200ms)
   expect not is_at_rest(tab) and tab.count(css(".still")) == 0
+}
+
+// The button is let go in the other tab, so this one doesn't hear of it.
+test "a stroke ends where it was when the tab was changed" with Speaker = FakeSpeaker {} {
+  set_time_limit(120s)
+  tab = open_tab("/")
+  before = attributes(tab, ".stroke", "d")
+  begin_line(tab, "#face", [(40, 40), (140, 40)])
+  tab.hide()
+  wait(1s)
+  tab.show()
+  tab.point_at(css("#face"), 400.0, 300.0)
+  expect attributes(tab, ".stroke", "d") == before + ["M40 40L40 40L140 40"]
+  expect tab.attribute(css(wet_ink), "d") == ""
+  tab.press_in("Say it!", "enter")
+  listen(300ms)
+  expect not is_at_rest(tab)
+  tab.press_in("Undo", "enter")
+  expect tab.count(css(".stroke")) == 12 and tab.is_disabled("Undo")
 }
