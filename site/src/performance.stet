@@ -68,6 +68,9 @@ pub action perform(first: Int, final: Int) {
     last Scene.soundtrack returned recorded and samples == recorded
   }
 
+  // Nothing starts to play in a hidden tab.
+  claim before Speaker.play(_) { Window.is_visible returned true }
+
   fall_silent()
   if not @is_ready or easel.is_pen_down { return }
   @is_held_still = false
