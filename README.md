@@ -85,6 +85,11 @@ The proofs cover the code that works out the timing, the mouth shapes, the label
 - Proved: a change of strokes, corrections or voice touches only the face that it names, and a change of speech or tone only the line that it names. If that has gone, nothing changes.
 - Only tested: that the page names the one that it showed as chosen, and that a new face or line, or a play from a link, doesn't take an old id. New ids are random, so that's very likely but not certain.
 
+**Once the pen is up, nothing more is drawn, and what's heard is the line that's shown.** A stroke also ends when its tab is hidden, or when the mouse turns out to have no button held. What was inked until then is kept, just as if the pen had lifted there, except that a hidden tab plays nothing. A touch that the browser itself cancels first, as it may for a call, leaves no mark.
+
+- Proved, on Stet's experimental model of pages: a performance makes a sound only if it began in a tab that was showing.
+- Only tested: all the rest.
+
 **The reply keeps the number and order of the syllables.**
 
 - Proved: the reply comes after the line, and has the same consonants and vowels in the same order. Any line has at least one syllable.
@@ -173,6 +178,6 @@ It's all in site/src, and tests are beside the files that they test.
 | The page's state | studio, performance |
 | Input and views | app, pen, paper, easel, cast, toolbox, puppet, portrait, subtitle, bubble, answer, words, controls, script, replacing, sharing |
 
-Page tests of timing use a fake speaker. lip_sync.tests compares what that's given with the mouth that's drawn, and test/real-audio.py checks the built page against Chromium's own audio, measuring each vowel from the samples. test/killed-browser.py kills Chromium after each kind of change. test/still-face.py watches each frame after the pen comes down on a talking face. test/full-paper.py draws, saves and snips the biggest face that the paper takes. show.tests watches whole plays, and slow/long-show.py times six whole breaths on Chromium's audio. corrections.tests compares the page with a plain model, over generated steps, and snip.tests compares snips with a slow walk along the line.
+Page tests of timing use a fake speaker. lip_sync.tests compares what that's given with the mouth that's drawn, and test/real-audio.py checks the built page against Chromium's own audio, measuring each vowel from the samples. test/killed-browser.py kills Chromium after each kind of change. test/still-face.py watches each frame after the pen comes down on a talking face. test/lifted-pen.py lets go of the mouse where the page can't hear it. test/full-paper.py draws, saves and snips the biggest face that the paper takes. show.tests watches whole plays, and slow/long-show.py times six whole breaths on Chromium's audio. corrections.tests compares the page with a plain model, over generated steps, and snip.tests compares snips with a slow walk along the line.
 
 Of Stet's parts, the page uses the look, icons, dialog, toasts, shortcuts and extra/undo. It leaves out tooltips, since buttons lose their words only on narrow or upright screens, which seldom have hover. It leaves out tabs, since the faces and their speech have to be seen together, and in a show the bubbles aren't the chosen line's panel. It leaves out extra/sortable, since a tap on a line has to choose it, and six lines are easily moved by Earlier and Later.

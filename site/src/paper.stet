@@ -1,4 +1,5 @@
 // A sheet to draw on with a mouse, a finger or a stylus.
+import browser
 import ./geometry { Dot, Line, Point }
 import ./pen { Pen }
 
@@ -36,10 +37,34 @@ pub view Paper(
     @draft = @pen?.line else []
   }
 
-  fn lift(event: PointerEvent) -> Line? {
-    if @pen?.pointer != event.id { return none }
+  fn take_line() -> Line? {
     @draft = []
     @pen.take()?.line
+  }
+
+  fn lift() {
+    if take_line() is some(line) { on.finish(line) }
+  }
+
+  // A button that's let go in another tab or window is never reported. The mouse may come back
+  // anywhere on the page, and these hear of it before the paper does.
+  task notice_missed_lift {
+    run while @pen is not none
+
+    // The paper still has hold of the pointer, and would take a press anywhere for a new stroke.
+    window.on_pointerdown(event => {
+      if @pen?.pointer != event.pointer_id { return }
+      event.stop_propagation()
+      lift()
+    }, capture: true)
+
+    window.on_pointermove(event => {
+      is_let_go = event.pointer_type != "touch" and event.buttons == 0
+      if is_let_go and @pen?.pointer == event.pointer_id { lift() }
+    }, capture: true)
+
+    while Window.is_visible() { await Window.wait_for(["visibilitychange"]) }
+    lift()
   }
 
   <svg
@@ -47,8 +72,8 @@ pub view Paper(
     viewBox="0 0 {width} {height}"
     on.pointerdown={press(event)}
     on.pointermove={drag(event)}
-    on.pointerup={if lift(event) is some(line) { on.finish(line) }}
-    on.pointercancel={_ = lift(event)}
+    on.pointerup={if @pen?.pointer == event.id { lift() }}
+    on.pointercancel={if @pen?.pointer == event.id { _ = take_line() }}
     on.contextmenu={event.prevent_default()}
     ...
   >

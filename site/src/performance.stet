@@ -72,7 +72,7 @@ pub action perform(first: Int, final: Int) {
   claim before Speaker.play(_) { Window.is_visible returned true }
 
   fall_silent()
-  if not @is_ready or easel.is_pen_down { return }
+  if not @is_ready or easel.is_pen_down or not Window.is_visible() { return }
   @is_held_still = false
   toolbox.put_down()
 
