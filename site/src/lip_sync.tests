@@ -3,8 +3,9 @@ import json
 import test_tabs { BrowserTab, css, wait }
 import ./doodle { Doodle }
 import ./face { Face }
-import ./geometry { Bounds, Line, Point, bounds_of }
-import ./helpers { attributes, open_saved, words }
+import ./geometry { Bounds, Dot, Line, Point, bounds_of, points_of }
+import ./helpers { arc, attributes, eyes_and_brows, open_saved, plain_smile, round_head, words }
+import ./helpers { shows_skin, widest_view }
 import ./phonetics { Voice }
 import ./reply { Mood }
 import ./scene { Scene }
@@ -60,12 +61,12 @@ table size_for(vowel: Vowel) -> (F64, F64) {
   :eh => (95.0, 38.0)
 }
 
-fn drawn_bounds(tab: BrowserTab, selector: Str) -> Bounds {
+fn drawn_points(tab: BrowserTab, selector: Str) -> List<Point> {
   path = tab.attribute(css(selector), "d") else panic("it isn't a path")
-  bounds_of(
-    path[1..].split('L').list().map(pair => point_in(pair) else panic("{pair} isn't a point"))
-  )
+  path[1..].split('L').list().map(pair => point_in(pair) else panic("{pair} isn't a point"))
 }
+
+fn drawn_bounds(tab: BrowserTab, selector: Str) -> Bounds { bounds_of(drawn_points(tab, selector)) }
 
 fn point_in(pair: Str) -> Point? {
   (x, some(y)) = pair.cut(' ') else return none
@@ -111,6 +112,32 @@ test "each syllable's shape is drawn from its first millisecond to its last" {
         expect mouth.height().is_near(height, 0.2)
       }
     }
+  }
+}
+
+test "a smile that's gone over twice, or is a thin crescent, shows its inside for every vowel" {
+  set_time_limit(120s)
+  back = plain_smile.reversed()
+  shaky =
+    List.filled_by(back.size, i => Dot { x: back[i].x + i % 3 - 1, y: back[i].y + i * 5 % 7 - 3 })
+  smile: Line = each(
+    plain_smile,
+    plain_smile + back,
+    plain_smile + shaky,
+    arc((300, 380), (100, 60), 0.75, 0.25) + arc((300, 380), (100, 42), 0.25, 0.75),
+  )
+
+  var face = Face()
+  for line in [round_head] + eyes_and_brows + [smile] { face.add(line, :black) }
+  tab = open_saved(json.encode(Doodle { face, speech: every_vowel }))
+  expect drawn_points(tab, ".stroke[data-part=mouth]")[1..] == points_of(smile)
+  tab.click("Say it!")
+  for cue in score_in(:complaint).cues {
+    Playhead.skip_to(cue.start + 120)
+    wait(40ms)
+    throat = drawn_points(tab, ".throat")
+    expect throat == drawn_points(tab, ".stroke[data-part=mouth]")
+    expect not shows_skin(throat) and widest_view(throat) > 20.0
   }
 }
 
