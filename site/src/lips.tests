@@ -1,4 +1,5 @@
-import ./geometry { Bounds, Line, area_of, points_of }
+import ./geometry { Bounds, Dot, Line, area_of, points_of }
+import ./helpers { arc, plain_smile, shows_skin, widest_view }
 import ./shapes { bow, oval, zigzag }
 import ./syllable { Vowel }
 
@@ -45,6 +46,54 @@ test "every kind of mouth opens, and looks different for each shape" {
 
 test "any scribble can be drawn open" (line: Line, shape: MouthShape) {
   expect outline(line, shape).all(point => point.x.is_finite() and point.y.is_finite())
+}
+
+// The outline is turned so that the mouth lies level.
+fn expect_inside_shown(line: Line, shape: MouthShape, is_grumpy: Bool) {
+  lips = Lips(points_of(line))
+  for openness in [0.2, 1.0] {
+    (upper, lower) = lips.opened(Opening { shape, openness, is_grumpy })
+    level = (upper + lower).map(it => Point { x: lips.axis.along(it), y: lips.axis.across(it) })
+    expect not shows_skin(level)
+    if openness == 1.0 { expect widest_view(level) >= 8.0 }
+  }
+}
+
+test "however a mouth is drawn, it shows its inside and no skin" (
+  line: Line,
+  shape: MouthShape,
+  is_grumpy: Bool,
+) {
+  for shrink in [1, 3, 8] {
+    expect_inside_shown(
+      line.map(it => Dot { x: it.x / shrink, y: it.y / shrink }),
+      shape,
+      is_grumpy,
+    )
+  }
+}
+
+test "so do the mouths that children draw" {
+  line: Line = each(
+    plain_smile + plain_smile.reversed() + plain_smile,
+    arc((300, 400), (60, 30), 0.0, 2.0, steps: 48),
+    arc((260, 400), (40, 25), 0.25, 1.25) + arc((340, 400), (40, 25), 0.75, -0.25),
+    shapes.curls(200.0, 400.0, 420.0, 50.0, 4),
+    zigzag([(260, 450), (330, 340)]),
+    zigzag([(190, 395), (210, 365)]) + plain_smile + zigzag([(390, 365), (410, 395)]),
+    zigzag(List.filled_by(50, i => (200 + 4 * i, 380 + i % 2 * 60))),
+    zigzag(List.filled_by(20, i => (200 + i % 2 * 200, 380 + 3 * i))),
+  )
+
+  expect_inside_shown(line, each(MouthShape.all), each(false, true))
+}
+
+test "a plain smile's lips are both just its own line" {
+  smile =
+    points_of(each(plain_smile, plain_smile.reversed(), bow((205.0, 385.0), (398.0, 340.0), 42.0)))
+  lips = Lips(smile)
+  expect lips.upper == evenly_spaced(smile, 2.0) and lips.lower == lips.upper.reversed()
+  expect lips.axis == Point { x: 1.0, y: 0.0 } and lips.center == bounds_of(lips.upper).center()
 }
 
 // Every point of the lips is worked out and drawn again on every frame.
