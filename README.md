@@ -75,6 +75,10 @@ The proofs cover the code that works out the timing, the mouth shapes, the label
 - Only tested: that the five shapes look different and suit their vowels, that the lips keep time with the speaker, and that an interruption stops both.
 - The lips change once a frame. They can lag or miss a syllable on a slow device, on a full paper whose strokes all go round and round the face, or on a bigger face from an older save or link.
 
+**A talking mouth shows its inside, and no skin, however its stroke was drawn.** A plain line is doubled into two lips, and a ring is cut at its corners. A stroke that turns back on itself, or zigzags steeply, opens between its top and bottom edges, and one that's still too steep is flattened while it's open. At rest, every mouth is as it was drawn.
+
+- Only tested, on generated scribbles. A small mouth's "ee" shows just its teeth.
+
 **Only one face speaks at a time. Each syllable is heard in that face's voice, and is shown on its mouth alone.**
 
 - Proved: a line's syllables are recorded in its face's voice, and its reply's in the other's. For all of a syllable's time, that face's mouth is given its shape, and the other's is given none.

@@ -1,5 +1,6 @@
 // Opens any stroke as a mouth. A ring is cut at its corners into two lips, and a plain line is
-// doubled. Both keep some of the curve that the child gave them.
+// doubled. A stroke that turns back on itself opens between its top and bottom edges. All keep some
+// of the curve that the child gave them.
 import ./geometry { Point, bounds_of, evenly_spaced, is_ring, length_of, most_dots }
 import ./syllable { MouthShape }
 
@@ -22,13 +23,18 @@ const widest = 190.0
 // The lower lip does most of the moving, as a jaw does.
 const lower_share = 0.68
 
-// `axis` has a length of 1, and points from one corner toward the other.
+// A mouth's edges are found in this many strips, from corner to corner.
+const strips = 16
+
+// `axis` has a length of 1, and points from one corner toward the other. `relief` is 1, or less for
+// a mouth that has to be flattened to open.
 pub type Lips {
   upper: List<Point>,
   lower: List<Point>,
   center: Point,
   axis: Point,
   half_width: F64,
+  relief: F64,
 }
 
 pub fn Lips.new(drawn: [Point]) -> Lips {
@@ -39,13 +45,66 @@ pub fn Lips.new(drawn: [Point]) -> Lips {
   is_upright = bounds.height() > 2.5 * bounds.width()
   axis = if is_upright { Point { x: 0.0, y: 1.0 } } else { Point { x: 1.0, y: 0.0 } }
   half_width = (if is_upright { bounds.height() } else { bounds.width() }) / 2.0
+  (upper, lower) = lips_of(points, axis)
+  relief = relief_of(upper + lower, axis)
+  Lips { upper, lower, center: bounds.center(), axis, half_width, relief }
+}
+
+// Where a lip turned back, the inside would be filled once each way, which leaves it empty. Where
+// it zigzagged steeply, the inside would be all ink.
+fn lips_of(points: [Point], axis: Point) -> (List<Point>, List<Point>) {
   (upper, lower) = if is_ring(points) {
-    cut_at_corners(points, axis)
+    cut_at_corners(points + filled_in([points[points.size - 1], points[0]]), axis)
   } else {
     (points, points.reversed())
   }
 
-  Lips { upper, lower, center: bounds.center(), axis, half_width }
+  is_plain = runs_one_way(upper, axis) and runs_one_way(lower, axis)
+  if is_plain and relief_of(upper + lower, axis) == 1.0 { return (upper, lower) }
+  edges_of(points, axis)
+}
+
+fn runs_one_way(lip: [Point], axis: Point) -> Bool {
+  places = lip.map(point => point.along(axis))
+  sorted = places.sorted()
+  places == sorted or places.reversed() == sorted
+}
+
+// The top edge and then the bottom one, through the furthest points of each strip.
+fn edges_of(points: [Point], axis: Point) -> (List<Point>, List<Point>) {
+  by_place = points.sorted_by(point => point.along(axis))
+  (first, last) = (by_place[0], by_place[by_place.size - 1])
+  var in_strips = List.filled(strips, List<Point>())
+  for point in by_place {
+    share = (point - first).along(axis) / (last - first).along(axis)
+    in_strips[(F64(strips) * share).floor().to_int_clamped(0, strips - 1)].push(point)
+  }
+
+  tops = in_strips.filter_map(strip => strip.min_by(point => axis.across(point)))
+  bottoms = in_strips.filter_map(strip => strip.max_by(point => axis.across(point)))
+  (filled_in([first] + tops + [last]), filled_in([last] + bottoms.reversed() + [first]))
+}
+
+// A lip bends only at its points, so a straight stretch needs some too.
+fn filled_in(corners: [Point]) -> List<Point> {
+  evenly_spaced(corners, max(2.0, length_of(corners) / 1000.0)) + [corners[corners.size - 1]]
+}
+
+// Steep lips slide along each other, and their ink hides the inside. So their middle half has to be
+// gentle, and the more so in a small mouth, which opens less.
+fn relief_of(outline: [Point], axis: Point) -> F64 {
+  places = outline.map(point => point.along(axis))
+  (left, right) = (places.min() else 0.0, places.max() else 0.0)
+  var climb = 0.0
+  for i in 1..outline.size {
+    if (places[i - 1] + places[i] - left - right).abs() <= (right - left) / 2.0 {
+      climb += axis.across(outline[i] - outline[i - 1]).abs()
+    }
+  }
+
+  slope = climb / max(right - left, narrowest)
+  steepest = (right - left).clamp(narrowest, widest) / 140.0
+  if slope > steepest { steepest / slope } else { 1.0 }
 }
 
 // A dot has no corners to open between, so it becomes a short dash.
@@ -93,7 +152,7 @@ fn Lips.moved(self, points: [Point], opening: Opening, share: F64) -> List<Point
   points.map(point => {
     place = (point - @center).along(@axis) / @half_width
     bulge = max(1.0 - place * place, 0.0).pow(form.taper)
-    depth = form.curve * (point - @center).along(down) + share * @gap(opening) * bulge
+    depth = @relief * form.curve * (point - @center).along(down) + share * @gap(opening) * bulge
     @center + @axis * (place * reach) + down * (depth + droop * (min(place * place, 1.0) - 0.3))
   })
 }

@@ -80,6 +80,8 @@ test "so do the mouths that children draw" {
     arc((260, 400), (40, 25), 0.25, 1.25) + arc((340, 400), (40, 25), 0.75, -0.25),
     shapes.curls(200.0, 400.0, 420.0, 50.0, 4),
     zigzag([(260, 450), (330, 340)]),
+    zigzag([(1, 25), (6, 4), (9, 40), (9, 9), (14, 26), (16, 18), (18, 34)]),
+    zigzag([(10, 6), (13, 39), (16, 14), (25, 5), (30, 37), (31, 6), (38, 6)]),
     zigzag([(190, 395), (210, 365)]) + plain_smile + zigzag([(390, 365), (410, 395)]),
     zigzag(List.filled_by(50, i => (200 + 4 * i, 380 + i % 2 * 60))),
     zigzag(List.filled_by(20, i => (200 + i % 2 * 200, 380 + 3 * i))),
@@ -94,6 +96,7 @@ test "a plain smile's lips are both just its own line" {
   lips = Lips(smile)
   expect lips.upper == evenly_spaced(smile, 2.0) and lips.lower == lips.upper.reversed()
   expect lips.axis == Point { x: 1.0, y: 0.0 } and lips.center == bounds_of(lips.upper).center()
+  expect lips.relief == 1.0
 }
 
 // Every point of the lips is worked out and drawn again on every frame.
@@ -136,7 +139,6 @@ test "a tooth rises with the upper lip, and a tongue drops with the lower" {
   expect lips.carry([Point { x: 300.0, y: 410.0 }], opening)[0].y.is_near(447.7, 0.1)
 }
 
-// The least is an arch's grin, in which only the upper lip has a middle to move.
 test "the lips of any scribble are seen to move" (line: Line, shape: MouthShape) {
   lips = Lips(points_of(line))
   (shut, open) =
