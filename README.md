@@ -128,6 +128,7 @@ Within 3 of either number, either answer will do. It makes no difference whether
 - Proved: every other stroke keeps its line, crayon, correction and order, and at most two pieces take the picked one's place, in its crayon. At 200 strokes, a snip that would leave two changes nothing.
 - Proved: each piece is at least 10 long, and follows the stroke's own points from one of its ends. Its one new point is on the stroke, apart from rounding by up to half a unit across and down. That rounding can add up, if one long straight stretch is snipped many times.
 - Only tested: which stroke is picked, that a gap is cut at all, where it is and how wide, that no more than that goes, and Undo.
+- Only tested: that one press of a key, however long, snips or erases one stroke at most, and that one Undo brings it back.
 - The proofs are about lines, and not about the color that's filled in. That follows the shapes and the guess, so a snip can add or remove a tint, or change how another stroke is filled.
 
 **Another face, Blank page, Remove friend and a link never replace or remove a child's own face without a yes.** A face is the child's own if it has a stroke and isn't exactly a ready-made one. So one added stroke, erased stroke, snip or correction is enough.
@@ -159,14 +160,20 @@ Whether the guess is a good one, how height, loops and corners become syllables,
 - The face holds still to be tapped: picking up a label, the eraser or Snip stops a performance, and starting a performance puts them down.
 - It holds still to be drawn on too: putting the pen down on its paper stops a performance, and none starts until the pen lifts.
 - One play is kept. A link asks unless there's just one face and one line, and both are ready-made. Another line, and drawing a new line, don't ask. Undo goes back 100 steps, until a reload or a change in another tab.
-- If a link is the first thing opened after a browser was killed, the work that's recovered can take its place. The link then has to be opened again.
 - A tab that slept through another's change catches up before it changes anything. Its edit follows a line that was moved, and does nothing, and plays nothing, if its line or face has gone. A face is still the same one after Another face or Blank page, but not after a link. If the face has changed, a label, the eraser or Snip does nothing that time. Of two saves within a few milliseconds, in different tabs, one can still be lost.
 - A press on the face that isn't chosen stops the show and chooses it, but doesn't draw. If the chosen face or line changes while the pen is down, that stroke is dropped.
 - The chosen line stays chosen when Undo or another tab moves it. During a show, the tone buttons still show and change the chosen line's tone.
 - The words being heard are shown by the faces, six at a time, in place of the advice. A performance scrolls the page just far enough to show them and the faces, unless the pen is down in the bubble. It does that only as it starts, so not if the phone is then turned, and it doesn't scroll back.
 - The silence after a reply is about 0.85 seconds. The next line is recorded in it, which took up to 0.4 seconds here, so before the very longest line, a device that's over three times slower would leave more than 1.5. If the first line has no sound, the whole show is mimed.
-- An earlier version of the page can't read a play. After a rollback, or in a tab that's still open from before, it shows the ready-made doodle, and its next change replaces the play.
 - Drawing takes a pointer. All else also works by keyboard.
+
+## Limits that the owner has left as they are
+
+- **A snip at 200 strokes** does nothing if it would leave two pieces, and the page says that the paper is full. One that shortens or removes a stroke still works.
+- **A link after a killed browser.** If a link is the first thing opened, the child's recovered work can take its place, with no question or notice. The link is cleared from the address, and has to be opened again.
+- **A rollback.** A version from before plays can't read one, and shows the ready-made doodle with no notice. If nothing is changed there, the play comes back with this version. After one change there, this version shows only that doodle too. A tab that's still open from before keeps showing its own doodle, and its changes don't replace the play.
+- **A double tap on the small face.** The first tap chooses it, which puts its paper under the finger. So the second draws a dot on it, or with the eraser or Snip in hand, can rub out or snip a stroke. Undo takes that back.
+- **High contrast.** With dark forced colors, the crayons that aren't in hand are identical empty circles. The paper is black, and black ink can hardly be seen on it.
 
 ## The code
 

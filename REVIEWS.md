@@ -34,6 +34,8 @@ I read the spec, the ticket, the claims and the code, and drove the built page i
 
 ### Bugs, worst first
 
+This has since been fixed.
+
 1. **On a small phone that's held sideways, the face talks out of view.** Use a touch screen of 667 by 331, as a small phone has under its browser's bar. Press Blank page, and draw a head 240 across at (300, 140), with two eyes and a smile whose corners are at (240, 170) and (360, 170). Then draw a line in the bubble. README.md says that a performance shows every face without the child scrolling, and the spec that each syllable's mouth shape is shown. The page scrolled to the empty bottom of the paper, and the voice spoke with none of the face in view.
    - On a first visit, Say it left the top 209 of the paper's 410 pixels out of view, with the brows and nearly all of the eyes. At 667 by 375 it was 165, and at 568 by 320 it was 220.
    - With a friend, Play it all cut off the big face at those sizes too, and in a window of 700 by 400.
@@ -42,6 +44,8 @@ I read the spec, the ticket, the claims and the code, and drove the built page i
 ### For the owner to decide
 
 README.md names each of these gaps. I tried them, and they could upset a child.
+
+The owner has since decided that a head in pieces is still the head, and has left 3 and 4 as limits.
 
 1. **Should a snip of the head be able to move the mouth?** On a first visit, snip at (275, 507) and (485, 341). The right eye becomes the mouth. On the third ready-made face, snip at (367, 508) and (458, 455). The page says "Draw a mouth first", though the mouth is untouched. Of 160 random pairs of snips on the ready-made heads, 25 moved or lost the mouth. On a plain drawn face with a nose, one snip of the chin made the nose the mouth. Labeling the mouth mends it.
 2. **Should a snip be able to change how other strokes look?** The ticket says that it takes ink only from the picked stroke, and never adds any. That holds for lines, but not for what's filled in. On a first visit, snip the chin at (359, 503). The whole head loses its tint, the left eye turns from white to yellow, and its solid black pupil becomes a hollow ring. A snip can add color too: cut the tail off a 6, and its loop is tinted.
@@ -56,6 +60,8 @@ I drove the built page in headless Chromium, with scripted input. I tried held k
 
 ### Bugs, worst first
 
+All of these have since been fixed.
+
 1. **A key that's held down snips away the whole face, further than Undo can go back.** On a first visit, draw one stroke. Pick up Snip, go to the head by keyboard, and hold Enter or Space, with the key repeating 30 times a second after half a second. One press should cut one gap. The ticket says that a snip takes ink only from the stroke that was picked, and that one Undo brings the face back. The page kept snipping, and went on to strokes that were never picked.
    - After 1 second, it took 16 Undos to get the face back. After 2 seconds, 4 of the 13 strokes were cut or gone.
    - After 5 seconds, the paper was blank. After 4 seconds or more, all 100 steps of Undo didn't bring back the face as it was.
@@ -66,6 +72,8 @@ I drove the built page in headless Chromium, with scripted input. I tried held k
    - Draw a slanting mouth from (260, 450) to (330, 340). For ee, it stayed one shut line.
 
 ### For the owner to decide
+
+The owner has since left all three as limits, which README.md gives.
 
 1. **Should a rollback be able to lose a play?** README.md names this gap. Make a play with two faces and two lines, and serve the version from before plays (a5a30e3). It showed the ready-made doodle, with no notice. After one press of Giant there, this version showed only that doodle too. The play's text was still in the browser's storage, but the page has no way to open it. With no press, the play came back. A tab that's still open from before did less harm than README.md says: it kept showing its own doodle, and its change didn't replace the play.
 2. **Should a double tap on the small face mark it?** Add a friend, choose the first face, and tap the friend twice, 150 ms apart. The first tap puts the friend's paper under the finger, so the second drew a dot on it. With the eraser or Snip in hand, it rubbed out or snipped a stroke. That happened by mouse at 1280 by 800, and by touch at 390 by 664.
