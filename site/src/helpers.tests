@@ -120,8 +120,9 @@ pub fn widest_view(outline: [Point]) -> F64 {
   ink = evenly_spaced(outline, 2.0)
   tallest = slits_of(outline).filter(slit => slit.is_filled).sorted_by(slit => -slit.height)
   tallest[..min(tallest.size, 24)]
-    .filter_map(slit => ink.map(point => 2.0 * point.distance_to(slit.middle) - 8.0).min())
-    .max() else 0.0
+      .filter_map(slit => ink.map(point => 2.0 * point.distance_to(slit.middle) - 8.0).min())
+      .max()
+    else 0.0
 }
 
 // A face whose strokes have these numbers of points. Each runs to and fro in a row of its own.

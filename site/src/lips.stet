@@ -121,7 +121,17 @@ fn cut_at_corners(ring: [Point], axis: Point) -> (List<Point>, List<Point>) {
   (a, b) = (by_place[0], by_place[ring.size - 1])
   one: List<Point> = ring[min(a, b)..max(a, b) + 1]
   other = ring[max(a, b)..] + ring[..min(a, b) + 1]
-  if depth_of(one, axis) < depth_of(other, axis) { (one, other) } else { (other, one) }
+  if area_over(one, axis) < area_over(other, axis) { (one, other) } else { (other, one) }
+}
+
+// Unlike the depth of its points, this isn't swayed by a tail at one corner.
+fn area_over(lip: [Point], axis: Point) -> F64 {
+  var area = 0.0
+  for i in 1..lip.size {
+    area += axis.across(lip[i - 1] + lip[i]) / 2.0 * (lip[i] - lip[i - 1]).along(axis).abs()
+  }
+
+  area
 }
 
 fn depth_of(points: [Point], axis: Point) -> F64 {

@@ -48,14 +48,15 @@ test "any scribble can be drawn open" (line: Line, shape: MouthShape) {
   expect outline(line, shape).all(point => point.x.is_finite() and point.y.is_finite())
 }
 
-// The outline is turned so that the mouth lies level.
+// The outline is turned so that the mouth lies level. The smallest plain mouth's grin shows 12 of
+// its inside, and any other has to show half that.
 fn expect_inside_shown(line: Line, shape: MouthShape, is_grumpy: Bool) {
   lips = Lips(points_of(line))
   for openness in [0.2, 1.0] {
     (upper, lower) = lips.opened(Opening { shape, openness, is_grumpy })
     level = (upper + lower).map(it => Point { x: lips.axis.along(it), y: lips.axis.across(it) })
     expect not shows_skin(level)
-    if openness == 1.0 { expect widest_view(level) >= 8.0 }
+    if openness == 1.0 { expect widest_view(level) >= 6.0 }
   }
 }
 
@@ -73,13 +74,15 @@ test "however a mouth is drawn, it shows its inside and no skin" (
   }
 }
 
-test "so do the mouths that children draw" {
+test "so do the mouths that children draw, and some scribbles that once didn't" {
   line: Line = each(
     plain_smile + plain_smile.reversed() + plain_smile,
     arc((300, 400), (60, 30), 0.0, 2.0, steps: 48),
     arc((260, 400), (40, 25), 0.25, 1.25) + arc((340, 400), (40, 25), 0.75, -0.25),
     shapes.curls(200.0, 400.0, 420.0, 50.0, 4),
     zigzag([(260, 450), (330, 340)]),
+    zigzag([(9, 18), (10, 17), (12, 18), (13, 4), (15, 26), (19, 22)]),
+    zigzag([(0, 20), (20, 40), (0, 40), (0, 0), (0, 20)]),
     zigzag([(1, 25), (6, 4), (9, 40), (9, 9), (14, 26), (16, 18), (18, 34)]),
     zigzag([(10, 6), (13, 39), (16, 14), (25, 5), (30, 37), (31, 6), (38, 6)]),
     zigzag([(190, 395), (210, 365)]) + plain_smile + zigzag([(390, 365), (410, 395)]),
