@@ -1,5 +1,8 @@
 import test_tabs { css, open_tab }
-import ./helpers { FakeSpeaker, attributes, draw_speech, listen, sine_wave, words }
+import ./helpers/drawings { sine_wave }
+import ./helpers/fake_speaker { FakeSpeaker, listen }
+import ./helpers/questions { attributes, words }
+import ./helpers/steps { draw_speech }
 import ./speaker { Speaker }
 
 with test_tabs, Speaker = FakeSpeaker {}

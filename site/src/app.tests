@@ -1,5 +1,5 @@
 import test_tabs { css, open_tab }
-import ./helpers { parts, words }
+import ./helpers/questions { parts, words }
 
 with test_tabs
 

@@ -1,6 +1,8 @@
 import test_tabs { BoundingBox, BrowserTab, css, open_tab, wait }
-import ./helpers { attributes, begin_line, draw_speech, open_blank_page, spikes, words }
-import ./helpers { FakeSpeaker, line_a, listen }
+import ./helpers/drawings { line_a, spikes }
+import ./helpers/fake_speaker { FakeSpeaker, listen }
+import ./helpers/questions { attributes, words }
+import ./helpers/steps { begin_line, draw_speech, open_blank_page }
 import ./shapes { curls }
 import ./speaker { Speaker }
 

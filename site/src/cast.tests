@@ -1,8 +1,10 @@
 import json
 import test_tabs { BrowserTab, css, open_tab, wait }
-import ./helpers { FakeSpeaker, argument, begin_line, choose_line, chosen_line, chosen_voice }
-import ./helpers { copy_link, draw, listen, monologue, open_play, parts, read_script, saved_play }
-import ./helpers { scribbles, speakers, write_argument }
+import ./helpers/drawings { argument, monologue, scribbles }
+import ./helpers/fake_speaker { FakeSpeaker, listen }
+import ./helpers/questions { chosen_line, chosen_voice, parts, saved_play, speakers }
+import ./helpers/steps { begin_line, choose_line, copy_link, draw, open_play, read_script }
+import ./helpers/steps { write_argument }
 import ./link
 import ./play { Actor, Play }
 import ./samples

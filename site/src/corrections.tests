@@ -1,6 +1,6 @@
 // Takes generated steps on the page, and compares its corrections with a plain list of them.
 import test_tabs { BrowserTab, css, open_tab }
-import ./helpers { attributes }
+import ./helpers/questions { attributes }
 
 with test_tabs
 

@@ -1,8 +1,9 @@
 import json
 import test_tabs { BrowserTab, css, open_tab, wait }
 import ./doodle { Doodle }
-import ./helpers { FakeSpeaker, attributes, begin_line, draw, draw_face, draw_speech, listen }
-import ./helpers { open_blank_page, open_saved, parts }
+import ./helpers/fake_speaker { FakeSpeaker, listen }
+import ./helpers/questions { attributes, parts }
+import ./helpers/steps { begin_line, draw, draw_face, draw_speech, open_blank_page, open_saved }
 import ./samples
 import ./shapes { zigzag }
 import ./speaker { Speaker }

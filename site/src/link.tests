@@ -1,5 +1,5 @@
 import ./doodle { Doodle }
-import ./helpers { only_doodle }
+import ./helpers/drawings { only_doodle }
 import ./samples
 import ./shapes { zigzag }
 

@@ -4,8 +4,10 @@ import test_tabs { BrowserTab, css, wait }
 import ./doodle { Doodle }
 import ./face { Face }
 import ./geometry { Bounds, Dot, Line, Point, bounds_of, points_of }
-import ./helpers { arc, attributes, eyes_and_brows, open_saved, plain_smile, round_head, words }
-import ./helpers { shows_skin, widest_view }
+import ./helpers/drawings { arc, argument, eyes_and_brows, plain_smile, round_head }
+import ./helpers/mouths { shows_skin, widest_view }
+import ./helpers/questions { attributes, words }
+import ./helpers/steps { open_play, open_saved }
 import ./phonetics { Voice }
 import ./reply { Mood }
 import ./scene { Scene }
@@ -157,13 +159,13 @@ test "the mouth is as it was drawn in the millisecond before and after each half
 test "with six whole breaths, the right lips are in time at both ends of every line and reply" {
   set_time_limit(120s)
   breath = zigzag(List.filled_by(9, i => (50 + i % 2 * 700, 40 + 20 * i)))
-  var play = helpers.argument()
+  var play = argument()
   for id in 0..3 {
     play.set_speech(id, breath)
     play.add_line(2, 3 + id, breath)
   }
 
-  tab = helpers.open_play(play)
+  tab = open_play(play)
   tab.click("Play it all")
   for position, line in play.lines {
     expect Speaker.play.calls.size == position + 1

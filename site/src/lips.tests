@@ -1,5 +1,6 @@
 import ./geometry { Bounds, Dot, Line, area_of, points_of }
-import ./helpers { arc, plain_smile, shows_skin, widest_view }
+import ./helpers/drawings { arc, plain_smile }
+import ./helpers/mouths { shows_skin, widest_view }
 import ./shapes { bow, oval, zigzag }
 import ./syllable { Vowel }
 

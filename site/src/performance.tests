@@ -1,7 +1,10 @@
 import json
 import test_tabs { BrowserTab, becomes_true, css, open_tab, wait }
 import ./doodle { Doodle }
-import ./helpers { FakeSpeaker, begin_line, chosen_tone, draw_speech, listen, open_saved, spikes }
+import ./helpers/drawings { spikes }
+import ./helpers/fake_speaker { FakeSpeaker, listen }
+import ./helpers/questions { chosen_tone }
+import ./helpers/steps { begin_line, draw_speech, open_saved }
 import ./reply { contrary_mood }
 import ./samples
 import ./score { Score }

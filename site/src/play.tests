@@ -1,4 +1,4 @@
-import ./helpers { monologue, scribbles }
+import ./helpers/drawings { monologue, scribbles }
 
 test "a doodle that an earlier version saved opens as one face with one line" (doodle: Doodle) {
   expect json.try_decode<Play>(json.encode(doodle)) == Play(doodle)

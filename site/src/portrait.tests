@@ -1,5 +1,8 @@
 import test_tabs { BrowserTab, css, open_tab }
-import ./helpers { FakeSpeaker, argument, attributes, draw, holds, listen, open_play }
+import ./helpers/drawings { argument }
+import ./helpers/fake_speaker { FakeSpeaker, listen }
+import ./helpers/questions { attributes, holds }
+import ./helpers/steps { draw, open_play }
 import ./samples
 import ./shapes { zigzag }
 import ./speaker { Speaker }

@@ -1,5 +1,7 @@
 import test_tabs { BrowserTab, css, open_tab }
-import ./helpers { FakeSpeaker, attributes, draw, draw_face, draw_speech, listen, open_blank_page }
+import ./helpers/fake_speaker { FakeSpeaker, listen }
+import ./helpers/questions { attributes }
+import ./helpers/steps { draw, draw_face, draw_speech, open_blank_page }
 import ./speaker { Speaker }
 
 with test_tabs, Speaker = FakeSpeaker {}

@@ -2,7 +2,10 @@ import json
 import test_tabs { BrowserTab, css, open_tab, wait }
 import ./doodle { Doodle }
 import ./face { Face }
-import ./helpers { FakeSpeaker, draw, only_doodle, open_blank_page, open_saved, parts, saved_play }
+import ./helpers/drawings { only_doodle }
+import ./helpers/fake_speaker { FakeSpeaker }
+import ./helpers/questions { parts, saved_play }
+import ./helpers/steps { draw, open_blank_page, open_saved }
 import ./link
 import ./samples
 import ./shapes { zigzag }

@@ -1,7 +1,7 @@
 import math { tau }
 import random
 import ./geometry { Dot, Line, Point }
-import ./helpers { sine_wave }
+import ./helpers/drawings { sine_wave }
 import ./phonetics { Voice }
 import ./shapes { curls, wave, zigzag }
 import ./speech { read_line }

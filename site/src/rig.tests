@@ -1,5 +1,5 @@
 import ./geometry { Line, evenly_spaced, length_of }
-import ./helpers { arc, eyes_and_brows, plain_smile, round_head }
+import ./helpers/drawings { arc, eyes_and_brows, plain_smile, round_head }
 import ./picking { stroke_under }
 import ./samples
 import ./shapes { curls, zigzag }

@@ -1,4 +1,4 @@
-import ./helpers { argument, monologue }
+import ./helpers/drawings { argument, monologue }
 import ./synth { sing }
 
 // Each syllable, with the voice that's found in the soundtrack and the seats whose mouths are open.

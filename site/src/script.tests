@@ -1,8 +1,9 @@
 import json
 import test_tabs { BrowserTab, css, open_tab, wait }
-import ./helpers { FakeSpeaker, begin_line, choose_line, chosen_line, chosen_tone, copy_link }
-import ./helpers { draw_speech, line_b, listen, monologue, open_play, read_script, saved_play }
-import ./helpers { spikes, words }
+import ./helpers/drawings { line_b, monologue, spikes }
+import ./helpers/fake_speaker { FakeSpeaker, listen }
+import ./helpers/questions { chosen_line, chosen_tone, saved_play, words }
+import ./helpers/steps { begin_line, choose_line, copy_link, draw_speech, open_play, read_script }
 import ./play { Play }
 import ./samples
 import ./speaker { Speaker }

@@ -1,7 +1,10 @@
 import json
 import test_tabs { css, open_tab, wait }
 import ./doodle { Doodle }
-import ./helpers { draw, draw_face, draw_speech, open_blank_page, parts, spikes, words }
+import ./helpers/drawings { argument, scribbles, spikes }
+import ./helpers/questions { chosen_tone, chosen_voice, parts, words }
+import ./helpers/steps { copy_link, draw, draw_face, draw_speech, open_blank_page, open_play }
+import ./helpers/steps { read_script }
 import ./play { Play }
 import ./samples
 import ./shapes { zigzag }
@@ -15,7 +18,7 @@ fn share_a_doodle() -> Text {
   tab.click("Mouth")
   draw(tab, [(300, 320)])
   draw_speech(tab, spikes)
-  address = helpers.copy_link(tab)
+  address = copy_link(tab)
   tab.close()
   address
 }
@@ -62,12 +65,12 @@ test "a link from before tones were sent opens with Contrary, whatever was chose
   tab.click("Shush!")
   tab.visit("/#doodle={link.sent_earlier}")
   wait(1s)
-  expect tab.count(css(".stroke")) == 7 and helpers.chosen_tone(tab) == "Contrary"
+  expect tab.count(css(".stroke")) == 7 and chosen_tone(tab) == "Contrary"
 }
 
 test "an older link that overfills the paper opens, and can be corrected, erased, sent and said" {
   set_time_limit(120s)
-  var doodle = Doodle { face: helpers.scribbles(List.filled(60, 2000)), speech: zigzag(spikes) }
+  var doodle = Doodle { face: scribbles(List.filled(60, 2000)), speech: zigzag(spikes) }
   tab = open_tab("/#doodle={link.encode_as_earlier(doodle)}")
   expect tab.count(css(".stroke")) == 60 and tab.is_visible("The paper is full! Rub something out.")
   tab.click("Mouth")
@@ -78,7 +81,7 @@ test "an older link that overfills the paper opens, and can be corrected, erased
   tab.press_in(css(".target:last-child"), "enter")
   doodle.face.correct(58, :mouth)
   doodle.face.erase(59)
-  expect helpers.copy_link(tab) == "/#doodle={link.encode(Play(doodle))}"
+  expect copy_link(tab) == "/#doodle={link.encode(Play(doodle))}"
   tab.click("Say it!")
   expect tab.is_visible("Shush!")
 }
@@ -95,13 +98,13 @@ const sent_before_plays: Text =
     + "i634shjIGaQB4MArHcDL_g"
 
 test "a link from before there were plays asks first, and gives one face with one line" {
-  tab = helpers.open_play(helpers.argument())
+  tab = open_play(argument())
 
   // This moves the test to Chromium, for the reason that's given above.
   tab.point_at(css("#face"), 30.0, 30.0)
   tab.visit("/#doodle={sent_before_plays}")
   wait(1s)
   tab.click("Open it")
-  expect tab.count(css(".puppet")) == 1 and helpers.read_script(tab) == ["ah . Complaint"]
-  expect parts(tab) == "mouth other" and helpers.chosen_voice(tab) == "Robot"
+  expect tab.count(css(".puppet")) == 1 and read_script(tab) == ["ah . Complaint"]
+  expect parts(tab) == "mouth other" and chosen_voice(tab) == "Robot"
 }

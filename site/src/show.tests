@@ -1,8 +1,10 @@
 // Watches whole plays from the audience.
 import json
 import test_tabs { BrowserTab, css, open_tab, wait }
-import ./helpers { FakeSpeaker, argument, begin_line, choose_line, chosen_line, listen, monologue }
-import ./helpers { open_play, words, write_argument }
+import ./helpers/drawings { argument, line_a, line_b, line_c, monologue, scribbles }
+import ./helpers/fake_speaker { FakeSpeaker, listen }
+import ./helpers/questions { chosen_line, saved_play, words }
+import ./helpers/steps { begin_line, choose_line, open_play, write_argument }
 import ./phonetics { Voice }
 import ./reply { Mood }
 import ./samples
@@ -63,9 +65,9 @@ test "every line is said by its face and answered by the other, in order" {
   ]
 
   expect sounds_played()[earlier..] == [
-    sound_of(helpers.line_a, :question, :kid, :giant),
-    sound_of(helpers.line_b, :complaint, :giant, :kid),
-    sound_of(helpers.line_c, :complaint, :kid, :giant),
+    sound_of(line_a, :question, :kid, :giant),
+    sound_of(line_b, :complaint, :giant, :kid),
+    sound_of(line_c, :complaint, :kid, :giant),
   ]
 }
 
@@ -80,11 +82,7 @@ test "Say it, a tone and a voice play only the chosen line and its reply" {
   is_b = chosen_line(tab) == 3
   tab.click(each("Say it!", "Contrary", "Kid"))
   listen(10s)
-  (line, mood) = if is_b {
-    (helpers.line_b, Mood.complaint)
-  } else {
-    (helpers.line_a, Mood.question)
-  }
+  (line, mood) = if is_b { (line_b, Mood.complaint) } else { (line_a, Mood.question) }
 
   expect sounds_played() == [sound_of(line, mood, :giant, :kid)] and tab.is_visible("Say it!")
 }
@@ -150,7 +148,7 @@ test "a change in another tab stops the show, even to a line that's still to com
     "speaker" => newer.give_line(2, 1)
     "fewer" => newer.remove_line(2)
     "voice" => newer.set_voice(0, :robot)
-    "mouth" => newer.set_face(0, helpers.scribbles([]))
+    "mouth" => newer.set_face(0, scribbles([]))
     else => newer.remove_friend()
   }
 
@@ -172,14 +170,14 @@ test "a tone that's pressed during the show is for the chosen line" {
   tab.click("Question")
   var expected = argument()
   expected.set_mood(1, :question)
-  expect helpers.saved_play(tab) == expected and words(tab, "#reply") == "ah bah ?"
+  expect saved_play(tab) == expected and words(tab, "#reply") == "ah bah ?"
 }
 
 test "a show needs both mouths, and goes on through another face that has one" {
   tab = open_mid_show()
   tab.click("Another face")
   listen(100ms)
-  expect tab.is_visible("Shush!") and helpers.saved_play(tab)?.cast[0].face == samples.faces[1]
+  expect tab.is_visible("Shush!") and saved_play(tab)?.cast[0].face == samples.faces[1]
   tab.click("Blank page")
   expect_the_end(tab)
   expect tab.is_disabled("Play it all")

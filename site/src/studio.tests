@@ -1,7 +1,9 @@
 import json
 import test_tabs { BrowserTab, css, open_blank_tab, open_tab, wait }
-import ./helpers { chosen_tone, copy_link, draw, draw_face, draw_speech, open_blank_page }
-import ./helpers { open_saved, scribbles, spikes, words }
+import ./helpers/drawings { scribbles, spikes }
+import ./helpers/questions { chosen_tone, parts, words }
+import ./helpers/steps { begin_line, copy_link, draw, draw_face, draw_speech, open_blank_page }
+import ./helpers/steps { open_saved }
 import ./shapes { zigzag }
 
 with test_tabs
@@ -14,7 +16,7 @@ test "the drawing, the correction, the line and the voice outlast a reload" {
   draw_speech(tab, spikes)
   tab.click("Robot")
   tab.reload()
-  expect helpers.parts(tab) == "eye eye mouth other" and words(tab, "#said") == "ah kah dah ."
+  expect parts(tab) == "eye eye mouth other" and words(tab, "#said") == "ah kah dah ."
   expect tab.attribute("Robot", "aria-pressed") == "true"
 }
 
@@ -65,11 +67,11 @@ test "a doodle that an earlier version saved is still there, and can be changed"
   tab = open_blank_tab()
   tab.store(:local, "doodle", json.encode(earlier))
   tab.visit("/")
-  expect helpers.parts(tab).ends_with("brow brow mouth other")
+  expect parts(tab).ends_with("brow brow mouth other")
   tab.click("Eye")
   tab.press_in("Line 12, other", "enter")
   tab.reload()
-  expect helpers.parts(tab).ends_with("brow brow mouth eye")
+  expect parts(tab).ends_with("brow brow mouth eye")
 }
 
 test "a save from before tones were kept opens with Contrary" {
@@ -78,7 +80,7 @@ test "a save from before tones were kept opens with Contrary" {
       + `"speech":[{"x":100,"y":280},{"x":200,"y":180}],"voice":"giant"}`
   )
   tab.reload()
-  expect helpers.parts(tab) == "mouth" and tab.attribute("Giant", "aria-pressed") == "true"
+  expect parts(tab) == "mouth" and tab.attribute("Giant", "aria-pressed") == "true"
   expect chosen_tone(tab) == "Contrary" and words(tab, "#reply") == "ah !"
 }
 
@@ -89,12 +91,12 @@ test "undoing a later stroke keeps the correction, which is a step of its own" {
   draw(tab, [(300, 320)])
   draw(tab, [(180, 480), (420, 480)])
   tab.click("Undo")
-  expect helpers.parts(tab) == "eye eye mouth other"
+  expect parts(tab) == "eye eye mouth other"
   tab.press("ctrl+z")
-  expect helpers.parts(tab) == "eye eye other mouth"
+  expect parts(tab) == "eye eye other mouth"
   tab.press("ctrl+shift+z")
   tab.click("Redo")
-  expect helpers.parts(tab) == "eye eye mouth other other" and tab.is_disabled("Redo")
+  expect parts(tab) == "eye eye mouth other other" and tab.is_disabled("Redo")
 }
 
 test "a page that was blanked by mistake comes back" {
@@ -144,8 +146,7 @@ test "a tab that missed another's correction doesn't save over it" {
   }
 
   tab.reload()
-  expect helpers.parts(tab)
-    .starts_with("other other other other eye eye eye eye brow brow mouth other")
+  expect parts(tab).starts_with("other other other other eye eye eye eye brow brow mouth other")
 }
 
 test "a tap in a tab that missed a change doesn't erase, snip or label the newer face" {
@@ -178,7 +179,7 @@ test "a correction that couldn't be saved stays on the page, and is saved once t
   tab.set_storage_full(false)
   tab.click("Redo")
   tab.reload()
-  expect helpers.parts(tab).starts_with("mouth") and tab.count(css(".stroke")) == 14
+  expect parts(tab).starts_with("mouth") and tab.count(css(".stroke")) == 14
 }
 
 test "a full paper says so, and takes no more until something is rubbed out" {
@@ -232,7 +233,7 @@ test "it's the saved face that has to have room, as the pen comes down" {
     json.encode(Doodle { ..first_doodle, face: scribbles(at_press) }),
     is_heard: false,
   )
-  helpers.begin_line(tab, "#face", [(100, 550), (200, 550)])
+  begin_line(tab, "#face", [(100, 550), (200, 550)])
   tab.store(
     :unsent,
     "doodle",

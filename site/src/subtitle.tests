@@ -1,8 +1,9 @@
 import json
 import test_tabs { BoundingBox, BrowserTab, css, open_blank_tab, open_tab, wait }
-import ./helpers {
-  FakeSpeaker, argument, draw_speech, holds, listen, monologue, open_play, speakers,
-}
+import ./helpers/drawings { argument, monologue }
+import ./helpers/fake_speaker { FakeSpeaker, listen }
+import ./helpers/questions { holds, speakers, words }
+import ./helpers/steps { choose_line, draw_speech, open_play }
 import ./shapes { zigzag }
 import ./speaker { Speaker }
 
@@ -133,13 +134,13 @@ test "no paper moves as the show goes from a long line to a short one, or is sto
   play.set_speech(0, zigzag(chatter()))
   tab = open_play(play)
   tab.resize(width, height)
-  helpers.choose_line(tab, 3)
+  choose_line(tab, 3)
   tab.press_in("Play it all", "enter")
   listen(300ms)
   tab.scroll_by(css("#said"), 0.0, 5000.0)
   before = tab.bounding_boxes(css(".paper, .line-card"))
   tab.press_in("Shush!", "enter")
-  expect helpers.words(tab, "#said") == "ah ."
+  expect words(tab, "#said") == "ah ."
   expect tab.bounding_boxes(css(".paper, .line-card")) == before
 }
 

@@ -1,7 +1,9 @@
 import test_tabs { BrowserTab, css, open_blank_tab, open_tab, wait }
-import ./helpers { FakeSpeaker, attributes, draw, draw_face, draw_speech, listen }
-import ./helpers { copy_link, monologue, open_blank_page, open_play, parts, saved_play, scribbles }
-import ./helpers { arc, draw_lines, eyes_and_brows, plain_smile, round_head }
+import ./helpers/drawings { arc, eyes_and_brows, monologue, plain_smile, round_head, scribbles }
+import ./helpers/fake_speaker { FakeSpeaker, listen }
+import ./helpers/questions { attributes, parts, saved_play }
+import ./helpers/steps { copy_link, draw, draw_face, draw_lines, draw_speech, open_blank_page }
+import ./helpers/steps { open_play }
 import ./samples
 import ./speaker { Speaker }
 

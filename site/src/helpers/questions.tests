@@ -1,0 +1,42 @@
+// Reads back what a page shows, and what it has saved.
+import json
+import test_tabs { BoundingBox, BrowserTab, css }
+import ../play { Play }
+
+// An attribute of each match, all of which are siblings.
+pub fn attributes(tab: BrowserTab, selector: Str, name: Str) -> List<Text> {
+  List.filled_by(tab.count(css(selector)), i => {
+    tab.attribute(css("{selector}:nth-child({i + 1})"), name) else panic("there's no {name}")
+  })
+}
+
+pub fn holds(outer: BoundingBox, inner: BoundingBox) -> Bool {
+  outer.x <= inner.x
+    and outer.y <= inner.y
+    and inner.x + inner.width <= outer.x + outer.width
+    and inner.y + inner.height <= outer.y + outer.height
+}
+
+// What the page takes each stroke for.
+pub fn parts(tab: BrowserTab) -> Text { attributes(tab, "#face .stroke", "data-part").join(" ") }
+
+pub fn words(tab: BrowserTab, bubble: Str) -> Text { tab.texts(css("{bubble} > span")).join(" ") }
+
+pub fn chosen_line(tab: BrowserTab) -> Int? {
+  attributes(tab, ".line-card", "aria-pressed").find("true").map(position => position + 1)
+}
+
+pub fn chosen_tone(tab: BrowserTab) -> Text {
+  tab.texts(css("[aria-label='Its tone'] [aria-pressed=true]")).join(" ")
+}
+
+pub fn chosen_voice(tab: BrowserTab) -> Text {
+  tab.texts(css("[aria-label=Voice] [aria-pressed=true]")).join(" ")
+}
+
+// Who says each line, as 0 for the first face and 1 for the friend.
+pub fn speakers(tab: BrowserTab) -> Text { attributes(tab, ".line-card", "data-seat").join(" ") }
+
+pub fn saved_play(tab: BrowserTab) -> Play? {
+  json.try_decode<Play>(try tab.stored(:unsent, "doodle"))
+}
