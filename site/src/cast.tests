@@ -2,7 +2,8 @@ import json
 import test_tabs { BrowserTab, css, open_tab, wait }
 import ./helpers/drawings { argument, monologue, scribbles }
 import ./helpers/fake_speaker { FakeSpeaker, listen }
-import ./helpers/questions { chosen_line, chosen_voice, parts, saved_play, speakers }
+import ./helpers/questions { chosen_line, chosen_voice, has_stopped, is_talking, parts, saved_play }
+import ./helpers/questions { speakers }
 import ./helpers/steps { begin_line, choose_line, copy_link, draw, open_play, read_script }
 import ./helpers/steps { write_argument }
 import ./link
@@ -236,8 +237,8 @@ test "choosing a face, or a change to who's in the play, stops a performance" {
   tab = open_play(play)
   tab.click("Say it!")
   listen(300ms)
-  expect tab.count(css(".inside")) == 1
+  expect is_talking(tab)
   tab.press_in(button, "enter")
   wait(40ms)
-  expect Speaker.position() == -1 and tab.count(css(".inside")) == 0
+  expect has_stopped(tab)
 }

@@ -2,7 +2,7 @@ import json
 import test_tabs { BrowserTab, css, open_tab, wait }
 import ./doodle { Doodle }
 import ./helpers/fake_speaker { FakeSpeaker, listen }
-import ./helpers/questions { attributes, parts }
+import ./helpers/questions { attributes, has_stopped, is_talking, parts }
 import ./helpers/steps { begin_line, draw, draw_face, draw_speech, open_blank_page, open_saved }
 import ./samples
 import ./shapes { zigzag }
@@ -56,12 +56,6 @@ test "an interrupted touch and a right click leave no mark, and drawing goes on"
   expect attributes(tab, ".stroke", "d") == ["M50 60L50 60"]
 }
 
-fn is_at_rest(tab: BrowserTab) -> Bool {
-  Speaker.position() == -1
-    and tab.count(css(".inside")) == 0
-    and tab.attribute(css(".puppet"), "data-expression") == "resting"
-}
-
 // The line that's under the pen.
 const wet_ink: Str = "#face > .ink"
 
@@ -72,9 +66,9 @@ test "the pen stops a talking face, and its stroke stays where it was drawn"
   tab.click("Question")
   draw_speech(tab, [(100, 100), (250, 100)])
   listen(1300ms)
-  expect tab.count(css("#reply .heard")) == 1 and not is_at_rest(tab)
+  expect tab.count(css("#reply .heard")) == 1 and is_talking(tab)
   begin_line(tab, "#face", [(150, 150)])
-  expect is_at_rest(tab)
+  expect has_stopped(tab)
   tab.point_at(css("#face"), 250.0, 150.0)
   expect tab.attribute(css(wet_ink), "d") == "M150 150L150 150L250 150"
   drawn = tab.bounding_box(css(wet_ink))
@@ -96,12 +90,12 @@ test "the face is at rest for as long as a finger draws on it, whatever else is 
   at_rest = attributes(tab, ".stroke", "d")
   tab.click(tone)
   listen(time)
-  expect not is_at_rest(tab)
+  expect is_talking(tab)
 
   // It lands in the open mouth, which goes from under it.
   tab.finger_down(css("#face"), 300.0, 410.0)
   for button in ["Say it!", "Robot", "Question", "Another line"] {
-    expect is_at_rest(tab) and attributes(tab, ".stroke", "d") == at_rest
+    expect has_stopped(tab) and attributes(tab, ".stroke", "d") == at_rest
     tab.press_in(button, "enter")
     listen(200ms)
   }
@@ -109,10 +103,10 @@ test "the face is at rest for as long as a finger draws on it, whatever else is 
   tab.finger_move(css("#face"), 380.0, 410.0)
   drawn = tab.bounding_box(css(wet_ink))
   tab.finger_up()
-  expect is_at_rest(tab) and tab.bounding_box(css(".stroke:last-child")) == drawn
+  expect has_stopped(tab) and tab.bounding_box(css(".stroke:last-child")) == drawn
   tab.click("Say it!")
   listen(200ms)
-  expect not is_at_rest(tab)
+  expect is_talking(tab)
 }
 
 test "the paper doesn't move as the pen stops the show, on any screen"
@@ -126,7 +120,7 @@ test "the paper doesn't move as the pen stops the show, on any screen"
     tab.point_at(css("#face"), 300.0, 300.0)
     before = tab.bounding_box(css("#face"))
     tab.pointer_down()
-    expect is_at_rest(tab) and tab.bounding_box(css("#face")) == before
+    expect has_stopped(tab) and tab.bounding_box(css("#face")) == before
     tab.pointer_up()
   }
 }
@@ -146,7 +140,7 @@ test "the face can talk again after a stroke that's interrupted" with Speaker = 
 
   tab.click("Say it!")
   listen(200ms)
-  expect not is_at_rest(tab) and tab.count(css(".still")) == 0
+  expect is_talking(tab) and tab.count(css(".still")) == 0
 }
 
 // The button is let go in the other tab, so this one doesn't hear of it.
@@ -163,7 +157,7 @@ test "a stroke ends where it was when the tab was changed" with Speaker = FakeSp
   expect tab.attribute(css(wet_ink), "d") == ""
   tab.press_in("Say it!", "enter")
   listen(300ms)
-  expect not is_at_rest(tab)
+  expect is_talking(tab)
   tab.press_in("Undo", "enter")
   expect tab.count(css(".stroke")) == 12 and tab.is_disabled("Undo")
 }

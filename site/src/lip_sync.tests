@@ -5,6 +5,7 @@ import ./doodle { Doodle }
 import ./face { Face }
 import ./geometry { Bounds, Dot, Line, Point, bounds_of, points_of }
 import ./helpers/drawings { arc, argument, eyes_and_brows, plain_smile, round_head }
+import ./helpers/fake_speaker { FakeSpeaker, Playhead }
 import ./helpers/mouths { shows_skin, widest_view }
 import ./helpers/questions { attributes, words }
 import ./helpers/steps { open_play, open_saved }
@@ -19,28 +20,7 @@ import ./speech { read_line }
 import ./syllable { Vowel }
 
 with test_tabs
-with Speaker, Playhead = PausedSpeaker {}
-
-port Playhead {
-  skip_to(time: Int)
-}
-
-// A speaker that stays wherever the test puts it.
-shared type PausedSpeaker { at: Int = 0 }
-
-PausedSpeaker is Speaker {
-  fn play(edit self, _samples: [i16]) -> Speaker.play {
-    @at = 0
-    :playing
-  }
-
-  fn position(self) -> Int { @at }
-  fn stop(self) {}
-}
-
-PausedSpeaker is Playhead {
-  fn skip_to(edit self, time: Int) { @at = time }
-}
+with Speaker, Playhead = FakeSpeaker { is_paused: true }
 
 // It ends by climbing from a corner.
 const every_vowel: Line = curls(50.0, 450.0, 250.0, 110.0, 4) + zigzag([(480, 250), (490, 150)])

@@ -3,7 +3,7 @@ import test_tabs { BrowserTab, becomes_true, css, open_tab, wait }
 import ./doodle { Doodle }
 import ./helpers/drawings { spikes }
 import ./helpers/fake_speaker { FakeSpeaker, listen }
-import ./helpers/questions { chosen_tone }
+import ./helpers/questions { chosen_tone, has_stopped, is_talking }
 import ./helpers/steps { begin_line, draw_speech, open_saved }
 import ./reply { contrary_mood }
 import ./samples
@@ -27,10 +27,6 @@ fn lit(tab: BrowserTab) -> Text {
 }
 
 fn is_mouth_open(tab: BrowserTab) -> Bool { tab.count(css(".inside")) == 1 }
-
-fn is_quiet(tab: BrowserTab) -> Bool {
-  Speaker.position() == -1 and lit(tab) == "/" and not is_mouth_open(tab)
-}
 
 test "a line is said as soon as it's drawn, and then answered" with Speaker = FakeSpeaker {} {
   set_time_limit(120s)
@@ -69,7 +65,7 @@ test "an interruption stops the sound and the show together" with Speaker = Fake
   }
 
   wait(40ms)
-  expect is_quiet(tab)
+  expect has_stopped(tab)
 }
 
 test "a change of line stops it, even if the other line says the same"
@@ -81,7 +77,7 @@ test "a change of line stops it, even if the other line says the same"
   expect lit(tab) == "ah/"
   tab.click("Undo")
   wait(40ms)
-  expect is_quiet(tab)
+  expect has_stopped(tab)
 }
 
 test "a tap in the bubble has the last line said again" with Speaker = FakeSpeaker {} {
@@ -108,7 +104,7 @@ test "undoing a change of voice stops that voice" with Speaker = FakeSpeaker {} 
   expect lit(tab) == "ah/"
   tab.click("Undo")
   wait(40ms)
-  expect is_quiet(tab)
+  expect has_stopped(tab)
 }
 
 // Contrary questions this line, so undoing Question changes the choice and not the sound.
@@ -127,14 +123,14 @@ test "a tone that's chosen twice plays twice and is one step, and undoing it sto
   expect lit(tab) == "ah/" and Speaker.play.calls.size == 2
   tab.click("Undo")
   wait(40ms)
-  expect is_quiet(tab) and chosen_tone(tab) == "Contrary" and tab.is_disabled("Undo")
+  expect has_stopped(tab) and chosen_tone(tab) == "Contrary" and tab.is_disabled("Undo")
 
   tab.click("Contrary")
   listen(200ms)
   expect lit(tab) == "ah/"
   tab.click("Redo")
   wait(40ms)
-  expect is_quiet(tab) and chosen_tone(tab) == tone
+  expect has_stopped(tab) and chosen_tone(tab) == tone
 }
 
 test "whatever changes in mid-performance, what's still playing is what's shown"
@@ -156,7 +152,8 @@ test "whatever changes in mid-performance, what's still playing is what's shown"
   syllables = read_line(doodle.speech).map(piece => piece.syllable)
   timetable = Score(syllables, doodle.mood else contrary_mood(doodle.speech, syllables))
   shown = record(timetable, doodle.voice, doodle.voice)
-  expect is_quiet(tab) == (Speaker.play.calls[0].args.samples != shown)
+  is_unchanged = Speaker.play.calls[0].args.samples == shown
+  expect if is_unchanged { is_talking(tab) } else { has_stopped(tab) }
 }
 
 test "nothing is heard without a mouth to say it" with Speaker = FakeSpeaker {} {

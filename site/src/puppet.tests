@@ -1,5 +1,5 @@
 import test_tabs { BrowserTab, css, open_tab }
-import ./helpers/fake_speaker { FakeSpeaker, listen }
+import ./helpers/fake_speaker { FakeSpeaker, Playhead, listen }
 import ./helpers/questions { attributes }
 import ./helpers/steps { draw, draw_face, draw_speech, open_blank_page }
 import ./speaker { Speaker }
@@ -78,19 +78,12 @@ test "once the line is over, the face pulls the reply's expression" {
   expect expression_of(tab) == "resting"
 }
 
-data StuckSpeaker { at: Int }
-
-StuckSpeaker is Speaker {
-  fn play(self, _samples: [i16]) -> Speaker.play { :playing }
-  fn position(self) -> Int { @at }
-  fn stop(self) {}
-}
-
 // The line is one syllable, which lasts from 150 to 448 ms.
 test "halfway through a syllable, the bead is halfway along it"
-    with Speaker = StuckSpeaker { at: 299 } {
+    with Speaker, Playhead = FakeSpeaker { is_paused: true } {
   tab = open_tab("/")
   draw_speech(tab, [(100, 100), (250, 100)])
+  Playhead.skip_to(299)
   listen(1s)
   expect tab.attribute(css(".bead"), "cx") == "175" and tab.attribute(css(".bead"), "cy") == "100"
 }

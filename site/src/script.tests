@@ -2,7 +2,7 @@ import json
 import test_tabs { BrowserTab, css, open_tab, wait }
 import ./helpers/drawings { line_b, monologue, spikes }
 import ./helpers/fake_speaker { FakeSpeaker, listen }
-import ./helpers/questions { chosen_line, chosen_tone, saved_play, words }
+import ./helpers/questions { chosen_line, chosen_tone, has_stopped, is_talking, saved_play, words }
 import ./helpers/steps { begin_line, choose_line, copy_link, draw_speech, open_play, read_script }
 import ./play { Play }
 import ./samples
@@ -81,7 +81,7 @@ test "choosing a line, or any change to the lines, stops a performance" {
   choose_line(tab, 2)
   tab.click("Say it!")
   listen(300ms)
-  expect tab.count(css(".inside")) == 1
+  expect is_talking(tab)
   tab.click(
     each(
       css(".line-card:nth-child(1)"),
@@ -94,7 +94,7 @@ test "choosing a line, or any change to the lines, stops a performance" {
   )
 
   wait(40ms)
-  expect Speaker.position() == -1 and tab.count(css(".inside")) == 0
+  expect has_stopped(tab)
 }
 
 // It has B chosen, and hasn't heard that this is now the play.

@@ -3,7 +3,7 @@ import json
 import test_tabs { BrowserTab, css, open_tab, wait }
 import ./helpers/drawings { argument, line_a, line_b, line_c, monologue, scribbles }
 import ./helpers/fake_speaker { FakeSpeaker, listen }
-import ./helpers/questions { chosen_line, saved_play, words }
+import ./helpers/questions { chosen_line, has_stopped, saved_play, words }
 import ./helpers/steps { begin_line, choose_line, open_play, write_argument }
 import ./phonetics { Voice }
 import ./reply { Mood }
@@ -121,7 +121,7 @@ fn open_mid_show() -> BrowserTab {
 
 fn expect_the_end(tab: BrowserTab) {
   wait(40ms)
-  expect Speaker.position() == -1 and tab.count(css(".inside, .heard, .on-stage")) == 0
+  expect has_stopped(tab)
   listen(5s)
   expect Speaker.play.calls.size == 1
 }

@@ -1,7 +1,7 @@
 import test_tabs { BrowserTab, css, open_blank_tab, open_tab, wait }
 import ./helpers/drawings { arc, eyes_and_brows, monologue, plain_smile, round_head, scribbles }
 import ./helpers/fake_speaker { FakeSpeaker, listen }
-import ./helpers/questions { attributes, parts, saved_play }
+import ./helpers/questions { attributes, has_stopped, parts, saved_play }
 import ./helpers/steps { copy_link, draw, draw_face, draw_lines, draw_speech, open_blank_page }
 import ./helpers/steps { open_play }
 import ./samples
@@ -272,7 +272,7 @@ test "Snip stops a show, changes only the chosen face, and is put down for it to
   listen(300ms)
   expect tab.is_visible("Shush!")
   tab.click("Snip")
-  expect Speaker.position() == -1 and tab.count(css(".inside")) == 0
+  expect has_stopped(tab)
   (before, friend) = (paths(tab), saved_play(tab)?.cast[1])
   draw(tab, [(300, 55)])
   expect paths(tab)[..3] == before[..3] and paths(tab)[5..] == before[4..]

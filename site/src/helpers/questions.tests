@@ -2,6 +2,7 @@
 import json
 import test_tabs { BoundingBox, BrowserTab, css }
 import ../play { Play }
+import ../speaker { Speaker }
 
 // An attribute of each match, all of which are siblings.
 pub fn attributes(tab: BrowserTab, selector: Str, name: Str) -> List<Text> {
@@ -39,4 +40,16 @@ pub fn speakers(tab: BrowserTab) -> Text { attributes(tab, ".line-card", "data-s
 
 pub fn saved_play(tab: BrowserTab) -> Play? {
   json.try_decode<Play>(try tab.stored(:unsent, "doodle"))
+}
+
+// No sign of a show is left, to hear or to see. This needs the fake speaker.
+pub fn has_stopped(tab: BrowserTab) -> Bool {
+  Speaker.position() == -1
+    and tab.count(css(".inside, .heard, .on-stage, .subtitle")) == 0
+    and tab.count(css(".puppet[data-expression=resting]")) == tab.count(css(".puppet"))
+}
+
+// A syllable is being heard and seen, which says more than `not has_stopped` does.
+pub fn is_talking(tab: BrowserTab) -> Bool {
+  Speaker.position() >= 0 and tab.count(css(".inside")) == 1
 }
