@@ -1,12 +1,10 @@
-import json
 import test_tabs { BrowserTab, css, open_tab, wait }
 import ./helpers/drawings { argument, monologue, scribbles }
 import ./helpers/fake_speaker { FakeSpeaker, listen }
 import ./helpers/questions { chosen_line, chosen_voice, has_stopped, is_talking, parts, saved_play }
 import ./helpers/questions { speakers }
-import ./helpers/steps { begin_line, choose_line, copy_link, draw, open_play, read_script }
-import ./helpers/steps { write_argument }
-import ./link
+import ./helpers/steps { address_of, begin_line, choose_line, copy_link, draw, follow_link }
+import ./helpers/steps { open_play, read_script, save_elsewhere, write_argument }
 import ./play { Actor, Play }
 import ./samples
 import ./speaker { Speaker }
@@ -134,7 +132,7 @@ test "a yes is only for the friend that was asked about" {
   tab.click("Remove friend")
   var newer = argument()
   newer.set_face(1, scribbles([2]))
-  tab.store(:unsent, "doodle", json.encode(newer), is_heard: each(true, false))
+  save_elsewhere(tab, newer, is_heard: each(true, false))
   tab.click("Remove it")
   expect saved_play(tab) == newer
 }
@@ -191,7 +189,7 @@ test "a tab that slept while its friend was removed or replaced changes no other
   if each(false, true) { newer.add_friend(Actor { ..argument().cast[1], id: 9 }) }
   tab = open_play(argument())
   tab.click("Choose the friend")
-  tab.store(:unsent, "doodle", json.encode(newer), is_heard: false)
+  save_elsewhere(tab, newer, is_heard: false)
   change_face(tab, each(face_changes + ["Remove friend", "Swap speaker"]))
   expect saved_play(tab) == newer and Speaker.play.calls.is_empty()
   tab.click("Say it!")
@@ -200,10 +198,10 @@ test "a tab that slept while its friend was removed or replaced changes no other
 
 test "a play from a link shares no face or line with the one that a sleeping tab shows" {
   set_time_limit(120s)
-  tab = open_tab("/#doodle={link.encode(argument())}")
+  tab = open_tab(address_of(argument()))
   opened = saved_play(tab) else panic("it wasn't opened")
   sleeper = open_tab("/", browser: "sleeper")
-  sleeper.store(:unsent, "doodle", json.encode(opened), is_heard: false)
+  save_elsewhere(sleeper, opened, is_heard: false)
   sleeper.click(each("Robot", "Question", "Another face"))
   expect saved_play(sleeper) == opened
 }
@@ -213,12 +211,8 @@ test "a link asks before it replaces a friend or a second line, even ready-made 
   tab = open_tab("/")
   tab.click(each("Add a friend", "Add a line"))
   before = saved_play(tab)
-
-  // This moves the test to Chromium, for the reason that sharing.tests gives.
-  tab.point_at(css("#face"), 30.0, 30.0)
   for (answer, is_kept) in [("Keep mine", true), ("Open it", false)] {
-    tab.visit("/#doodle={link.encode(argument())}")
-    wait(1s)
+    follow_link(tab, address_of(argument()))
     tab.click(answer)
     expect (saved_play(tab) == before) == is_kept
   }

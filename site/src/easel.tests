@@ -1,10 +1,8 @@
-import json
-import test_tabs { BrowserTab, css, open_tab, wait }
-import ./doodle { Doodle }
+import test_tabs { css, open_tab, wait }
+import ./helpers/drawings { solo }
 import ./helpers/fake_speaker { FakeSpeaker, listen }
 import ./helpers/questions { attributes, has_stopped, is_talking, parts }
-import ./helpers/steps { begin_line, draw, draw_face, draw_speech, open_blank_page, open_saved }
-import ./samples
+import ./helpers/steps { begin_line, draw, draw_face, draw_speech, open_blank_page, open_play }
 import ./shapes { zigzag }
 import ./speaker { Speaker }
 
@@ -82,11 +80,7 @@ test "the face is at rest for as long as a finger draws on it, whatever else is 
     with Speaker = FakeSpeaker {} {
   set_time_limit(120s)
   (tone, time) = each(("Contrary", 300ms), ("Question", 1300ms), ("Complaint", 1300ms))
-  tab = open_saved(json.encode(Doodle {
-    face: samples.faces[0],
-    speech: zigzag([(100, 50), (250, 50)]),
-  }))
-
+  tab = open_play(solo(speech: zigzag([(100, 50), (250, 50)])))
   at_rest = attributes(tab, ".stroke", "d")
   tab.click(tone)
   listen(time)

@@ -1,5 +1,4 @@
 import ./doodle { Doodle }
-import ./helpers/drawings { only_doodle }
 import ./samples
 import ./shapes { zigzag }
 
@@ -62,6 +61,11 @@ data EarlierDoodle is Bytes { strokes: List<PackedStroke>, speech: PackedLine, v
 pub fn encode_as_earlier(doodle: Doodle) -> Text {
   PackedDoodle { strokes, speech, voice, .. } = pack_doodle(doodle)
   codec.base64_url(bytes.encode(EarlierDoodle { strokes, speech, voice }))
+}
+
+fn only_doodle(play: Play) -> Doodle {
+  ([actor], [line]) = (play.cast, play.lines) else panic("there's a friend or a second line")
+  Doodle { face: actor.face, speech: line.speech, voice: actor.voice, mood: line.mood }
 }
 
 expect decode(sent_earlier).map(play => encode_as_earlier(only_doodle(play))) == sent_earlier

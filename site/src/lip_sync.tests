@@ -1,14 +1,12 @@
 // Compares what the speaker is given with what the page draws, at chosen moments.
-import json
 import test_tabs { BrowserTab, css, wait }
-import ./doodle { Doodle }
 import ./face { Face }
 import ./geometry { Bounds, Dot, Line, Point, bounds_of, points_of }
-import ./helpers/drawings { arc, argument, eyes_and_brows, plain_smile, round_head }
+import ./helpers/drawings { arc, argument, eyes_and_brows, face_of, plain_smile, round_head, solo }
 import ./helpers/fake_speaker { FakeSpeaker, Playhead }
 import ./helpers/mouths { shows_skin, widest_view }
 import ./helpers/questions { attributes, words }
-import ./helpers/steps { open_play, open_saved }
+import ./helpers/steps { open_play }
 import ./phonetics { Voice }
 import ./reply { Mood }
 import ./scene { Scene }
@@ -26,10 +24,10 @@ with Speaker, Playhead = FakeSpeaker { is_paused: true }
 const every_vowel: Line = curls(50.0, 450.0, 250.0, 110.0, 4) + zigzag([(480, 250), (490, 150)])
 
 // Its face is just a straight mouth, 100 wide.
-fn open_doodle(voice: Voice) -> BrowserTab {
+fn open_every_vowel(voice: Voice) -> BrowserTab {
   var face = Face()
   face.add(zigzag([(250, 400), (350, 400)]), :red)
-  open_saved(json.encode(Doodle { face, speech: every_vowel, voice }))
+  open_play(solo(face, every_vowel, voice))
 }
 
 fn score_in(mood: Mood) -> Score { Score(read_line(every_vowel).map(it => it.syllable), mood) }
@@ -64,7 +62,7 @@ test "the speaker is given the line and the reply that are shown, in the voice t
     (Voice.robot, "Question", Mood.question),
   )
 
-  tab = open_doodle(voice)
+  tab = open_every_vowel(voice)
   tab.click(button)
   expect words(tab, "#said") == "ah oh ee oo eh meh ."
   expect words(tab, "#reply") == "ah oh ee oo eh meh {mood.mark}"
@@ -76,7 +74,7 @@ test "the speaker is given the line and the reply that are shown, in the voice t
 test "each syllable's shape is drawn from its first millisecond to its last" {
   set_time_limit(120s)
   (button, mood) = each(("Question", Mood.question), ("Complaint", Mood.complaint))
-  tab = open_doodle(:kid)
+  tab = open_every_vowel(:kid)
   tab.click(button)
   for i, cue in score_in(mood).cues {
     (width, height) = size_for(cue.syllable.sound.vowel)
@@ -109,9 +107,7 @@ test "a smile that's gone over twice, or is a thin crescent, shows its inside fo
     arc((300, 380), (100, 60), 0.75, 0.25) + arc((300, 380), (100, 42), 0.25, 0.75),
   )
 
-  var face = Face()
-  for line in [round_head] + eyes_and_brows + [smile] { face.add(line, :black) }
-  tab = open_saved(json.encode(Doodle { face, speech: every_vowel }))
+  tab = open_play(solo(face_of([round_head] + eyes_and_brows + [smile]), every_vowel))
   expect drawn_points(tab, ".stroke[data-part=mouth]")[1..] == points_of(smile)
   tab.click("Say it!")
   for cue in score_in(:complaint).cues {
@@ -124,7 +120,7 @@ test "a smile that's gone over twice, or is a thin crescent, shows its inside fo
 }
 
 test "the mouth is as it was drawn in the millisecond before and after each half" {
-  tab = open_doodle(:kid)
+  tab = open_every_vowel(:kid)
   at_rest = attributes(tab, ".stroke", "d")
   tab.click("Say it!")
   cues = score_in(:complaint).cues

@@ -1,10 +1,8 @@
-import json
 import test_tabs { BrowserTab, becomes_true, css, open_tab, wait }
-import ./doodle { Doodle }
-import ./helpers/drawings { spikes }
+import ./helpers/drawings { solo, spikes }
 import ./helpers/fake_speaker { FakeSpeaker, listen }
 import ./helpers/questions { chosen_tone, has_stopped, is_talking }
-import ./helpers/steps { begin_line, draw_speech, open_saved }
+import ./helpers/steps { begin_line, draw_speech, open_play, save_elsewhere }
 import ./reply { contrary_mood }
 import ./samples
 import ./score { Score }
@@ -112,11 +110,7 @@ test "a tone that's chosen twice plays twice and is one step, and undoing it sto
     with Speaker = FakeSpeaker {} {
   set_time_limit(120s)
   tone = each("Complaint", "Question")
-  tab = open_saved(json.encode(Doodle {
-    face: samples.faces[0],
-    speech: zigzag([(100, 100), (250, 100)]),
-  }))
-
+  tab = open_play(solo(speech: zigzag([(100, 100), (250, 100)])))
   tab.click(tone)
   tab.click(tone)
   listen(200ms)
@@ -136,22 +130,15 @@ test "a tone that's chosen twice plays twice and is one step, and undoing it sto
 test "whatever changes in mid-performance, what's still playing is what's shown"
     with Speaker = FakeSpeaker {} {
   set_time_limit(120s)
-  var doodle = Doodle { face: samples.faces[0], speech: zigzag(spikes) }
-  tab = open_saved(json.encode(doodle))
+  tab = open_play(solo(speech: zigzag(spikes)))
   tab.click("Say it!")
   listen(300ms)
-  doodle = Doodle {
-    face: samples.faces[each(0, 1)],
-    speech: zigzag(spikes[..each(4, 3)]),
-    voice: each(Voice.kid, Voice.robot),
-    mood: each(none, some(Mood.question)),
-  }
-
-  tab.store(:unsent, "doodle", json.encode(doodle))
+  (face, speech) = (samples.faces[each(0, 1)], zigzag(spikes[..each(4, 3)]))
+  (voice, mood) = (each(Voice.kid, Voice.robot), each(none, some(Mood.question)))
+  save_elsewhere(tab, solo(face, speech, voice, mood))
   listen(100ms)
-  syllables = read_line(doodle.speech).map(piece => piece.syllable)
-  timetable = Score(syllables, doodle.mood else contrary_mood(doodle.speech, syllables))
-  shown = record(timetable, doodle.voice, doodle.voice)
+  syllables = read_line(speech).map(piece => piece.syllable)
+  shown = record(Score(syllables, mood else contrary_mood(speech, syllables)), voice, voice)
   is_unchanged = Speaker.play.calls[0].args.samples == shown
   expect if is_unchanged { is_talking(tab) } else { has_stopped(tab) }
 }

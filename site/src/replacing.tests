@@ -1,12 +1,9 @@
-import json
 import test_tabs { BrowserTab, css, open_tab, wait }
-import ./doodle { Doodle }
 import ./face { Face }
-import ./helpers/drawings { only_doodle }
+import ./helpers/drawings { solo }
 import ./helpers/fake_speaker { FakeSpeaker }
 import ./helpers/questions { parts, saved_play }
-import ./helpers/steps { draw, open_blank_page, open_saved }
-import ./link
+import ./helpers/steps { address_of, draw, follow_link, open_blank_page, open_play, save_elsewhere }
 import ./samples
 import ./shapes { zigzag }
 import ./speaker { Speaker }
@@ -39,7 +36,7 @@ test "a drawing outlasts Keep mine, Escape and a reload" {
 }
 
 test "Keep mine and Escape add no step to Undo, and take none from Redo" {
-  tab = open_saved(json.encode(doodle_of(own_face(:drawn))))
+  tab = open_play(solo(own_face(:drawn)))
   tab.click("Eye")
   tab.press_in(css(".target"), "enter")
   tab.click("Undo")
@@ -87,23 +84,14 @@ fn own_face(touch: Touch) -> Face {
   face
 }
 
-fn doodle_of(face: Face) -> Doodle { Doodle { face, speech: samples.lines[0] } }
-
-fn saved_doodle(tab: BrowserTab) -> Doodle? { saved_play(tab).map(only_doodle) }
-
-// Saves as another tab would.
-fn save_elsewhere(tab: BrowserTab, doodle: Doodle, is_heard: Bool) {
-  tab.store(:unsent, "doodle", json.encode(doodle), is_heard: is_heard)
-  wait(100ms)
-}
-
 // It finds the buttons on the page, so it also covers one that's added later.
 test "with no yes, no button changes a child's own face, whichever tab drew it"
     with Speaker = FakeSpeaker {} {
   set_time_limit(120s)
   (face, is_heard) = (own_face(each(Touch.all)), each(true, false))
   tab = open_tab("/")
-  save_elsewhere(tab, doodle_of(face), is_heard)
+  save_elsewhere(tab, solo(face), is_heard)
+  wait(100ms)
   for label in tab.texts(css("button:enabled")) {
     if label.is_empty() { continue }
     tab.click(label)
@@ -124,55 +112,40 @@ fn start_to_replace(tab: BrowserTab, replacer: Replacer) {
   match replacer {
     :another_face => tab.click("Another face")
     :blank_page => tab.click("Blank page")
-    :link => {
-      // This moves the test to Chromium, for the reason that sharing.tests gives.
-      tab.point_at(css("#face"), 30.0, 30.0)
-      tab.visit("/#doodle={link.encode_as_doodle(doodle_of(samples.faces[1]))}")
-      wait(1s)
-    }
+    :link => follow_link(tab, address_of(solo(samples.faces[1])))
   }
 }
 
 test "a yes is only for the face that was asked about" {
   set_time_limit(120s)
   (replacer, is_heard) = (each(Replacer.all), each(true, false))
-  tab = open_saved(json.encode(doodle_of(own_face(:drawn))))
+  tab = open_play(solo(own_face(:drawn)))
   start_to_replace(tab, replacer)
-  save_elsewhere(tab, doodle_of(own_face(:added)), is_heard)
+  save_elsewhere(tab, solo(own_face(:added)), is_heard)
+  wait(100ms)
   tab.click(replacer.yes)
-  expect saved_doodle(tab) == doodle_of(own_face(:added)) and tab.is_disabled("Undo")
+  expect saved_play(tab) == solo(own_face(:added)) and tab.is_disabled("Undo")
 }
 
 test "a yes still counts after another tab's new line, which it keeps" {
-  tab = open_saved(json.encode(doodle_of(own_face(:drawn))))
+  tab = open_play(solo(own_face(:drawn)))
   tab.click("Blank page")
-  save_elsewhere(
-    tab,
-    Doodle { face: own_face(:drawn), speech: samples.lines[1] },
-    each(true, false),
-  )
+  save_elsewhere(tab, solo(own_face(:drawn), samples.lines[1]), is_heard: each(true, false))
+  wait(100ms)
   tab.click("Replace it")
-  expect saved_doodle(tab) == Doodle { face: Face(), speech: samples.lines[1] }
+  expect saved_play(tab) == solo(Face(), samples.lines[1])
 }
 
 test "a tab that slept asks about the face that's saved, and not the one that it shows" {
   tab = open_tab("/")
-  save_elsewhere(tab, doodle_of(own_face(:drawn)), is_heard: false)
+  save_elsewhere(tab, solo(own_face(:drawn)), is_heard: false)
   tab.click("Blank page")
   tab.click("Keep mine")
-  expect saved_doodle(tab) == doodle_of(own_face(:drawn)) and tab.count(css(".stroke")) == 1
+  expect saved_play(tab) == solo(own_face(:drawn)) and tab.count(css(".stroke")) == 1
 
-  save_elsewhere(tab, doodle_of(samples.faces[1]), is_heard: false)
+  save_elsewhere(tab, solo(samples.faces[1]), is_heard: false)
   tab.click("Another face")
-  expect saved_doodle(tab) == doodle_of(samples.faces[2]) and not tab.is_visible("Keep mine")
-}
-
-test "a tab that slept asks about a face that an earlier version has saved meanwhile" {
-  tab = open_tab("/")
-  tab.store(:local, "doodle", json.encode(doodle_of(own_face(:drawn))), is_heard: false)
-  tab.click("Blank page")
-  tab.click("Keep mine")
-  expect tab.count(css(".stroke")) == 1
+  expect saved_play(tab) == solo(samples.faces[2]) and not tab.is_visible("Keep mine")
 }
 
 test "a face that couldn't be saved is asked about too" {
@@ -186,7 +159,7 @@ test "a face that couldn't be saved is asked about too" {
 }
 
 test "a press of Enter that's repeated keeps the face" {
-  tab = open_saved(json.encode(doodle_of(own_face(:drawn))))
+  tab = open_play(solo(own_face(:drawn)))
   tab.press_in("Another face", "enter")
   expect tab.is_focused("Keep mine")
 }

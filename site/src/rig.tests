@@ -1,5 +1,5 @@
 import ./geometry { Line, evenly_spaced, length_of }
-import ./helpers/drawings { arc, eyes_and_brows, plain_smile, round_head }
+import ./helpers/drawings { arc, eyes_and_brows, face_of, plain_smile, round_head }
 import ./picking { stroke_under }
 import ./samples
 import ./shapes { curls, zigzag }
@@ -29,33 +29,29 @@ test "the mouth turns down only for a complaint, and not for the line before it"
   expect opening_at(Score(said, :question), 1200)?.is_grumpy == false
 }
 
-fn drawn(lines: [Line]) -> Face {
-  var face = Face()
-  for line in lines { face.add(line, :black) }
-  face
-}
-
 const features: List<Line> =
   eyes_and_brows + [zigzag([(300, 280), (280, 335), (320, 335)]), plain_smile]
 
 // Each has its head first. Some have hair or an ear next, which begins where the head ends.
 const closed_heads: List<Face> = samples.faces + [
-  drawn([round_head] + features),
-  drawn([round_head.reversed(), plain_smile] + eyes_and_brows),
-  drawn([round_head, zigzag([(300, 100), (290, 30)]), zigzag([(310, 40), (320, 100)])] + features),
-  drawn([round_head, curls(300.0, 440.0, 105.0, 80.0, 3)] + features),
-  drawn(
+  face_of([round_head] + features),
+  face_of([round_head.reversed(), plain_smile] + eyes_and_brows),
+  face_of(
+    [round_head, zigzag([(300, 100), (290, 30)]), zigzag([(310, 40), (320, 100)])] + features
+  ),
+  face_of([round_head, curls(300.0, 440.0, 105.0, 80.0, 3)] + features),
+  face_of(
     [arc((300, 300), (200, 200), 0.25, 1.25), arc((530, 300), (30, 40), 0.75, 1.75)] + features
   ),
-  drawn([arc((300, 300), (280, 170), 0.75, 1.75)] + features),
-  drawn([arc((300, 300), (170, 270), 0.5, 1.5)] + features),
-  drawn([round_head, zigzag([(230, 250)]), zigzag([(370, 250)])]),
+  face_of([arc((300, 300), (280, 170), 0.75, 1.75)] + features),
+  face_of([arc((300, 300), (170, 270), 0.5, 1.5)] + features),
+  face_of([round_head, zigzag([(230, 250)]), zigzag([(370, 250)])]),
 ]
 
 // These stop short and overshoot.
 const rough_heads: List<Face> = [
-  drawn([arc((300, 300), (200, 210), 0.03, 0.97)] + features),
-  drawn([arc((300, 300), (200, 210), 0.45, 1.53)] + features),
+  face_of([arc((300, 300), (200, 210), 0.03, 0.97)] + features),
+  face_of([arc((300, 300), (200, 210), 0.45, 1.53)] + features),
 ]
 
 // A place along a line, in thousandths of its length.
@@ -94,7 +90,7 @@ test "up to three snips of the head change no other stroke" (places: Snips) {
 
 // A snip of one of its tips leaves just a lower head, with no sign that it was ever higher.
 test "nor do three snips of a head that's open at the top, away from its tips" (places: Snips) {
-  whole = drawn([arc((300, 300), (200, 210), 0.13, 0.87)] + features)
+  whole = face_of([arc((300, 300), (200, 210), 0.13, 0.87)] + features)
   var cut = copy whole
   pieces = snip_head(edit cut, places.map(place => Place(150 + place * 7 / 10)))
   expect_like_whole(cut, pieces, whole)
@@ -112,7 +108,7 @@ test "a head in two halves is as good as a whole one, however they're drawn" (
     turned = ring[from..] + ring[..from]
     one: Line = turned[..51]
     other: Line = turned[50..] + [turned[0]]
-    var cut = drawn([if reversed.0 { one.reversed() } else { one }])
+    var cut = face_of([if reversed.0 { one.reversed() } else { one }])
     cut.add(if reversed.1 { other.reversed() } else { other }, crayon)
     for stroke in whole.strokes[1..] { cut.add(stroke.line, stroke.crayon) }
     expect_like_whole(cut, 2, whole)
@@ -120,13 +116,13 @@ test "a head in two halves is as good as a whole one, however they're drawn" (
 }
 
 test "a head stays the head when a piece is labeled, but a snipped mouth doesn't become one" {
-  var face = drawn([round_head] + features)
+  var face = face_of([round_head] + features)
   _ = snip_head(edit face, [400, 600])
   face.correct(1, :mouth)
   expect face.parts().map(it => it.name).join(" ")
     == "other mouth other eye eye eye eye brow brow other other"
 
-  var headless = drawn([arc((300, 430), (150, 140), 0.0, 1.0)] + eyes_and_brows)
+  var headless = face_of([arc((300, 430), (150, 140), 0.0, 1.0)] + eyes_and_brows)
   headless.correct(0, :mouth)
   _ = snip_head(edit headless, [300])
   expect headless.parts().map(it => it.name).join(" ") == "other mouth eye eye eye eye brow brow"

@@ -1,9 +1,9 @@
-import json
 import test_tabs { BrowserTab, css, open_tab, wait }
 import ./helpers/drawings { line_b, monologue, spikes }
 import ./helpers/fake_speaker { FakeSpeaker, listen }
 import ./helpers/questions { chosen_line, chosen_tone, has_stopped, is_talking, saved_play, words }
 import ./helpers/steps { begin_line, choose_line, copy_link, draw_speech, open_play, read_script }
+import ./helpers/steps { save_elsewhere }
 import ./play { Play }
 import ./samples
 import ./speaker { Speaker }
@@ -101,7 +101,7 @@ test "choosing a line, or any change to the lines, stops a performance" {
 fn open_asleep(newer: Play) -> BrowserTab {
   tab = open_play(monologue())
   choose_line(tab, 2)
-  tab.store(:unsent, "doodle", json.encode(newer), is_heard: false)
+  save_elsewhere(tab, newer, is_heard: false)
   tab
 }
 
@@ -133,7 +133,7 @@ test "a line that's removed from under the pen takes the drawing with it" {
   newer.remove_line(0)
   tab = open_play(monologue())
   begin_line(tab, "#speech", line_b)
-  tab.store(:unsent, "doodle", json.encode(newer))
+  save_elsewhere(tab, newer)
   wait(100ms)
   tab.point_at(css("#speech"), 400.0, 300.0)
   tab.pointer_up()

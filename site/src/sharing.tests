@@ -1,10 +1,9 @@
-import json
-import test_tabs { css, open_tab, wait }
+import test_tabs { css, open_tab }
 import ./doodle { Doodle }
-import ./helpers/drawings { argument, scribbles, spikes }
-import ./helpers/questions { chosen_tone, chosen_voice, parts, words }
-import ./helpers/steps { copy_link, draw, draw_face, draw_speech, open_blank_page, open_play }
-import ./helpers/steps { read_script }
+import ./helpers/drawings { argument, scribbles, solo, spikes }
+import ./helpers/questions { chosen_tone, chosen_voice, parts, saved_play, words }
+import ./helpers/steps { address_of, copy_link, draw, draw_face, draw_speech, follow_link }
+import ./helpers/steps { open_blank_page, open_play, read_script, save_elsewhere }
 import ./play { Play }
 import ./samples
 import ./shapes { zigzag }
@@ -35,36 +34,28 @@ test "a friend who has a drawing of their own is asked first" {
   address = share_a_doodle()
   friend = open_tab("/", browser: "friend")
   draw(friend, [(30, 30)])
-  friend.visit(address)
-  wait(1s)
+  follow_link(friend, address)
   friend.click(answer)
   friend.reload()
   expect friend.count(css(".stroke")) == strokes and not friend.is_visible("Open it")
 }
 
 test "a line or a correction is a drawing of your own, even one that this tab hasn't heard of" {
-  var mine = Doodle { face: samples.faces[0], speech: samples.lines[0] }
-  if each(true, false) { mine.speech = zigzag(spikes) } else { mine.face.correct(0, :mouth) }
+  var labeled = samples.faces[0]
+  labeled.correct(0, :mouth)
+  mine = each(solo(speech: zigzag(spikes)), solo(labeled))
   tab = open_tab("/")
-
-  // This moves the test to Chromium. The simulated browser dismisses a question that's asked as the
-  // fragment changes, and a real one doesn't.
-  tab.point_at(css("#face"), 30.0, 30.0)
-  tab.store(:unsent, "doodle", json.encode(mine), is_heard: false)
-  tab.visit(
-    "/#doodle={link.encode_as_doodle(Doodle { face: samples.faces[1], speech: samples.lines[1] })}"
-  )
-  wait(1s)
+  save_elsewhere(tab, mine, is_heard: false)
+  follow_link(tab, address_of(solo(samples.faces[1], samples.lines[1])))
   tab.click("Keep mine")
-  expect tab.stored(:unsent, "doodle") == json.encode(mine)
+  expect saved_play(tab) == mine
 }
 
 test "a link from before tones were sent opens with Contrary, whatever was chosen" {
   tab = open_tab("/")
   tab.click("Complaint")
   tab.click("Shush!")
-  tab.visit("/#doodle={link.sent_earlier}")
-  wait(1s)
+  follow_link(tab, "/#doodle={link.sent_earlier}")
   expect tab.count(css(".stroke")) == 7 and chosen_tone(tab) == "Contrary"
 }
 
@@ -81,7 +72,7 @@ test "an older link that overfills the paper opens, and can be corrected, erased
   tab.press_in(css(".target:last-child"), "enter")
   doodle.face.correct(58, :mouth)
   doodle.face.erase(59)
-  expect copy_link(tab) == "/#doodle={link.encode(Play(doodle))}"
+  expect copy_link(tab) == address_of(Play(doodle))
   tab.click("Say it!")
   expect tab.is_visible("Shush!")
 }
@@ -92,18 +83,14 @@ test "a broken link says so, and leaves the page as it was" {
   expect tab.count(css(".stroke")) == 12
 }
 
-// The last version made this, with Robot, Complaint, and the upper of two strokes as the mouth.
+// It has Robot, Complaint, and the upper of two strokes as the mouth.
 const sent_before_plays: Text =
   "hHpG21blsWK2wFHZgjQH9GFCZACCi634shhkGKWiA_wBVT7Z_oI0B_RhQsgAgout-LIYyBiWwPn1wCjAgjQH9GFCyACC"
     + "i634shjIGaQB4MArHcDL_g"
 
 test "a link from before there were plays asks first, and gives one face with one line" {
   tab = open_play(argument())
-
-  // This moves the test to Chromium, for the reason that's given above.
-  tab.point_at(css("#face"), 30.0, 30.0)
-  tab.visit("/#doodle={sent_before_plays}")
-  wait(1s)
+  follow_link(tab, "/#doodle={sent_before_plays}")
   tab.click("Open it")
   expect tab.count(css(".puppet")) == 1 and read_script(tab) == ["ah . Complaint"]
   expect parts(tab) == "mouth other" and chosen_voice(tab) == "Robot"

@@ -1,10 +1,9 @@
 // Watches whole plays from the audience.
-import json
 import test_tabs { BrowserTab, css, open_tab, wait }
 import ./helpers/drawings { argument, line_a, line_b, line_c, monologue, scribbles }
 import ./helpers/fake_speaker { FakeSpeaker, listen }
 import ./helpers/questions { chosen_line, has_stopped, saved_play, words }
-import ./helpers/steps { begin_line, choose_line, open_play, write_argument }
+import ./helpers/steps { begin_line, choose_line, open_play, save_elsewhere, write_argument }
 import ./phonetics { Voice }
 import ./reply { Mood }
 import ./samples
@@ -153,7 +152,7 @@ test "a change in another tab stops the show, even to a line that's still to com
   }
 
   tab = open_mid_show()
-  tab.store(:unsent, "doodle", json.encode(newer))
+  save_elsewhere(tab, newer)
   expect_the_end(tab)
 }
 

@@ -1,9 +1,8 @@
-import json
-import test_tabs { BrowserTab, css, open_blank_tab, open_tab, wait }
-import ./helpers/drawings { scribbles, spikes }
-import ./helpers/questions { chosen_tone, parts, words }
+import test_tabs { BrowserTab, css, open_tab, wait }
+import ./helpers/drawings { face_of, scribbles, solo, spikes }
+import ./helpers/questions { chosen_tone, parts, saved_play, words }
 import ./helpers/steps { begin_line, copy_link, draw, draw_face, draw_speech, open_blank_page }
-import ./helpers/steps { open_saved }
+import ./helpers/steps { open_play, open_saved, save_elsewhere }
 import ./shapes { zigzag }
 
 with test_tabs
@@ -61,29 +60,6 @@ test "whatever is chosen for the speech is followed, sent, undone, redone and sa
   expect speech_side(tab) == after
 }
 
-test "a doodle that an earlier version saved is still there, and can be changed" {
-  var earlier = first_doodle
-  earlier.face.correct(10, :mouth)
-  tab = open_blank_tab()
-  tab.store(:local, "doodle", json.encode(earlier))
-  tab.visit("/")
-  expect parts(tab).ends_with("brow brow mouth other")
-  tab.click("Eye")
-  tab.press_in("Line 12, other", "enter")
-  tab.reload()
-  expect parts(tab).ends_with("brow brow mouth eye")
-}
-
-test "a save from before tones were kept opens with Contrary" {
-  tab = open_saved(
-    `{"face":{"strokes":[{"line":[{"x":1,"y":2}],"crayon":"red","correction":"mouth"}]},`
-      + `"speech":[{"x":100,"y":280},{"x":200,"y":180}],"voice":"giant"}`
-  )
-  tab.reload()
-  expect parts(tab) == "mouth" and tab.attribute("Giant", "aria-pressed") == "true"
-  expect chosen_tone(tab) == "Contrary" and words(tab, "#reply") == "ah !"
-}
-
 test "undoing a later stroke keeps the correction, which is a step of its own" {
   tab = open_blank_page()
   draw_face(tab)
@@ -125,16 +101,15 @@ test "two tabs show one doodle, and neither can undo the other's work" {
   expect first.count(css(".stroke")) == 12 and first.is_disabled("Undo")
 }
 
-// A tab that's frozen, or kept for the Back button, doesn't hear what another tab saves.
 test "a tab that missed another's correction doesn't save over it" {
   set_time_limit(120s)
   tab = open_tab("/")
   tab.click("Another face")
   tab.click("Another face")
   tab.click("Undo")
-  var corrected = first_doodle
-  corrected.face.correct(10, :mouth)
-  tab.store(:unsent, "doodle", json.encode(corrected), is_heard: false)
+  var corrected = samples.faces[0]
+  corrected.correct(10, :mouth)
+  save_elsewhere(tab, solo(corrected), is_heard: false)
   match each("draw", "Undo", "Redo", "Eraser", "Snip", "Mouth") {
     "draw" => draw(tab, [(30, 30)])
     "Undo" => tab.click("Undo")
@@ -152,15 +127,14 @@ test "a tab that missed another's correction doesn't save over it" {
 test "a tap in a tab that missed a change doesn't erase, snip or label the newer face" {
   tab = open_tab("/")
   tab.click(each("Eraser", "Snip", "Mouth"))
-  newer = json.encode(Doodle { ..first_doodle, face: scribbles([2, 2]) })
-  tab.store(:unsent, "doodle", newer, is_heard: false)
+  newer = solo(scribbles([2, 2]))
+  save_elsewhere(tab, newer, is_heard: false)
   draw(tab, [(200, 100)])
-  expect tab.stored(:unsent, "doodle") == newer
+  expect saved_play(tab) == newer
 }
 
 test "drawing goes on when what's saved is damaged, or nothing can be saved" {
   tab = open_saved(`{"face":{"strokes":[{"line":[]}]},"speech":[]}`)
-  tab.reload()
   tab.set_storage_full(true)
   draw(tab, [(30, 30)])
   draw(tab, [(60, 30)])
@@ -183,10 +157,7 @@ test "a correction that couldn't be saved stays on the page, and is saved once t
 }
 
 test "a full paper says so, and takes no more until something is rubbed out" {
-  var full = Face()
-  for i in 0..200 { full.add(zigzag([(100 + 2 * i, 100)]), :black) }
-  tab = open_saved(json.encode(Doodle { ..first_doodle, face: full }))
-  tab.reload()
+  tab = open_play(solo(face_of(List.filled_by(200, i => zigzag([(100 + 2 * i, 100)])))))
   draw(tab, [(300, 400)])
   expect tab.count(css(".stroke")) == 200 and tab.is_visible(full_advice)
   tab.click("Eraser")
@@ -196,14 +167,9 @@ test "a full paper says so, and takes no more until something is rubbed out" {
 
 const full_advice: Str = "The paper is full! Rub something out."
 
-// It has 50 strokes and 99,999 points.
-fn nearly_full() -> Doodle {
-  Doodle { ..first_doodle, face: scribbles(List.filled(49, 2000) + [1999]) }
-}
-
 test "the stroke that passes 100,000 points is kept whole, and is the last until it's rubbed out" {
   set_time_limit(120s)
-  tab = open_saved(json.encode(nearly_full()))
+  tab = open_play(solo(scribbles(List.filled(49, 2000) + [1999])))
   expect not tab.is_visible(full_advice)
   draw(tab, [(100, 400), (200, 400), (300, 450)])
   expect tab.attribute(css(".stroke:nth-child(51)"), "d") == "M100 400L100 400L200 400L300 450"
@@ -227,19 +193,9 @@ test "it's the saved face that has to have room, as the pen comes down" {
   )
 
   tab = open_tab("/")
-  tab.store(
-    :unsent,
-    "doodle",
-    json.encode(Doodle { ..first_doodle, face: scribbles(at_press) }),
-    is_heard: false,
-  )
+  save_elsewhere(tab, solo(scribbles(at_press)), is_heard: false)
   begin_line(tab, "#face", [(100, 550), (200, 550)])
-  tab.store(
-    :unsent,
-    "doodle",
-    json.encode(Doodle { ..first_doodle, face: scribbles(at_lift) }),
-    is_heard: false,
-  )
+  save_elsewhere(tab, solo(scribbles(at_lift)), is_heard: false)
   tab.pointer_up()
   expect tab.count(css(".stroke")) == strokes and tab.is_visible(full_advice)
 }

@@ -1,9 +1,8 @@
-import json
-import test_tabs { BoundingBox, BrowserTab, css, open_blank_tab, open_tab, wait }
+import test_tabs { BoundingBox, BrowserTab, css, open_blank_tab, open_tab }
 import ./helpers/drawings { argument, monologue }
 import ./helpers/fake_speaker { FakeSpeaker, listen }
 import ./helpers/questions { holds, speakers, words }
-import ./helpers/steps { choose_line, draw_speech, open_play }
+import ./helpers/steps { choose_line, draw_speech, open_play, open_touch_screen, save_elsewhere }
 import ./shapes { zigzag }
 import ./speaker { Speaker }
 
@@ -51,14 +50,6 @@ test "the face and the words are in view for a line that's just been drawn, and 
     expect tab.texts(css(".lit")) == ["ah"] and tab.count(css("{bubble} .heard")) == 1
     expect_in_view(tab, width, height)
   }
-}
-
-fn open_touch_screen(width: Int, height: Int) -> BrowserTab {
-  tab = open_blank_tab()
-  tab.add_touch_screen()
-  tab.visit("/")
-  tab.resize(width, height)
-  tab
 }
 
 // A tap scrolls to its button first, and fails if that's covered.
@@ -114,7 +105,7 @@ test "in any window of at least 568 by 320 or 320 by 568, a show is in view, eve
   var play = each(monologue(), argument())
   play.set_speech(0, zigzag(List.filled_by(12, i => (100 + i % 2 * 50, 20 + 27 * i))))
   tab = open_touch_screen(width, 800)
-  tab.store(:unsent, "doodle", json.encode(play))
+  save_elsewhere(tab, play)
   tab.reload()
   tab.tap("Copy link")
   for height in [320, 370, 440, 500, 560, 561, 568, 700] {

@@ -1,9 +1,9 @@
-import test_tabs { BrowserTab, css, open_blank_tab, open_tab, wait }
+import test_tabs { BrowserTab, css, open_tab, wait }
 import ./helpers/drawings { arc, eyes_and_brows, monologue, plain_smile, round_head, scribbles }
 import ./helpers/fake_speaker { FakeSpeaker, listen }
 import ./helpers/questions { attributes, has_stopped, parts, saved_play }
 import ./helpers/steps { copy_link, draw, draw_face, draw_lines, draw_speech, open_blank_page }
-import ./helpers/steps { open_play }
+import ./helpers/steps { open_play, open_touch_screen }
 import ./samples
 import ./speaker { Speaker }
 
@@ -246,10 +246,7 @@ test "three separate presses act three times" {
 }
 
 test "on a phone, Snip is in view with the paper, and works by touch" {
-  tab = open_blank_tab()
-  tab.add_touch_screen()
-  tab.visit("/")
-  tab.resize(390, 664)
+  tab = open_touch_screen(390, 664)
   tab.tap("Blank page")
   draw(tab, stroke_s)
   tab.tap("Snip")

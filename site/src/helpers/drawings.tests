@@ -1,9 +1,10 @@
 // Sample strokes, faces, lines and plays.
 import math { tau }
-import ../doodle { Doodle }
 import ../face { Face }
 import ../geometry { Dot, Line, Point }
-import ../play { Actor, Play }
+import ../phonetics { Voice }
+import ../play { Actor, Play, Turn }
+import ../reply { Mood }
 import ../samples
 import ../shapes { zigzag }
 
@@ -29,6 +30,13 @@ pub const eyes_and_brows: List<Line> = [
   zigzag([(195, 195), (255, 195)]),
   zigzag([(345, 195), (405, 195)]),
 ]
+
+// A face of these lines, all in black.
+pub fn face_of(lines: [Line]) -> Face {
+  var face = Face()
+  for line in lines { face.add(line, :black) }
+  face
+}
 
 // A face whose strokes have these numbers of points. Each runs to and fro in a row of its own.
 pub fn scribbles(sizes: [Int]) -> Face {
@@ -56,9 +64,20 @@ pub fn sine_wave(swing: F64) -> List<(Int, Int)> {
   })
 }
 
+// One face with one line. What isn't given is as it is on a first visit, and so are the ids.
+pub fn solo(
+  face: Face = samples.faces[0],
+  speech: Line = samples.lines[0],
+  voice: Voice = :kid,
+  mood: Mood? = none,
+) -> Play {
+  Play.numbered([Actor { id: 0, face, voice }], [Turn { id: 0, speech, mood }], 0)
+    else panic("one face and one line make a play")
+}
+
 // One face says A and B with Contrary, and then C with Complaint.
 pub fn monologue() -> Play {
-  var play = Play(Doodle { face: samples.faces[0], speech: zigzag(line_a) })
+  var play = solo(speech: zigzag(line_a))
   play.add_line(0, 1, zigzag(line_b))
   play.add_line(1, 2, zigzag(line_c))
   play.set_mood(2, :complaint)
@@ -71,9 +90,4 @@ pub fn argument() -> Play {
   play.add_friend(Actor { id: 1, face: samples.faces[1], voice: :giant })
   play.give_line(1, 1)
   play
-}
-
-pub fn only_doodle(play: Play) -> Doodle {
-  ([actor], [line]) = (play.cast, play.lines) else panic("there's a friend or a second line")
-  Doodle { face: actor.face, speech: line.speech, voice: actor.voice, mood: line.mood }
 }

@@ -38,9 +38,8 @@ pub fn chosen_voice(tab: BrowserTab) -> Text {
 // Who says each line, as 0 for the first face and 1 for the friend.
 pub fn speakers(tab: BrowserTab) -> Text { attributes(tab, ".line-card", "data-seat").join(" ") }
 
-pub fn saved_play(tab: BrowserTab) -> Play? {
-  json.try_decode<Play>(try tab.stored(:unsent, "doodle"))
-}
+pub fn saved_text(tab: BrowserTab) -> Text? { tab.stored(:unsent, "doodle") }
+pub fn saved_play(tab: BrowserTab) -> Play? { json.try_decode<Play>(try saved_text(tab)) }
 
 // No sign of a show is left, to hear or to see. This needs the fake speaker.
 pub fn has_stopped(tab: BrowserTab) -> Bool {

@@ -1,7 +1,8 @@
 // What a child, or another tab, does to a page.
 import json
-import test_tabs { BrowserTab, css, open_tab, wait }
+import test_tabs { BrowserTab, css, open_blank_tab, open_tab, wait }
 import ../geometry { Line }
+import ../link
 import ../play { Play }
 import ./drawings { line_a, line_b, line_c }
 import ./questions { chosen_tone, words }
@@ -12,18 +13,32 @@ pub fn open_blank_page() -> BrowserTab {
   tab
 }
 
-// The text arrives as if another tab had saved it, since a test can store it only in an open page.
-pub fn open_saved(text: Str) -> BrowserTab {
-  tab = open_tab("/")
-  tab.store(:unsent, "doodle", text)
-  wait(100ms)
+pub fn open_touch_screen(width: Int, height: Int) -> BrowserTab {
+  tab = open_blank_tab()
+  tab.add_touch_screen()
+  tab.visit("/")
+  tab.resize(width, height)
   tab
 }
 
-pub fn open_play(play: Play) -> BrowserTab {
-  tab = open_saved(json.encode(play))
+// A test can store the text only in an open page, so that's then reloaded.
+pub fn open_saved(text: Str) -> BrowserTab {
+  tab = open_tab("/")
+  save_text_elsewhere(tab, text)
+  wait(100ms)
   tab.reload()
   tab
+}
+
+pub fn open_play(play: Play) -> BrowserTab { open_saved(json.encode(play)) }
+
+// Saves as another tab would. A tab that's frozen, or kept for the Back button, doesn't hear of it.
+pub fn save_elsewhere(tab: BrowserTab, play: Play, is_heard: Bool = true) {
+  save_text_elsewhere(tab, json.encode(play), is_heard)
+}
+
+pub fn save_text_elsewhere(tab: BrowserTab, text: Str, is_heard: Bool = true) {
+  tab.store(:unsent, "doodle", text, is_heard: is_heard)
 }
 
 // Presses on the paper and drags through the corners, without letting go.
@@ -85,4 +100,15 @@ pub fn copy_link(tab: BrowserTab) -> Text {
   expect tab.is_visible("Link copied. Send it to a friend!")
   copied = tab.copied() else panic("nothing was copied")
   "/#{copied.cut('#').1 else panic("the link has no doodle")}"
+}
+
+pub fn address_of(play: Play) -> Text { "/#doodle={link.encode(play)}" }
+
+// Goes to a link in a page that's already open.
+pub fn follow_link(tab: BrowserTab, address: Str) {
+  // This moves the test to Chromium. The simulated browser dismisses a question that's asked as the
+  // fragment changes, and a real one doesn't.
+  tab.point_at(css("#face"), 30.0, 30.0)
+  tab.visit(address)
+  wait(1s)
 }
