@@ -1,7 +1,8 @@
-import test_tabs { BrowserTab, css, open_tab, wait }
+import test_tabs { BrowserTab, css, open_blank_tab, open_tab, wait }
 import ./helpers/drawings { line_b, monologue, spikes }
 import ./helpers/fake_speaker { FakeSpeaker, listen }
-import ./helpers/questions { chosen_line, chosen_tone, has_stopped, is_talking, saved_play, words }
+import ./helpers/questions { chosen_line, chosen_tone, has_stopped, is_talking, saved_play }
+import ./helpers/questions { speakers, words }
 import ./helpers/steps { begin_line, choose_line, copy_link, draw_speech, open_play, read_script }
 import ./helpers/steps { save_elsewhere }
 import ./play { Play }
@@ -138,4 +139,31 @@ test "a line that's removed from under the pen takes the drawing with it" {
   tab.point_at(css("#speech"), 400.0, 300.0)
   tab.pointer_up()
   expect saved_play(tab) == newer
+}
+
+test "all of a play's buttons work by touch on a phone, and by keyboard" {
+  set_time_limit(120s)
+  is_touch = each(true, false)
+  tab = open_blank_tab()
+  if is_touch { tab.add_touch_screen() }
+  tab.visit("/")
+  tab.resize(390, 664)
+  for (button, said_by) in [
+    ("Add a friend", "0"),
+    ("Choose the first face", "0"),
+    ("Add a line", "0 1"),
+    ("Earlier", "1 0"),
+    ("Later", "0 1"),
+    ("Line 1, said by the first face", "0 1"),
+    ("Swap speaker", "1 1"),
+    ("Remove line", "1"),
+    ("Remove friend", "0"),
+    ("Play it all", "0"),
+  ] {
+    if is_touch { tab.tap(button) } else { tab.press_in(button, "space") }
+    expect speakers(tab) == said_by
+    if button == "Choose the first face" { expect tab.is_visible("Choose the friend") }
+  }
+
+  expect tab.is_visible("Shush!")
 }

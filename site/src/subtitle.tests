@@ -1,7 +1,7 @@
-import test_tabs { BoundingBox, BrowserTab, css, open_blank_tab, open_tab }
+import test_tabs { BoundingBox, BrowserTab, css, open_tab }
 import ./helpers/drawings { argument, monologue }
 import ./helpers/fake_speaker { FakeSpeaker, listen }
-import ./helpers/questions { holds, speakers, words }
+import ./helpers/questions { holds, words }
 import ./helpers/steps { choose_line, draw_speech, open_play, open_touch_screen, save_elsewhere }
 import ./shapes { zigzag }
 import ./speaker { Speaker }
@@ -133,31 +133,4 @@ test "no paper moves as the show goes from a long line to a short one, or is sto
   tab.press_in("Shush!", "enter")
   expect words(tab, "#said") == "ah ."
   expect tab.bounding_boxes(css(".paper, .line-card")) == before
-}
-
-test "all of a play's buttons work by touch on a phone, and by keyboard" {
-  set_time_limit(120s)
-  is_touch = each(true, false)
-  tab = open_blank_tab()
-  if is_touch { tab.add_touch_screen() }
-  tab.visit("/")
-  tab.resize(390, 664)
-  for (button, said_by) in [
-    ("Add a friend", "0"),
-    ("Choose the first face", "0"),
-    ("Add a line", "0 1"),
-    ("Earlier", "1 0"),
-    ("Later", "0 1"),
-    ("Line 1, said by the first face", "0 1"),
-    ("Swap speaker", "1 1"),
-    ("Remove line", "1"),
-    ("Remove friend", "0"),
-    ("Play it all", "0"),
-  ] {
-    if is_touch { tab.tap(button) } else { tab.press_in(button, "space") }
-    expect speakers(tab) == said_by
-    if button == "Choose the first face" { expect tab.is_visible("Choose the friend") }
-  }
-
-  expect tab.is_visible("Shush!")
 }

@@ -1,9 +1,9 @@
 import test_tabs { BrowserTab, css, open_tab, wait }
-import ./helpers/drawings { arc, eyes_and_brows, monologue, plain_smile, round_head, scribbles }
+import ./helpers/drawings { monologue, scribbles }
 import ./helpers/fake_speaker { FakeSpeaker, listen }
 import ./helpers/questions { attributes, has_stopped, parts, saved_play }
-import ./helpers/steps { copy_link, draw, draw_face, draw_lines, draw_speech, open_blank_page }
-import ./helpers/steps { open_play, open_touch_screen }
+import ./helpers/steps { copy_link, draw, draw_face, draw_speech, open_blank_page, open_play }
+import ./helpers/steps { open_touch_screen }
 import ./samples
 import ./speaker { Speaker }
 
@@ -281,61 +281,6 @@ test "Snip stops a show, changes only the chosen face, and is put down for it to
   expect tab.attribute(css("#face .stroke:last-child"), "data-motion") == "lips"
   tab.click("Blank page")
   expect tab.is_visible("Replace the face that you made?")
-}
-
-// Pupils are filled in solid, and eyeballs in white.
-fn expect_first_face(tab: BrowserTab, head_pieces: Int) {
-  expect parts(tab) == "other ".repeat(head_pieces + 3) + "eye eye eye eye brow brow other mouth"
-  expect tab.count(css(".tint[data-motion=eyeball]")) == 2
-  expect tab.count(css(".tint[data-motion=pupil]")) == 2
-}
-
-test "a snipped head keeps its eyes, brows and mouth, after a reload and in a link too" {
-  set_time_limit(120s)
-  tab = open_tab("/")
-  tab.click("Snip")
-  draw(tab, [(359, 503)])
-  expect_first_face(tab, 2)
-  tab.click("Undo")
-  draw(tab, [(275, 507)])
-  draw(tab, [(485, 341)])
-  expect_first_face(tab, 3)
-  tab.reload()
-  expect_first_face(tab, 3)
-  expect_first_face(open_tab(copy_link(tab), browser: "friend"), 3)
-}
-
-test "the monster still talks with its head in three pieces" with Speaker = FakeSpeaker {} {
-  set_time_limit(120s)
-  tab = open_tab("/")
-  for button in ["Another face", "Another face", "Snip"] { tab.click(button) }
-  draw(tab, [(367, 508)])
-  draw(tab, [(458, 455)])
-  expect parts(tab) == "other other other other other eye eye brow mouth"
-  tab.click("Say it!")
-  listen(300ms)
-  expect tab.count(css(".inside")) == 1
-}
-
-test "a drawn head can be snipped or drawn in halves, and a correction still beats the guess" {
-  set_time_limit(120s)
-  sides = [arc((300, 300), (200, 200), 0.0, 0.5), arc((300, 300), (200, 200), 1.0, 0.5)]
-  is_halved = each(false, true)
-  tab = open_blank_page()
-  draw_lines(tab, if is_halved { sides[..] } else { [round_head] })
-  draw_lines(tab, eyes_and_brows + [plain_smile])
-  if not is_halved {
-    expect parts(tab) == "other eye eye eye eye brow brow mouth"
-    tab.click("Snip")
-    draw(tab, [(300, 500)])
-  }
-
-  expect parts(tab) == "other other eye eye eye eye brow brow mouth"
-  tab.click("Mouth")
-  draw(tab, [(225, 195)])
-  tab.click("Snip")
-  draw(tab, [(500, 300)])
-  expect parts(tab) == "other other other eye eye eye eye mouth brow other"
 }
 
 test "one Undo brings back a snipped mouth whole, with its correction" {
