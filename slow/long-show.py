@@ -8,24 +8,12 @@ On every frame, a mouth has to be open if and only if there's sound, and has to 
 """
 import json
 import os
-import signal
 import sys
-import tempfile
 
 sys.path.insert(0, os.path.join(os.path.dirname(__file__), "..", "test"))
-from chromium import Chromium, find_or_skip, serve
+from chromium import run_check
 
 HELPERS = """
-const frame = () => new Promise(requestAnimationFrame)
-const all = selector => [...document.querySelectorAll(selector)]
-const find = label => all("button").find(it => it.textContent === label)
-
-async function press(label) {
-  while (!find(label)) await frame()
-  find(label).click()
-  await frame()
-}
-
 const tracks = []
 const { start } = AudioBufferSourceNode.prototype
 AudioBufferSourceNode.prototype.start = function (when) {
@@ -57,8 +45,9 @@ const drawn = () => new Promise(resolve => requestAnimationFrame(() => {
 async function watchShow() {
   tracks.length = 0
   const pressedAt = performance.now(), looks = []
-  await press("Play it all")
-  while (find("Shush!")) {
+  press("Play it all")
+  await frame()
+  while (button("Shush!")) {
     const time = await drawn()
     looks.push([time, all(".cast > :has(.inside)").map(it => Number(it.dataset.seat))])
   }
@@ -78,21 +67,13 @@ LEAD_IN = 0.2
 SLACK = 0.1
 
 
-def draw_speech(browser, points):
-    paper = browser.run("all('#speech')[0].getBoundingClientRect().toJSON()")
-    moves = [("mouseMoved", point) for point in points[1:]]
-    for event, (x, y) in [("mousePressed", points[0]), *moves, ("mouseReleased", points[-1])]:
-        x, y = paper["x"] + x * paper["width"] / 800, paper["y"] + y * paper["height"] / 330
-        browser.call("Input.dispatchMouseEvent", type=event, x=x, y=y, button="left", clickCount=1)
-
-
 def check_page(browser):
-    browser.run("press('Add a friend')")
+    browser.press("Add a friend")
     for i, line in enumerate([ZIGZAG, SWEEPS, SWEEPS, SWEEPS, SWEEPS, ZIGZAG]):
         if i > 0:
-            browser.run("press('Add a line')")
-        draw_speech(browser, line)
-        browser.run("press('Shush!')")
+            browser.press("Add a line")
+        browser.draw("#speech", line)
+        browser.press("Shush!")
 
     show = browser.run("watchShow()")
     speeches = show["speeches"]
@@ -112,18 +93,5 @@ def check_page(browser):
     print(f"The lips agreed with the sound for all {len(show['looks'])} frames.")
 
 
-def main():
-    program = find_or_skip()
-    signal.alarm(600)
-    with tempfile.TemporaryDirectory(ignore_cleanup_errors=True) as profile:
-        browser = Chromium(program, profile)
-        try:
-            browser.open(serve(os.environ["SITE"]))
-            browser.run(HELPERS)
-            check_page(browser)
-        finally:
-            browser.close()
-
-
 if __name__ == "__main__":
-    main()
+    run_check(check_page, HELPERS, seconds=600)

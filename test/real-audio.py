@@ -11,11 +11,8 @@ part is never paused, since a pause can make Chromium's output slip behind its c
 """
 import cmath
 import math
-import os
-import signal
-import tempfile
 
-from chromium import Chromium, find_or_skip, serve
+from chromium import run_check
 
 # The two lowest resonances of a deep voice's ah, oh, ee, oo and eh, in hertz.
 RESONANCES = {
@@ -27,11 +24,7 @@ RESONANCES = {
 }
 
 WIRETAP = """
-const frame = () => new Promise(requestAnimationFrame)
-const sleep = ms => new Promise(resolve => setTimeout(resolve, ms))
-const shape = () => document.querySelector(".inside")?.dataset.shape ?? null
-const press = label =>
-  [...document.querySelectorAll("button")].find(it => it.textContent === label).click()
+const shape = () => find(".inside")?.dataset.shape ?? null
 
 let tap, onStart
 const { connect } = AudioNode.prototype
@@ -55,11 +48,6 @@ function latestOutput() {
 
 const contentsOf = buffer => ({ rate: buffer.sampleRate, samples: [...buffer.getChannelData(0)] })
 const startBy = label => new Promise(resolve => { onStart = resolve; press(label) })
-
-async function findBubble() {
-  while (!document.querySelector("#speech")) await frame()
-  return document.querySelector("#speech").getBoundingClientRect().toJSON()
-}
 
 async function watch(label, latency) {
   const { context, buffer, when } = await startBy(label)
@@ -118,12 +106,11 @@ async function startsAfterGivingUp(isShushed) {
 
 
 def draw_four_loops(browser):
-    bubble = browser.run("findBubble()")
-    for step, event in enumerate(["mousePressed", *["mouseMoved"] * 95, "mouseReleased"]):
+    def point_at(step):
         angle = math.tau * step / 24
-        x = bubble["x"] + bubble["width"] * (0.1 + step / 192 + 0.053 * math.sin(angle))
-        y = bubble["y"] + bubble["height"] * (0.5 + 0.17 * math.cos(angle))
-        browser.call("Input.dispatchMouseEvent", type=event, x=x, y=y, button="left", clickCount=1)
+        return 800 * (0.1 + step / 192 + 0.053 * math.sin(angle)), 330 * (0.5 + 0.17 * math.cos(angle))
+
+    browser.draw("#speech", [point_at(step) for step in range(96)])
 
 
 def lowest_resonances(wave, rate):
@@ -199,7 +186,6 @@ def check_output(browser):
 
 
 def check_page(browser):
-    browser.run(WIRETAP)
     draw_four_loops(browser)
 
     # A deep voice has its overtones close together, which makes its resonances easy to find.
@@ -216,17 +202,5 @@ def check_page(browser):
     print(f"The lips agreed with the sound all {len(shapes)} times.")
 
 
-def main():
-    program = find_or_skip()
-    signal.alarm(300)
-    with tempfile.TemporaryDirectory(ignore_cleanup_errors=True) as profile:
-        browser = Chromium(program, profile)
-        try:
-            browser.open(serve(os.environ["SITE"]))
-            check_page(browser)
-        finally:
-            browser.close()
-
-
 if __name__ == "__main__":
-    main()
+    run_check(check_page, WIRETAP)
