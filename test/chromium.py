@@ -17,7 +17,7 @@ const frame = () => new Promise(requestAnimationFrame)
 const sleep = ms => new Promise(resolve => setTimeout(resolve, ms))
 const find = selector => document.querySelector(selector)
 const all = selector => [...document.querySelectorAll(selector)]
-const button = label => all("button").find(it => it.textContent === label)
+const button = label => all("button").find(it => (it.ariaLabel ?? it.textContent) === label)
 const press = label => button(label).click()
 
 // It doesn't count on frames, since a hidden tab has none.

@@ -1,8 +1,9 @@
 import test_tabs { css, open_tab, wait }
-import ./helpers/drawings { solo }
+import ./helpers/drawings { plain_smile, solo }
 import ./helpers/fake_speaker { FakeSpeaker, listen }
-import ./helpers/questions { attributes, has_stopped, is_talking, parts }
-import ./helpers/steps { begin_line, draw, draw_face, draw_speech, open_blank_page, open_play }
+import ./helpers/questions { advice_shown, attributes, has_stopped, is_talking, parts }
+import ./helpers/steps { begin_line, draw, draw_face, draw_lines, draw_speech, open_blank_page }
+import ./helpers/steps { open_play }
 import ./shapes { zigzag }
 import ./speaker { Speaker }
 
@@ -26,6 +27,29 @@ test "the page guesses the parts, and a blank page has none" {
   tab.click("Blank page")
   tab.click("Replace it")
   expect parts(tab) == "" and tab.is_disabled("Blank page")
+}
+
+test "the advice says what to tap with each tool" {
+  tab = open_tab("/")
+  for (tool, expected) in [
+    ("Eraser", "Tap a line to rub it out."),
+    ("Eye", "Tap a line that's an eye."),
+    ("Brow", "Tap a line that's a brow."),
+    ("Other", "Tap a line that isn't a mouth, eye or brow."),
+  ] {
+    tab.click(tool)
+    expect advice_shown(tab) == expected
+  }
+}
+
+test "the advice names a mouth by itself, and brows with no eyes" {
+  tab = open_blank_page()
+  draw_lines(tab, [plain_smile])
+  expect advice_shown(tab) == "I spy a mouth."
+  draw(tab, [(195, 195), (255, 195)])
+  tab.click("Brow")
+  draw(tab, [(225, 195)])
+  expect advice_shown(tab) == "I spy a mouth and brows."
 }
 
 test "a stroke that runs off the paper stops at its edge" {

@@ -1,11 +1,11 @@
 // Compares what the speaker is given with what the page draws, at chosen moments.
 import test_tabs { BrowserTab, css, wait }
 import ./face { Face }
-import ./geometry { Bounds, Dot, Line, Point, bounds_of, points_of }
+import ./geometry { Dot, Line, points_of }
 import ./helpers/drawings { arc, argument, eyes_and_brows, face_of, plain_smile, round_head, solo }
 import ./helpers/fake_speaker { FakeSpeaker, Playhead }
 import ./helpers/mouths { shows_skin, widest_view }
-import ./helpers/questions { attributes, words }
+import ./helpers/questions { attributes, drawn_bounds, drawn_points, words }
 import ./helpers/steps { open_play }
 import ./phonetics { Voice }
 import ./reply { Mood }
@@ -39,18 +39,6 @@ table size_for(vowel: Vowel) -> (F64, F64) {
   :ee => (115.0, 22.0)
   :oo => (28.0, 27.0)
   :eh => (95.0, 38.0)
-}
-
-fn drawn_points(tab: BrowserTab, selector: Str) -> List<Point> {
-  path = tab.attribute(css(selector), "d") else panic("it isn't a path")
-  path[1..].split('L').list().map(pair => point_in(pair) else panic("{pair} isn't a point"))
-}
-
-fn drawn_bounds(tab: BrowserTab, selector: Str) -> Bounds { bounds_of(drawn_points(tab, selector)) }
-
-fn point_in(pair: Str) -> Point? {
-  (x, some(y)) = pair.cut(' ') else return none
-  Point { x: try x.to_float(), y: try y.to_float() }
 }
 
 test "the speaker is given the line and the reply that are shown, in the voice that's shown" {

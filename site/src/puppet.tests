@@ -1,7 +1,8 @@
-import test_tabs { BrowserTab, css, open_tab }
+import test_tabs { BrowserTab, css, open_tab, wait }
+import ./helpers/drawings { plain_smile, round_head }
 import ./helpers/fake_speaker { FakeSpeaker, Playhead, listen }
-import ./helpers/questions { attributes }
-import ./helpers/steps { draw, draw_face, draw_speech, open_blank_page }
+import ./helpers/questions { attributes, drawn_bounds }
+import ./helpers/steps { draw, draw_face, draw_lines, draw_speech, open_blank_page }
 import ./speaker { Speaker }
 
 with test_tabs, Speaker = FakeSpeaker {}
@@ -86,4 +87,55 @@ test "halfway through a syllable, the bead is halfway along it"
   Playhead.skip_to(299)
   listen(1s)
   expect tab.attribute(css(".bead"), "cx") == "175" and tab.attribute(css(".bead"), "cy") == "100"
+}
+
+test "a face that's left alone blinks for 130 ms, after every 4 seconds" {
+  tab = open_tab("/")
+  var shut = List<Bool>()
+
+  // It looks 20 ms before and after 4000, 4130, 8130 and 8260 ms.
+  for gap in [3980ms, 40ms, 90ms, 40ms, 3960ms, 40ms, 90ms, 40ms] {
+    wait(gap)
+    shut.push(tab.count(css(".blinking")) == 1)
+  }
+
+  expect shut == [false, true, true, false, false, true, true, false]
+}
+
+// How far the face is below its place on the paper.
+fn drop_of(tab: BrowserTab) -> Text? { tab.attribute(css(".puppet"), "style") }
+
+test "the face is raised for a high line and lowered for a low one, but not for their replies" {
+  set_time_limit(120s)
+  (y, drop) = each((33, -12), (297, 7))
+  tab = open_tab("/")
+  draw_speech(tab, [(100, y), (200, y)])
+  listen(250ms)
+  expect tab.count(css("#said .heard")) == 1 and drop_of(tab) == "translate: 0px {drop}px;"
+  listen(1s)
+  expect tab.count(css("#reply .heard")) == 1 and drop_of(tab) == "translate: 0px;"
+}
+
+// test/face-looks.py checks what color the browser makes of this.
+test "a head is tinted in its crayon, or warmly if that's black" {
+  (crayon, tint) = each(("black", ".tint.warm"), ("red", ".tint[fill='#e5383b']:not(.warm)"))
+  tab = open_blank_page()
+  tab.click("{crayon} crayon")
+  draw_lines(tab, [round_head, plain_smile])
+  expect tab.count(css(".tint")) == 1
+  expect tab.attribute(css(tint), "d") == attributes(tab, ".stroke", "d")[0]
+}
+
+// The line is one syllable, which lasts from 150 to 413 ms.
+test "the chin drops to make room for an open mouth, and goes back" {
+  set_time_limit(120s)
+  tab = open_blank_page()
+  draw_lines(tab, [round_head, plain_smile])
+  expect drawn_bounds(tab, ".stroke:first-child").bottom == 500.0
+  draw_speech(tab, [(100, 165), (220, 165)])
+  listen(280ms)
+  expect heard_and_seen(tab) == "ah gape"
+  expect drawn_bounds(tab, ".stroke:first-child").bottom.is_near(535.0, 2.0)
+  tab.click("Shush!")
+  expect drawn_bounds(tab, ".stroke:first-child").bottom == 500.0
 }

@@ -1,4 +1,4 @@
-import test_tabs { css, open_tab }
+import test_tabs { css, open_tab, wait }
 import ./doodle { Doodle }
 import ./helpers/drawings { argument, scribbles, solo, spikes }
 import ./helpers/questions { chosen_tone, chosen_voice, parts, saved_play, words }
@@ -75,6 +75,17 @@ test "an older link that overfills the paper opens, and can be corrected, erased
   expect copy_link(tab) == address_of(Play(doodle))
   tab.click("Say it!")
   expect tab.is_visible("Shush!")
+}
+
+test "a link to the play that's already here asks nothing, and changes nothing" {
+  tab = open_tab("/")
+  draw(tab, [(30, 30)])
+  (address, before) = (copy_link(tab), saved_play(tab))
+  tab.close()
+  again = open_tab(address)
+  wait(1s)
+  expect again.count(css("dialog")) == 0 and again.count(css(".stroke")) == 13
+  expect again.is_disabled("Undo") and again.address() == "/" and saved_play(again) == before
 }
 
 test "a broken link says so, and leaves the page as it was" {

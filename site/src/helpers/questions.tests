@@ -1,6 +1,7 @@
 // Reads back what a page shows, and what it has saved.
 import json
 import test_tabs { BoundingBox, BrowserTab, css }
+import ../geometry { Bounds, Point, bounds_of }
 import ../play { Play }
 import ../speaker { Speaker }
 
@@ -9,6 +10,18 @@ pub fn attributes(tab: BrowserTab, selector: Str, name: Str) -> List<Text> {
   List.filled_by(tab.count(css(selector)), i => {
     tab.attribute(css("{selector}:nth-child({i + 1})"), name) else panic("there's no {name}")
   })
+}
+
+pub fn drawn_points(tab: BrowserTab, selector: Str) -> List<Point> {
+  path = tab.attribute(css(selector), "d") else panic("it isn't a path")
+  path[1..].split('L').list().map(pair => point_in(pair) else panic("{pair} isn't a point"))
+}
+
+pub fn drawn_bounds(tab: BrowserTab, selector: Str) -> Bounds { bounds_of(drawn_points(tab, selector)) }
+
+fn point_in(pair: Str) -> Point? {
+  (x, some(y)) = pair.cut(' ') else return none
+  Point { x: try x.to_float(), y: try y.to_float() }
 }
 
 pub fn holds(outer: BoundingBox, inner: BoundingBox) -> Bool {
@@ -20,6 +33,8 @@ pub fn holds(outer: BoundingBox, inner: BoundingBox) -> Bool {
 
 // What the page takes each stroke for.
 pub fn parts(tab: BrowserTab) -> Text { attributes(tab, "#face .stroke", "data-part").join(" ") }
+
+pub fn advice_shown(tab: BrowserTab) -> Text { tab.texts(css(".advice")).join(" ") }
 
 pub fn words(tab: BrowserTab, bubble: Str) -> Text { tab.texts(css("{bubble} > span")).join(" ") }
 
