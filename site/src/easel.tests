@@ -1,7 +1,9 @@
 import test_tabs { css, open_tab, wait }
-import ./helpers/drawings { plain_smile, solo }
+import ./geometry { Bounds }
+import ./helpers/drawings { argument, plain_smile, solo }
 import ./helpers/fake_speaker { FakeSpeaker, listen }
-import ./helpers/questions { advice_shown, attributes, has_stopped, is_talking, parts }
+import ./helpers/questions { advice_shown, attributes, drawn_bounds, has_stopped, is_talking }
+import ./helpers/questions { parts, saved_play, words }
 import ./helpers/steps { begin_line, draw, draw_face, draw_lines, draw_speech, open_blank_page }
 import ./helpers/steps { open_play }
 import ./shapes { zigzag }
@@ -178,4 +180,34 @@ test "a stroke ends where it was when the tab was changed" with Speaker = FakeSp
   expect is_talking(tab)
   tab.press_in("Undo", "enter")
   expect tab.count(css(".stroke")) == 12 and tab.is_disabled("Undo")
+}
+
+test "two fingers can draw on the two papers at once, and the line is said only if it ends last"
+    with Speaker = FakeSpeaker {} {
+  set_time_limit(120s)
+  (first_up, last_up) = each((1, 2), (2, 1))
+  tab = open_tab("/")
+  tab.finger_down(css("#face"), 40.0, 40.0)
+  tab.finger_down(css("#speech"), 100.0, 165.0, finger: 2)
+  tab.finger_move(css("#face"), 140.0, 40.0)
+  tab.finger_move(css("#speech"), 200.0, 165.0, finger: 2)
+  drawn = drawn_bounds(tab, wet_ink)
+  expect drawn == Bounds { left: 40.0, top: 40.0, right: 140.0, bottom: 40.0 }
+  expect words(tab, "#said") == "ah ."
+  tab.finger_up(finger: first_up)
+  tab.finger_up(finger: last_up)
+  listen(200ms)
+  expect if last_up == 2 { is_talking(tab) } else { has_stopped(tab) }
+  expect tab.count(css(".stroke")) == 13 and drawn_bounds(tab, ".stroke:last-child") == drawn
+  expect words(tab, "#said") == "ah ." and words(tab, "#reply") == "ah ?"
+}
+
+test "a stroke or a line is dropped if another face or line is chosen while the pen is down" {
+  set_time_limit(120s)
+  (paper, button) = each(("#face", "Choose the friend"), ("#speech", "Line 2, said by the friend"))
+  tab = open_play(argument())
+  begin_line(tab, paper, [(40, 40), (140, 40)])
+  tab.press_in(button, "enter")
+  tab.pointer_up()
+  expect saved_play(tab) == argument() and tab.is_disabled("Undo")
 }

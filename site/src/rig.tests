@@ -1,3 +1,4 @@
+import ./helpers/drawings { eyes_and_brows, face_of, round_head }
 import ./samples
 import ./shapes { zigzag }
 import ./syllable { Sound, Syllable, Tune }
@@ -8,6 +9,14 @@ test "each stroke of a face moves in its own way" {
   motions = limbs_of(face).map(limb => limb.motion.name)
   expect motions[3..].join(" ")
     == "with_chin eyeball eyeball pupil pupil left_brow right_brow with_chin lips with_lips"
+}
+
+test "a head in one stroke can move with a mouth that's as big, but a head's pieces never do" {
+  var face = face_of([round_head] + eyes_and_brows + [zigzag([(90, 110), (510, 490)])])
+  face.correct(7, :mouth)
+  expect limbs_of(face)[0].motion == :with_lips
+  face.snip(0, none)
+  expect limbs_of(face)[..2].map(limb => limb.motion) == [:with_chin, :with_chin]
 }
 
 test "the lips stay close for a consonant, and are wide open for its vowel" {
