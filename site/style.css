@@ -129,6 +129,7 @@ button[aria-pressed="true"]:enabled {
 [data-vowel="oo"] { --vowel: #8a3fd0 }
 [data-vowel="eh"] { --vowel: #c05e00 }
 
+/* One syllable's path, in the line or in the reply's tune. */
 .piece { stroke: var(--vowel) }
 .piece.heard { stroke-width: 20 }
 .bubble { border-radius: 2rem }

@@ -4,7 +4,7 @@ import ./geometry { Dot, Line, length_of, points_of }
 import ./paper { Paper, path_of }
 import ./performance
 import ./portrait { SaidBy }
-import ./speech { Piece, one_breath, paper_height, paper_width, read_line }
+import ./speech { Passage, one_breath, paper_height, paper_width, read_line, syllables_of }
 import ./studio
 import ./words { Words }
 
@@ -15,7 +15,7 @@ pub live is_pen_down = not @draft.is_empty()
 var touched_line = 0
 
 // The line is read as it's drawn, so that a child sees what each loop and corner does.
-live pieces = if is_line(@draft) { read_line(@draft) } else { performance.scene.pieces }
+live passages = if is_line(@draft) { read_line(@draft) } else { performance.scene.passages }
 
 // Rounding the dots can shorten a line a little.
 live is_out_of_breath = length_of(points_of(@draft)) > 0.99 * one_breath
@@ -54,17 +54,17 @@ pub view Bubble() {
     >
       <Guides/>
       <g>
-        for i, piece in @pieces key i {
+        for i, passage in @passages key i {
           <path
             class="ink piece"
             class.heard={performance.said_index == i}
-            data-vowel={piece.syllable.sound.vowel.name}
-            d={path_of(piece.points)}
+            data-vowel={passage.syllable.sound.vowel.name}
+            d={path_of(passage.points)}
           />
         }
       </g>
       <g>
-        for i, piece in @pieces key i { <CornerBadge piece={piece}/> }
+        for i, passage in @passages key i { <CornerBadge passage={passage}/> }
       </g>
       if performance.said_index is some(i) { <Bead index={i}/> }
       if @is_out_of_breath {
@@ -74,7 +74,7 @@ pub view Bubble() {
     <SaidBy seat={performance.scene.speaker}>
       <Words
         id="said"
-        syllables={@pieces.map(piece => piece.syllable)}
+        syllables={syllables_of(@passages)}
         heard={performance.said_index}
         mark="."
         is_drawing={@is_pen_down}
@@ -94,9 +94,9 @@ view Guides() {
   </g>
 }
 
-view CornerBadge(piece: Piece) {
-  consonant = piece.syllable.sound.consonant else return
-  corner = piece.points[0].nearest_dot()
+view CornerBadge(passage: Passage) {
+  consonant = passage.syllable.sound.consonant else return
+  corner = passage.points[0].nearest_dot()
 
   <g class="corner" transform="translate({corner.x} {corner.y})">
     <circle r="14"/>
@@ -107,7 +107,7 @@ view CornerBadge(piece: Piece) {
 // Rides along the line at the point that's being said.
 view Bead(index: Int) {
   cue = performance.score.cues[index]
-  points = performance.scene.pieces[index].points
+  points = performance.scene.passages[index].points
   time = performance.time else return
   place = points[points.size * (time - cue.start) / cue.syllable.length]
 

@@ -3,6 +3,7 @@ import test_tabs { BrowserTab, css, wait }
 import ./face { Face }
 import ./geometry { Dot, Line, points_of }
 import ./helpers/drawings { arc, argument, eyes_and_brows, face_of, plain_smile, round_head, solo }
+import ./helpers/drawings { syllables_in }
 import ./helpers/fake_speaker { FakeSpeaker, Playhead }
 import ./helpers/mouths { shows_skin, widest_view }
 import ./helpers/questions { attributes, drawn_bounds, drawn_points, words }
@@ -14,7 +15,6 @@ import ./score { Score }
 import ./shapes { curls, zigzag }
 import ./soundtrack { record }
 import ./speaker { Speaker }
-import ./speech { read_line }
 import ./syllable { Vowel }
 
 with test_tabs
@@ -30,7 +30,7 @@ fn open_every_vowel(voice: Voice) -> BrowserTab {
   open_play(solo(face, every_vowel, voice))
 }
 
-fn score_in(mood: Mood) -> Score { Score(read_line(every_vowel).map(it => it.syllable), mood) }
+fn score_in(mood: Mood) -> Score { Score(syllables_in(every_vowel), mood) }
 
 // The width and the height of that mouth when it's wide open.
 table size_for(vowel: Vowel) -> (F64, F64) {

@@ -26,7 +26,6 @@ pub live scene = match @on_stage {
 }
 
 pub live score = @scene.score
-pub live said = @scene.pieces.map(piece => piece.syllable)
 pub live is_ready = studio.mouthless.is_empty()
 
 // A performance ends if any of this changes. The strokes may, so long as there's still a mouth.
@@ -35,9 +34,14 @@ live program: Program = (studio.play.lines, studio.play.cast.map(it => (it.id, i
 
 // Which syllable is being heard, of the line or of the reply.
 live cue_index = @score.index_at(@time else 0)
-pub live said_index = if @score.is_replying(@time else 0) { none } else { @cue_index }
+pub live is_replying = @score.is_replying(@time else 0)
+pub live said_index = if @is_replying { none } else { @cue_index }
 
-pub live reply_index = if @said_index is none { @cue_index.map(i => i - @said.size) } else { none }
+pub live reply_index = if @is_replying and @cue_index is some(i) {
+  i - @score.reply_start()
+} else {
+  none
+}
 
 pub fn choose_mood(mood: Mood?) {
   if studio.set_mood(mood) { say_line() }

@@ -1,5 +1,5 @@
 import test_tabs { BrowserTab, becomes_true, css, open_tab, wait }
-import ./helpers/drawings { solo, spikes }
+import ./helpers/drawings { solo, spikes, syllables_in }
 import ./helpers/fake_speaker { FakeSpeaker, listen }
 import ./helpers/questions { chosen_tone, has_stopped, is_talking }
 import ./helpers/steps { begin_line, draw_speech, open_play, save_elsewhere }
@@ -8,7 +8,6 @@ import ./samples
 import ./score { Score }
 import ./shapes { zigzag }
 import ./soundtrack { record }
-import ./speech { read_line }
 
 with test_tabs
 
@@ -137,7 +136,7 @@ test "whatever changes in mid-performance, what's still playing is what's shown"
   (voice, mood) = (each(Voice.kid, Voice.robot), each(none, some(Mood.question)))
   save_elsewhere(tab, solo(face, speech, voice, mood))
   listen(100ms)
-  syllables = read_line(speech).map(piece => piece.syllable)
+  syllables = syllables_in(speech)
   shown = record(Score(syllables, mood else contrary_mood(speech, syllables)), voice, voice)
   is_unchanged = Speaker.play.calls[0].args.samples == shown
   expect if is_unchanged { is_talking(tab) } else { has_stopped(tab) }

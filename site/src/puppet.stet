@@ -38,13 +38,13 @@ pub view Puppet(face: Face, seat: Int) {
   live expression: Str = match performance.time {
     none => "resting"
     some(time) if performance.scene.talker_at(time) != seat => "resting"
-    some(time) if performance.score.is_replying(time) => performance.score.mood.name
+    some(_) if performance.is_replying => performance.score.mood.name
     some(_) => "talking"
   }
 
   // The head bobs up for a high note.
   live lift = if performance.said_index is some(i) and performance.scene.speaker == seat {
-    (performance.said[i].tune.middle - 40) / 4
+    (performance.score.cues[i].syllable.tune.middle - 40) / 4
   } else {
     0
   }

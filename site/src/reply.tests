@@ -1,10 +1,9 @@
 import math { tau }
 import random
 import ./geometry { Dot, Line, Point }
-import ./helpers/drawings { sine_wave }
+import ./helpers/drawings { sine_wave, syllables_in }
 import ./phonetics { Voice }
 import ./shapes { curls, wave, zigzag }
-import ./speech { read_line }
 import ./syllable { Sound, Vowel }
 
 fn sung(vowel: Vowel, first: Pitch, last: Pitch) -> Syllable {
@@ -27,8 +26,7 @@ test "a question hurries and a complaint drags" {
   expect reply_to(said, :complaint)[0].length == 360
 }
 
-fn syllables_of(line: Line) -> List<Syllable> { read_line(line).map(piece => piece.syllable) }
-fn answer_to(line: Line) -> Mood { contrary_mood(line, syllables_of(line)) }
+fn answer_to(line: Line) -> Mood { contrary_mood(line, syllables_in(line)) }
 
 test "a syllable that's nearly level keeps a question's lift and a complaint's droop" {
   said = [sung(:ah, 42, 58), sung(:oh, 50, 50)]
@@ -45,7 +43,7 @@ test "each slope of a zigzag, from 60 up, is answered the other way by half as m
   (mood, run) = (each(Mood.all), each(25, 47, 70))
   for height in [60, 61, 62, 63, 66, 75, 90, 120, 210] {
     for top in 0..=330 - height by 17 {
-      said = syllables_of(zigzag(List.filled_by(6, i => (40 + run * i, top + i % 2 * height))))
+      said = syllables_in(zigzag(List.filled_by(6, i => (40 + run * i, top + i % 2 * height))))
       expect said.size == 5
       for i, syllable in reply_to(said, mood)[..4] {
         way = if i % 2 == 0 { 1.0 } else { -1.0 }
@@ -175,7 +173,7 @@ test "avoiding an echo doesn't overrule a line that soars and then levels off or
 test "a line that runs out of breath on a question's tune isn't echoed, though it falls unheard" {
   ramble = zigzag([(532, 330), (0, 330), (800, 320), (0, 310), (800, 300), (0, 290), (600, 280)])
   line: Line = ramble + zigzag([(500, 214)]) + loop_and_soar() + zigzag([(500, 100)])
-  said = syllables_of(line)
+  said = syllables_in(line)
   expect not ends_going_up(line) and reply_to(said, :question).last()?.tune == said.last()?.tune
   expect answer_to(line) == :complaint
 }

@@ -1,4 +1,5 @@
-import ./speech { paper_height, read_line }
+import ./helpers/drawings { syllables_in }
+import ./speech { paper_height }
 
 test "the last stroke of each face is taken for its mouth, and it has eyes and a brow" {
   for face in faces {
@@ -9,7 +10,7 @@ test "the last stroke of each face is taken for its mouth, and it has eyes and a
 
 test "each line fits the bubble, and shows off a loop and a corner" {
   for line in lines {
-    sounds = read_line(line).map(piece => piece.syllable.sound)
+    sounds = syllables_in(line).map(syllable => syllable.sound)
     expect line.all(dot => F64(dot.y) < paper_height)
     expect sounds.any(it => it.vowel != :ah) and sounds.any(it => it.consonant is not none)
   }
@@ -30,7 +31,7 @@ test "a friend is ready-made, and looks and sounds unlike the first face, howeve
   expect friend.face.strokes.all(stroke => face.strokes.all(own => own.line != stroke.line))
 }
 
-test "wherever a ready-made face is snipped, its mouth is still its mouth, or a piece of that" {
+test "wherever a ready-made face is snipped, its mouth is still its mouth, or a passage of that" {
   whole = each(faces)
   mouth = whole.mouth() else panic("it has no mouth")
   for index, stroke in whole.strokes {

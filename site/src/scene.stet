@@ -6,10 +6,10 @@ import ./reply { contrary_mood }
 import ./rig { opening_at }
 import ./score { Score }
 import ./soundtrack { is_heard, record }
-import ./speech { Piece, read_line }
+import ./speech { Passage, read_line, syllables_of }
 
 pub type Scene {
-  pub readonly pieces: List<Piece>,
+  pub readonly passages: List<Passage>,
   pub readonly score: Score,
   pub readonly speaker: Seat,
   pub readonly answerer: Seat,
@@ -25,11 +25,11 @@ pub fn Scene.new(play: Play, position: Int) -> Scene {
   claim result.answerer == if play.cast.size == 1 { 0 } else { 1 - result.speaker }
 
   line = play.lines[position]
-  pieces = read_line(line.speech)
-  said = pieces.map(piece => piece.syllable)
+  passages = read_line(line.speech)
+  said = syllables_of(passages)
   answerer = play.partner_of(line.speaker)
   Scene {
-    pieces,
+    passages,
     score: Score(said, line.mood else contrary_mood(line.speech, said)),
     speaker: line.speaker,
     answerer,

@@ -47,6 +47,12 @@ pub fn Score.new(said: [Syllable], mood: Mood) -> Score {
   Score { cues, mood }
 }
 
+// The position of the reply's first cue, which is also the number of syllables in each half.
+pub fn Score.reply_start(self) -> Int { @cues.size / 2 }
+
+pub fn Score.line_cues(self) -> [Cue] { @cues[..@reply_start()] }
+pub fn Score.reply_cues(self) -> [Cue] { @cues[@reply_start()..] }
+
 // The position of the cue that's being said, or none in a silence.
 pub fn Score.index_at(self, time: Int) -> Int? {
   claim every i in 0..@cues.size { (result == i) == @cues[i].covers(time) }
@@ -71,7 +77,7 @@ pub fn Score.is_replying(self, time: Int) -> Bool {
     if 0 <= time - cue.start < cue.syllable.length { result == (i >= @cues.size / 2) }
   }
 
-  @cues[..@cues.size / 2].all(cue => cue.end() <= time)
+  @line_cues().all(cue => cue.end() <= time)
 }
 
 pub fn Score.length(self) -> Int {
@@ -88,7 +94,7 @@ pub fn Score.last_sound(self) -> Int {
   ending.end()
 }
 
-pub fn Score.reply(self) -> List<Syllable> { @cues[@cues.size / 2..].map(cue => cue.syllable) }
+pub fn Score.reply(self) -> List<Syllable> { @reply_cues().map(cue => cue.syllable) }
 
 // The second bubble is given just the reply that's in the score.
 pub proof fn shows_the_whole_reply(said: [Syllable], mood: Mood) {

@@ -1,6 +1,6 @@
 // Watches whole plays from the audience.
 import test_tabs { BrowserTab, css, open_tab, wait }
-import ./helpers/drawings { argument, line_a, line_b, line_c, monologue, scribbles }
+import ./helpers/drawings { argument, line_a, line_b, line_c, monologue, scribbles, syllables_in }
 import ./helpers/fake_speaker { FakeSpeaker, listen }
 import ./helpers/questions { chosen_line, has_stopped, saved_play, words }
 import ./helpers/steps { begin_line, choose_line, open_play, save_elsewhere, write_argument }
@@ -11,7 +11,6 @@ import ./score { Score }
 import ./shapes { zigzag }
 import ./soundtrack { record }
 import ./speaker { Speaker }
-import ./speech { read_line }
 
 with test_tabs, Speaker = FakeSpeaker {}
 
@@ -39,7 +38,7 @@ fn watch(tab: BrowserTab) -> List<Text> {
 }
 
 fn sound_of(line: [(Int, Int)], mood: Mood, voice: Voice, reply_voice: Voice) -> List<i16> {
-  record(Score(read_line(zigzag(line)).map(piece => piece.syllable), mood), voice, reply_voice)
+  record(Score(syllables_in(zigzag(line)), mood), voice, reply_voice)
 }
 
 fn sounds_played() -> List<List<i16>> { Speaker.play.calls.map(call => call.args.samples) }

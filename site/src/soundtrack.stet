@@ -20,7 +20,7 @@ pub fn record(score: Score, voice: Voice, reply_voice: Voice) -> List<i16> {
       is_heard(score.cues[earlier], if earlier < half { voice } else { reply_voice }, samples)
     }
 
-    singer = if done < score.cues.size / 2 { voice } else { reply_voice }
+    singer = if done < score.reply_start() { voice } else { reply_voice }
     add_at(edit samples, cue.start * samples_per_ms, sing(cue.syllable, singer))
   }
 

@@ -1,9 +1,9 @@
+import ./helpers/drawings { syllables_in }
 import ./reply { Mood }
 import ./samples
-import ./speech { read_line }
 
 test "in every millisecond, there's sound if and only if the mouth has a shape" {
-  score = Score(read_line(samples.lines[0]).map(piece => piece.syllable), each(Mood.all))
+  score = Score(syllables_in(samples.lines[0]), each(Mood.all))
   sound = record(score, :kid, :kid)
   for time, chunk in sound.chunks(24).list() {
     is_silent = chunk.all(sample => sample == 0)

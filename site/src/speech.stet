@@ -20,12 +20,12 @@ const shortest_lead_in = 7
 const longest_whole_loop = 400
 
 // One syllable, and the part of the line that it came from.
-pub data Piece { syllable: Syllable, points: List<Point> }
+pub data Passage { syllable: Syllable, points: List<Point> }
 
 // A syllable begins at each mark, and isn't split before `whole_until`.
 data Mark { at: Int, whole_until: Int, consonant: Consonant? = none, is_loop: Bool = false }
 
-pub fn read_line(dots: [Dot]) -> List<Piece> {
+pub fn read_line(dots: [Dot]) -> List<Passage> {
   // A browser refuses a sound with no samples, so even a dot has to say something.
   claim result.is_empty() == dots.is_empty()
 
@@ -34,16 +34,19 @@ pub fn read_line(dots: [Dot]) -> List<Piece> {
   if points.is_empty() { return [] }
 
   marks = split_long_stretches(mark_bends(points), points.size - 1)
-  var pieces = List<Piece>(), vowel = Vowel.ah
+  var passages = List<Passage>(), vowel = Vowel.ah
   for i, mark in marks {
     if mark.is_loop { vowel = vowel.next() }
     end = marks.get(i + 1)?.at else points.size - 1
-    piece = piece_of(points[mark.at..end + 1], Sound { consonant: mark.consonant, vowel })
-    pieces.append(if mark.whole_until > mark.at { [piece] } else { split_until_in_tune(piece) })
+    passage = passage_of(points[mark.at..end + 1], Sound { consonant: mark.consonant, vowel })
+    is_whole = mark.whole_until > mark.at
+    passages.append(if is_whole { [passage] } else { split_until_in_tune(passage) })
   }
 
-  pieces
+  passages
 }
+
+pub fn syllables_of(passages: [Passage]) -> List<Syllable> { passages.map(it => it.syllable) }
 
 fn mark_bends(points: [Point]) -> List<Mark> {
   loops = find_loops(points)
@@ -78,17 +81,17 @@ fn split_long_stretches(marks: [Mark], last_point: Int) -> List<Mark> {
   split
 }
 
-// Three notes can't follow a whole wave, so a piece that they stray from becomes two syllables.
-fn split_until_in_tune(piece: Piece) -> List<Piece> {
+// Three notes can't follow a whole wave, so a passage that they stray from becomes two syllables.
+fn split_until_in_tune(passage: Passage) -> List<Passage> {
   claim not result.is_empty()
 
-  if piece.points.size < 3 or piece.is_in_tune() { return [piece] }
-  (half, sound) = (piece.points.size / 2, piece.syllable.sound)
-  split_until_in_tune(piece_of(piece.points[..half + 1], sound))
-    + split_until_in_tune(piece_of(piece.points[half..], Sound { vowel: sound.vowel }))
+  if passage.points.size < 3 or passage.is_in_tune() { return [passage] }
+  (half, sound) = (passage.points.size / 2, passage.syllable.sound)
+  split_until_in_tune(passage_of(passage.points[..half + 1], sound))
+    + split_until_in_tune(passage_of(passage.points[half..], Sound { vowel: sound.vowel }))
 }
 
-fn Piece.is_in_tune(self) -> Bool {
+fn Passage.is_in_tune(self) -> Bool {
   for i, point in @points {
     pitch = @syllable.tune.pitch_at(F64(i) / F64(@points.size - 1))
     height_sung = paper_height * (1.0 - pitch / 100.0)
@@ -100,7 +103,7 @@ fn Piece.is_in_tune(self) -> Bool {
   true
 }
 
-fn piece_of(points: [Point], sound: Sound) -> Piece {
+fn passage_of(points: [Point], sound: Sound) -> Passage {
   tune = Tune {
     first: pitch_of(points[0]),
     middle: pitch_of(points[points.size / 2]),
@@ -108,7 +111,7 @@ fn piece_of(points: [Point], sound: Sound) -> Piece {
   }
 
   length = (120 + 7 * points.size / 2).clamp(shortest, longest)
-  Piece { syllable: Syllable { sound, tune, length }, points }
+  Passage { syllable: Syllable { sound, tune, length }, points }
 }
 
 fn pitch_of(point: Point) -> Pitch {

@@ -3,18 +3,18 @@ import random
 import ./shapes { curls, wave, zigzag }
 
 fn spelled(dots: [Dot]) -> Text {
-  read_line(dots).map(piece => piece.syllable.sound.spelling()).join(" ")
+  syllables_of(read_line(dots)).map(it => it.sound.spelling()).join(" ")
 }
 
 fn consonants(dots: [Dot]) -> List<Consonant> {
-  read_line(dots).filter_map(piece => piece.syllable.sound.consonant)
+  syllables_of(read_line(dots)).filter_map(it => it.sound.consonant)
 }
 
 fn vowel_changes(dots: [Dot]) -> Int {
   var changes = 0, vowel = Vowel.ah
-  for piece in read_line(dots) {
-    if piece.syllable.sound.vowel != vowel { changes += 1 }
-    vowel = piece.syllable.sound.vowel
+  for passage in read_line(dots) {
+    if passage.syllable.sound.vowel != vowel { changes += 1 }
+    vowel = passage.syllable.sound.vowel
   }
 
   changes
@@ -29,7 +29,7 @@ fn shaken(dots: [Dot], seed: Int) -> List<Dot> {
 }
 
 test "height sets the pitch" {
-  climb = read_line(zigzag([(100, 330), (100, 0)])).map(piece => piece.syllable.tune)
+  climb = syllables_of(read_line(zigzag([(100, 330), (100, 0)]))).map(it => it.tune)
   expect climb
     == [Tune { first: 0, middle: 25, last: 50 }, Tune { first: 50, middle: 75, last: 100 }]
 }
@@ -40,7 +40,7 @@ test "a line that's 4 higher is a higher note, all the way up the bubble" {
 }
 
 test "a wave that's as long as a syllable isn't sung on one note" {
-  tunes = read_line(wave(50.0, 650.0, 165.0, 25.0, 6.0)).map(piece => piece.syllable.tune)
+  tunes = syllables_of(read_line(wave(50.0, 650.0, 165.0, 25.0, 6.0))).map(it => it.tune)
   expect tunes.count(tune => tune.highest() >= 56) == 6
   expect tunes.count(tune => tune.lowest() <= 44) == 6
 }
@@ -67,10 +67,10 @@ test "all along any wave, the note is within a semitone of the line's height" (
     Dot { x: dot.x, y: (dot.y + slope * (dot.x - 400) / 100).clamp(0, 330) }
   })
 
-  for piece in read_line(line) {
-    for i, point in piece.points {
-      share = F64(i) / F64(max(piece.points.size - 1, 1))
-      expect height_sung(piece.syllable.tune, share).is_near(point.y, 330.0 / 18.0)
+  for passage in read_line(line) {
+    for i, point in passage.points {
+      share = F64(i) / F64(max(passage.points.size - 1, 1))
+      expect height_sung(passage.syllable.tune, share).is_near(point.y, 330.0 / 18.0)
     }
   }
 }
@@ -151,15 +151,15 @@ test "a shaky hand adds nothing and loses nothing" {
   expect consonants(spikes).size == 3 and vowel_changes(spikes) == 0
 }
 
-test "any line says something, and its pieces join up" (dots: List<Dot>) {
-  pieces = read_line(dots)
-  expect pieces.is_empty() == dots.is_empty()
-  for i in 1..pieces.size {
-    expect pieces[i - 1].points.last() == pieces[i].points.first()
+test "any line says something, and its passages join up" (dots: List<Dot>) {
+  passages = read_line(dots)
+  expect passages.is_empty() == dots.is_empty()
+  for i in 1..passages.size {
+    expect passages[i - 1].points.last() == passages[i].points.first()
   }
 }
 
 test "an endless scribble is read for one breath" {
   scribble = List.filled_by(2000, i => Dot { x: i % 2 * 800, y: i % 300 })
-  expect read_line(scribble).sum(piece => piece.points.size - 1) == 1665
+  expect read_line(scribble).sum(passage => passage.points.size - 1) == 1665
 }

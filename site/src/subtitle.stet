@@ -6,12 +6,11 @@ const words_at_once = 6
 
 pub view Subtitle() {
   time = performance.time else return
-  is_replying = performance.score.is_replying(time)
-  count = performance.said.size
-  cues = if is_replying { performance.score.cues[count..] } else { performance.score.cues[..count] }
+  (score, is_replying) = (performance.score, performance.is_replying)
+  cues = if is_replying { score.reply_cues() } else { score.line_cues() }
   latest = cues.find_last_where(cue => cue.start <= time) else 0
   from = latest - latest % words_at_once
-  to = min(from + words_at_once, count)
+  to = min(from + words_at_once, cues.size)
 
   <p class="subtitle" data-seat={performance.scene.talker_at(time)} aria-hidden="true">
     for i, cue in cues[from..to] key i {
@@ -20,7 +19,7 @@ pub view Subtitle() {
       </span>
     }
     <b>
-      if to < count { "…" } else if is_replying { {performance.score.mood.mark} } else { "." }
+      if to < cues.size { "…" } else if is_replying { {score.mood.mark} } else { "." }
     </b>
   </p>
 }

@@ -7,6 +7,8 @@ import ../play { Actor, Play, Turn }
 import ../reply { Mood }
 import ../samples
 import ../shapes { zigzag }
+import ../speech { read_line, syllables_of }
+import ../syllable { Syllable }
 
 // Part of an oval, clockwise from one share of a turn to another. 0 is the top.
 pub fn arc(center: (Int, Int), radii: (Int, Int), from: F64, to: F64, steps: Size = 24) -> Line {
@@ -63,6 +65,8 @@ pub fn sine_wave(swing: F64) -> List<(Int, Int)> {
     (x, (165.0 + swing * (tau * F64(x) / 280.0).sin()).round().to_int() else panic("no height"))
   })
 }
+
+pub fn syllables_in(line: Line) -> List<Syllable> { syllables_of(read_line(line)) }
 
 // One face with one line. What isn't given is as it is on a first visit, and so are the ids.
 pub fn solo(
