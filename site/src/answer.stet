@@ -42,7 +42,7 @@ pub view Answer() {
 }
 
 view MoodButton(mood: Mood?, label: Str) {
-  <button aria-pressed={studio.line.mood == mood} on.click={performance.choose_mood(mood)}>
+  <button aria-pressed={studio.turn.mood == mood} on.click={performance.choose_mood(mood)}>
     {label}
   </button>
 }

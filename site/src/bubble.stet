@@ -22,12 +22,12 @@ live is_out_of_breath = length_of(points_of(@draft)) > 0.99 * one_breath
 
 fn touch_paper() {
   performance.stop()
-  @touched_line = studio.line.id
+  @touched_line = studio.turn.id
 }
 
 // A stray tap isn't a line, and mustn't wipe out the last one, so it just has that said again.
 fn say(line: Line) {
-  if studio.line.id != @touched_line { return }
+  if studio.turn.id != @touched_line { return }
   if not is_line(line) or studio.set_speech(line) { performance.say_line() }
 }
 

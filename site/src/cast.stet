@@ -1,5 +1,6 @@
 // The face that isn't being drawn on, and the button that brings or removes the friend.
 import icons { Icon }
+import ./face { face_size }
 import ./performance
 import ./play { Seat }
 import ./puppet { Puppet }
@@ -22,7 +23,7 @@ pub view OtherFace(seat: Seat) {
     on.pointerdown={performance.hold_still()}
     on.click={performance.choose_face(actor.id)}
   >
-    <svg id="other-face" viewBox="0 0 600 600" aria-hidden="true">
+    <svg id="other-face" viewBox="0 0 {face_size} {face_size}" aria-hidden="true">
       <Puppet key={actor.id} face={actor.face} seat={seat}/>
     </svg>
     if studio.mouthless.has(seat) {

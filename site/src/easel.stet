@@ -1,7 +1,7 @@
 // The side of the page where the faces are drawn.
 import icons { Icon }
 import ./cast { FriendButton, OtherFace }
-import ./face { most_strokes }
+import ./face { face_size, most_strokes }
 import ./geometry { Dot, bounds_of, points_of }
 import ./paper { Paper, path_of }
 import ./performance
@@ -11,8 +11,6 @@ import ./stroke { Stroke }
 import ./studio
 import ./subtitle { Subtitle }
 import ./toolbox
-
-const paper_size = 600.0
 
 var draft: List<Dot> = []
 pub live is_pen_down = not @draft.is_empty()
@@ -81,8 +79,8 @@ view ChosenFace() {
       id="face"
       role="group"
       aria-label={if studio.seat == 1 { "Paper for the friend" } else { "Paper for the face" }}
-      width={paper_size}
-      height={paper_size}
+      width={face_size}
+      height={face_size}
       draft={edit @draft}
       on.begin={toolbox.touch_paper()}
       on.finish={toolbox.use_along(value)}
@@ -105,8 +103,8 @@ view ChosenFace() {
 
 view MouthTag(mouth: Stroke) {
   bounds = bounds_of(points_of(mouth.line))
-  x = bounds.center().x.clamp(60.0, paper_size - 60.0)
-  y = min(bounds.bottom + 32.0, paper_size - 60.0)
+  x = bounds.center().x.clamp(60.0, face_size - 60.0)
+  y = min(bounds.bottom + 32.0, face_size - 60.0)
 
   <g class="tag" data-part="mouth" transform="translate({x} {y})">
     <rect x="-52" y="-14" width="104" height="28" rx="14"/>

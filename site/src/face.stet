@@ -5,6 +5,9 @@ import ./guess { guess_parts }
 import ./snip { pieces_of }
 import ./stroke { Crayon, Part, Stroke }
 
+// The width and the height of a face's paper.
+pub const face_size = 600.0
+
 // Every stroke is redrawn on every frame of a performance, so there has to be a limit.
 pub const most_strokes = 200
 

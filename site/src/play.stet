@@ -111,11 +111,11 @@ pub fn Play.highest_id(self) -> Int {
 
 pub fn Play.faces(self) -> List<Face> { @cast.map(actor => actor.face) }
 
-pub fn Play.seat_of(self, id: Int) -> Int? {
+pub fn Play.seat_of(self, id: Int) -> Seat? {
   claim if result is some(seat) { 0 <= seat < @cast.size }
   claim every i, actor in @cast { (result == i) == (actor.id == id) }
 
-  @cast.find_where(actor => actor.id == id)
+  Seat(try @cast.find_where(actor => actor.id == id))
 }
 
 pub fn Play.position_of(self, id: Int) -> Int? {
@@ -136,8 +136,8 @@ pub fn Play.set_face(edit self, id: Int, face: Face) {
   if @seat_of(id) is some(seat) { @cast[seat].face = face }
 }
 
-pub fn Play.is_full(self, seat: Int) -> Bool {
-  require 0 <= seat < @cast.size
+pub fn Play.is_full(self, seat: Seat) -> Bool {
+  require seat < @cast.size
   spec dots = @cast.sum(actor => actor.face.strokes.sum(stroke => stroke.line.size))
   claim result == (@cast[seat].face.strokes.size >= 200 or dots >= 100_000)
 
@@ -150,13 +150,13 @@ pub fn Play.is_full(self, seat: Int) -> Bool {
 }
 
 // A stroke that was begun while there was room is kept, even if another tab has since used that up.
-pub fn Play.add_stroke(edit self, id: Int, line: Line, crayon: Crayon, had_room: Bool) {
+pub fn Play.add_stroke(edit self, id: Int, drawn: Line, crayon: Crayon, had_room: Bool) {
   claim @lines == old @lines and @cast.size == old @cast.size
   claim every i, before in old @cast { before.id == id or @cast[i] == before }
 
   seat = @seat_of(id) else return
   if @cast[seat].face.strokes.size < most_strokes and (had_room or not @is_full(seat)) {
-    @cast[seat].face.add(line, crayon)
+    @cast[seat].face.add(drawn, crayon)
   }
 }
 
@@ -276,5 +276,5 @@ pub fn Play.give_line(edit self, id: Int, to: Int) {
   }
 
   at = @position_of(id) else return
-  @lines[at].speaker = Seat(@seat_of(to) else return)
+  @lines[at].speaker = @seat_of(to) else return
 }

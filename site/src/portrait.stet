@@ -1,5 +1,6 @@
 // Small pictures of the faces, to show whose words are whose.
 import ./cast { name_of }
+import ./face { face_size }
 import ./geometry { Line, points_of }
 import ./paper { path_of }
 import ./play { Seat }
@@ -8,7 +9,7 @@ import ./studio
 pub view Portrait(seat: Seat, ...svg) {
   face = studio.faces.get(seat) else return
 
-  <svg class="portrait" viewBox="0 0 600 600" ...>
+  <svg class="portrait" viewBox="0 0 {face_size} {face_size}" ...>
     for i, stroke in face.strokes key i {
       <path class="ink" stroke={stroke.crayon.color} d={sketch_of(stroke.line)}/>
     }

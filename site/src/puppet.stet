@@ -4,6 +4,7 @@ import ./geometry { bounds_of }
 import ./lips { Lips, Opening }
 import ./paper { path_of }
 import ./performance
+import ./play { Seat }
 import ./rig { Limb, limbs_of }
 
 var is_blinking = false
@@ -17,7 +18,7 @@ task blink {
   }
 }
 
-pub view Puppet(face: Face, seat: Int) {
+pub view Puppet(face: Face, seat: Seat) {
   live limbs = limbs_of(face)
   live mouth = @limbs.find_where(limb => limb.motion == :lips)
   live lips = @mouth.map(index => Lips(@limbs[index].points))

@@ -24,16 +24,16 @@ pub fn Scene.new(play: Play, position: Int) -> Scene {
   claim result.speaker == play.lines[position].speaker
   claim result.answerer == if play.cast.size == 1 { 0 } else { 1 - result.speaker }
 
-  line = play.lines[position]
-  passages = read_line(line.speech)
+  turn = play.lines[position]
+  passages = read_line(turn.speech)
   said = syllables_of(passages)
-  answerer = play.partner_of(line.speaker)
+  answerer = play.partner_of(turn.speaker)
   Scene {
     passages,
-    score: Score(said, line.mood else contrary_mood(line.speech, said)),
-    speaker: line.speaker,
+    score: Score(said, turn.mood else contrary_mood(turn.speech, said)),
+    speaker: turn.speaker,
     answerer,
-    voice: play.cast[line.speaker].voice,
+    voice: play.cast[turn.speaker].voice,
     reply_voice: play.cast[answerer].voice,
   }
 }
@@ -45,7 +45,7 @@ pub fn Scene.talker_at(self, time: Int) -> Seat {
   if @score.is_replying(time) { @answerer } else { @speaker }
 }
 
-pub fn Scene.opening_of(self, seat: Int, time: Int) -> Opening? {
+pub fn Scene.opening_of(self, seat: Seat, time: Int) -> Opening? {
   if seat == @talker_at(time) { opening_at(@score, time) } else { none }
 }
 

@@ -14,8 +14,8 @@ pub view Script() {
   <section class="bar script">
     <h2><span class="step">"4"</span>"The play"</h2>
     <div class="cards" role="group" aria-label="The lines">
-      for position, line in studio.play.lines key line.id {
-        <Card position={position} line={line}/>
+      for position, turn in studio.play.lines key turn.id {
+        <Card position={position} turn={turn}/>
       }
     </div>
     <div class="bar edits">
@@ -41,18 +41,18 @@ pub view Script() {
   </section>
 }
 
-view Card(position: Int, line: Turn) {
+view Card(position: Int, turn: Turn) {
   <button
     class="line-card"
     class.on-stage={position == performance.on_stage}
-    data-seat={line.speaker}
-    aria-label="Line {position + 1}, said by {name_of(line.speaker)}"
+    data-seat={turn.speaker}
+    aria-label="Line {position + 1}, said by {name_of(turn.speaker)}"
     aria-pressed={position == studio.position}
-    on.click={performance.choose_line(line.id)}
+    on.click={performance.choose_line(turn.id)}
   >
-    <Portrait seat={line.speaker} aria-hidden="true"/>
+    <Portrait seat={turn.speaker} aria-hidden="true"/>
     <svg class="squiggle" viewBox="-20 -20 840 370" aria-hidden="true">
-      <path class="ink" d={path_of(points_of(line.speech))}/>
+      <path class="ink" d={path_of(points_of(turn.speech))}/>
     </svg>
   </button>
 }

@@ -5,6 +5,7 @@ import ./helpers/fake_speaker { FakeSpeaker, listen }
 import ./helpers/questions { chosen_line, has_stopped, saved_play, words }
 import ./helpers/steps { begin_line, choose_line, open_play, save_elsewhere, write_argument }
 import ./phonetics { Voice }
+import ./play { Seat }
 import ./reply { Mood }
 import ./samples
 import ./score { Score }
@@ -15,7 +16,7 @@ import ./speaker { Speaker }
 with test_tabs, Speaker = FakeSpeaker {}
 
 // What one face is doing, such as "talking gape" or "resting".
-fn pose_of(tab: BrowserTab, seat: Int) -> Text {
+fn pose_of(tab: BrowserTab, seat: Seat) -> Text {
   face = ".cast > [data-seat='{seat}']"
   expression = tab.attribute(css("{face} .puppet"), "data-expression") else panic("it has no look")
   if tab.count(css("{face} .inside")) == 0 { return expression }

@@ -1,4 +1,5 @@
 // The play that's on the page. Each change to it is saved in the browser, and can be undone.
+// A line here is one of the play's, which is a `Turn`. What a pen draws is `drawn` or `speech`.
 import storage
 import extra/undo
 import ./doodle { Doodle }
@@ -31,12 +32,12 @@ var last_position = 0
 pub live position =
   @play.lines.find_where(it => it.id == @chosen_line) else min(@last_position, @play.lines.size - 1)
 
-pub live line = @play.lines[@position]
+pub live turn = @play.lines[@position]
 
 task follow_chosen_line {
-  restart on @line.id, @position
+  restart on @turn.id, @position
 
-  choose_line(@line.id)
+  choose_line(@turn.id)
 }
 
 pub fn choose_line(id: Int) {
@@ -59,8 +60,8 @@ pub live face = @actor.face
 pub live parts = @face.parts()
 pub live mouth = @face.mouth()
 
-fn seats_without_mouths(all: [Face]) -> List<Int> {
-  List.filled_by(all.size, at => at).filter(at => all[at].mouth() is none)
+fn seats_without_mouths(all: [Face]) -> List<Seat> {
+  List.filled_by(all.size, at => Seat(at)).filter(at => all[at].mouth() is none)
 }
 
 // A tab that was frozen, or kept for the Back button, may not have heard what another has saved.
@@ -97,7 +98,7 @@ fn change_picked_stroke(make_change: fn(edit Face)) {
 // It's for the line that was shown as chosen before this tab caught up. Returns false if that has
 // gone.
 fn change_line(make_change: fn(edit Play, Int)) -> Bool {
-  id = @line.id
+  id = @turn.id
   change(it => make_change(edit it, id))
   @play.position_of(id) is not none
 }
@@ -117,9 +118,9 @@ pub fn step_forward() {
   if @history.redo(edit shown) { @saved.set(shown) }
 }
 
-pub fn add_stroke(line: Line, crayon: Crayon, had_room: Bool) {
+pub fn add_stroke(drawn: Line, crayon: Crayon, had_room: Bool) {
   id = @actor.id
-  change(it => it.add_stroke(id, line, crayon, had_room))
+  change(it => it.add_stroke(id, drawn, crayon, had_room))
 }
 
 pub fn erase(index: Int) { change_picked_stroke(it => it.erase(index)) }
@@ -153,7 +154,7 @@ pub fn next_sample_line() -> Bool {
 }
 
 pub fn add_line() {
-  (after, speech) = (@line.id, samples.after(@line.speech, samples.lines))
+  (after, speech) = (@turn.id, samples.after(@turn.speech, samples.lines))
   catch_up()
   added = new_id()
   change(it => it.add_line(after, added, speech))
@@ -164,7 +165,7 @@ pub fn remove_line() { _ = change_line((it, id) => it.remove_line(id)) }
 pub fn move_line(way: Way) { _ = change_line((it, id) => it.move_line(id, way)) }
 
 pub fn give_line() {
-  to = @play.cast[@play.partner_of(@line.speaker)].id
+  to = @play.cast[@play.partner_of(@turn.speaker)].id
   _ = change_line((it, id) => it.give_line(id, to))
 }
 
