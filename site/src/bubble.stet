@@ -1,6 +1,7 @@
 // The speech bubble, where the line is drawn.
 import icons { Icon }
-import ./geometry { Dot, Line, length_of, points_of }
+import ./geometry { length_of, points_of }
+import ./hand
 import ./paper { Paper, path_of }
 import ./performance
 import ./portrait { SaidBy }
@@ -8,30 +9,13 @@ import ./speech { Passage, one_breath, paper_height, paper_width, read_line, syl
 import ./studio
 import ./words { Words }
 
-var draft: List<Dot> = []
-pub live is_pen_down = not @draft.is_empty()
-
-// The line that was chosen as the pen came down, which is the only one that it may replace.
-var touched_line = 0
+live draft = hand.draft_on(:bubble)
 
 // The line is read as it's drawn, so that a child sees what each loop and corner does.
-live passages = if is_line(@draft) { read_line(@draft) } else { performance.scene.passages }
+live passages = if hand.is_speech(@draft) { read_line(@draft) } else { performance.scene.passages }
 
 // Rounding the dots can shorten a line a little.
 live is_out_of_breath = length_of(points_of(@draft)) > 0.99 * one_breath
-
-fn touch_paper() {
-  performance.stop()
-  @touched_line = studio.turn.id
-}
-
-// A stray tap isn't a line, and mustn't wipe out the last one, so it just has that said again.
-fn say(line: Line) {
-  if studio.turn.id != @touched_line { return }
-  if not is_line(line) or studio.set_speech(line) { performance.say_line() }
-}
-
-fn is_line(dots: [Dot]) -> Bool { length_of(points_of(dots)) >= 20.0 }
 
 pub view Bubble() {
   <div class="bar">
@@ -45,12 +29,9 @@ pub view Bubble() {
       id="speech"
       role="group"
       aria-label="Paper for the speech"
-      width={paper_width}
-      height={paper_height}
-      ink={one_breath}
-      draft={edit @draft}
-      on.begin={touch_paper()}
-      on.finish={say(value)}
+      sheet={:bubble}
+      on.begin={performance.stop()}
+      on.finish={performance.say_line()}
     >
       <Guides/>
       <g>
@@ -77,7 +58,7 @@ pub view Bubble() {
         syllables={syllables_of(@passages)}
         heard={performance.said_index}
         mark="."
-        is_drawing={@is_pen_down}
+        is_drawing={hand.is_in_bubble}
       />
     </SaidBy>
   </div>

@@ -2,7 +2,8 @@
 import icons { Icon }
 import ./cast { FriendButton, OtherFace }
 import ./face { face_size, most_strokes }
-import ./geometry { Dot, bounds_of, points_of }
+import ./geometry { bounds_of, points_of }
+import ./hand
 import ./paper { Paper, path_of }
 import ./performance
 import ./puppet { Puppet }
@@ -12,12 +13,9 @@ import ./studio
 import ./subtitle { Subtitle }
 import ./toolbox
 
-var draft: List<Dot> = []
-pub live is_pen_down = not @draft.is_empty()
-
 const full_advice: Str = "The paper is full! Rub something out."
 
-live advice: Text = match toolbox.tool {
+live advice: Text = match hand.tool {
   :eraser => "Tap a line to rub it out."
   :snip if studio.face.strokes.size == most_strokes => full_advice
   :snip => "Tap a line to snip a gap in it."
@@ -55,7 +53,7 @@ pub view Easel() {
       </div>
       <div class="wings">
         <div class="prompter">
-          <p class="advice" class.urgent={toolbox.tool != :crayon} role="status">{@advice}</p>
+          <p class="advice" class.urgent={hand.tool != :crayon} role="status">{@advice}</p>
           <Subtitle/>
         </div>
         <FriendButton/>
@@ -71,7 +69,7 @@ view ChosenFace() {
   // This gets the focus when a picked stroke goes, and a Space that's still held mustn't scroll.
   <div
     class="mount"
-    class.picking={toolbox.tool != :crayon}
+    class.picking={hand.tool != :crayon}
     data-seat={studio.seat}
     on.keydown.space={if event.repeat { event.prevent_default() }}
   >
@@ -79,21 +77,18 @@ view ChosenFace() {
       id="face"
       role="group"
       aria-label={if studio.seat == 1 { "Paper for the friend" } else { "Paper for the face" }}
-      width={face_size}
-      height={face_size}
-      draft={edit @draft}
-      on.begin={toolbox.touch_paper()}
-      on.finish={toolbox.use_along(value)}
+      sheet={:face}
+      on.begin={performance.hold_still()}
     >
-      if studio.face.strokes.is_empty() and not @is_pen_down {
+      if studio.face.strokes.is_empty() and not hand.is_on_face {
         <text class="prompt" x="300" y="305">"Draw any face you like!"</text>
       }
       <Puppet key={studio.actor.id} face={studio.face} seat={studio.seat}/>
       if performance.time is none and studio.mouth is some(mouth) {
         <MouthTag mouth={studio.face.strokes[mouth]}/>
       }
-      if toolbox.tool == :crayon {
-        <path class="ink" stroke={toolbox.crayon.color} d={path_of(points_of(@draft))}/>
+      if hand.tool == :crayon {
+        <path class="ink" stroke={hand.crayon.color} d={path_of(points_of(hand.draft_on(:face)))}/>
       } else {
         <KeyboardTargets/>
       }
@@ -118,7 +113,7 @@ view MouthTag(mouth: Stroke) {
 view KeyboardTargets() {
   // Another stroke can move up into the focused place, so a held key would eat the whole face.
   fn pick(index: Int, event: KeyEvent) {
-    if not event.repeat { toolbox.use_on(index) }
+    if not event.repeat { hand.use_on(index) }
   }
 
   for i, stroke in studio.face.strokes key i {

@@ -1,66 +1,46 @@
 // A sheet to draw on with a mouse, a finger or a stylus.
 import browser
-import ./geometry { Dot, Line, Point }
-import ./pen { Pen }
+import ./geometry { Point }
+import ./hand { Sheet }
 
-// `draft` holds the line so far, for the caller to show. One pointer draws at a time, so a second
-// finger can't drag the line about. There's no context menu, which would swallow the pen's lift.
-pub view Paper(
-  width: F64,
-  height: F64,
-  ink: F64 = F64.infinity(),
-  edit draft: List<Dot>,
-  on.begin,
-  on.finish: Line,
-  children: view(),
-  ...svg,
-) {
-  var pen: Pen? = none
+// It tells the hand what the pointer does. `on.finish` hears of each stroke that isn't dropped. One
+// pointer draws at a time, so a second finger can't drag the line about. There's no context menu,
+// which would swallow the pen's lift.
+pub view Paper(sheet: Sheet, on.begin, on.finish, children: view(), ...svg) {
+  live pointer = hand.pointer_on(sheet)
 
   fn place_of(event: PointerEvent) -> Point {
     Point {
-      x: (event.x * width / event.width).clamp(0.0, width),
-      y: (event.y * height / event.height).clamp(0.0, height),
+      x: (event.x * sheet.width / event.width).clamp(0.0, sheet.width),
+      y: (event.y * sheet.height / event.height).clamp(0.0, sheet.height),
     }
   }
 
   fn press(event: PointerEvent) {
-    if event.button != 0 or (@pen?.pointer else event.id) != event.id { return }
+    if event.button != 0 or (@pointer else event.id) != event.id { return }
     on.begin()
-    @pen = Pen(event.id, place_of(event), ink)
-    drag(event)
-  }
-
-  fn drag(event: PointerEvent) {
-    place = place_of(event)
-    if edit @pen is some(held) and held.pointer == event.id { held.move_to(place) }
-    @draft = @pen?.line else []
-  }
-
-  fn take_line() -> Line? {
-    @draft = []
-    @pen.take()?.line
+    hand.press(sheet, event.id, place_of(event))
   }
 
   fn lift() {
-    if take_line() is some(line) { on.finish(line) }
+    if hand.lift(sheet) { on.finish() }
   }
 
   // A button that's let go in another tab or window is never reported. The mouse may come back
   // anywhere on the page, and these hear of it before the paper does.
   task notice_missed_lift {
-    run while @pen is not none
+    run while @pointer is not none
 
     // The paper still has hold of the pointer, and would take a press anywhere for a new stroke.
     window.on_pointerdown(event => {
-      if @pen?.pointer != event.pointer_id { return }
+      if @pointer != event.pointer_id { return }
       event.stop_propagation()
       lift()
     }, capture: true)
 
     window.on_pointermove(event => {
       is_let_go = event.pointer_type != "touch" and event.buttons == 0
-      if is_let_go and @pen?.pointer == event.pointer_id { lift() }
+      if is_let_go and @pointer == event.pointer_id { lift() }
     }, capture: true)
 
     while Window.is_visible() { await Window.wait_for(["visibilitychange"]) }
@@ -69,11 +49,11 @@ pub view Paper(
 
   <svg
     class="paper"
-    viewBox="0 0 {width} {height}"
+    viewBox="0 0 {sheet.width} {sheet.height}"
     on.pointerdown={press(event)}
-    on.pointermove={drag(event)}
-    on.pointerup={if @pen?.pointer == event.id { lift() }}
-    on.pointercancel={if @pen?.pointer == event.id { _ = take_line() }}
+    on.pointermove={if @pointer == event.id { hand.drag(sheet, place_of(event)) }}
+    on.pointerup={if @pointer == event.id { lift() }}
+    on.pointercancel={if @pointer == event.id { hand.cancel(sheet) }}
     on.contextmenu={event.prevent_default()}
     ...
   >

@@ -1,13 +1,11 @@
 // Plays one line or all of them, and keeps the page at the moment that's being heard.
-import ./bubble
-import ./easel
+import ./hand
 import ./phonetics { Voice }
 import ./play { Turn }
 import ./reply { Mood }
 import ./scene { Scene }
 import ./speaker { Speaker }
 import ./studio
-import ./toolbox
 
 // The position of the line that's being performed, if there is one, and how far into its score.
 pub var on_stage: Int? = none
@@ -76,12 +74,14 @@ pub action perform(first: Int, final: Int) {
   claim before Speaker.play(_) { Window.is_visible returned true }
 
   fall_silent()
-  if not @is_ready or easel.is_pen_down or not Window.is_visible() { return }
+
+  // A show needs every mouth, no pen on the face, and a tab that's showing.
+  if not @is_ready or hand.is_on_face or not Window.is_visible() { return }
   @is_held_still = false
-  toolbox.put_down()
+  hand.put_tool_down()
 
   // The faces and their words come into view, unless that would move the bubble under the pen.
-  if not bubble.is_pen_down { Window.scroll_into_view("stage") }
+  if not hand.is_in_bubble { Window.scroll_into_view("stage") }
   (playing, begun_with) = (@scenes, @program)
 
   // Six long lines would take seconds to record, so each is left for the silence before it.

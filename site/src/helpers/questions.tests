@@ -17,7 +17,9 @@ pub fn drawn_points(tab: BrowserTab, selector: Str) -> List<Point> {
   path[1..].split('L').list().map(pair => point_in(pair) else panic("{pair} isn't a point"))
 }
 
-pub fn drawn_bounds(tab: BrowserTab, selector: Str) -> Bounds { bounds_of(drawn_points(tab, selector)) }
+pub fn drawn_bounds(tab: BrowserTab, selector: Str) -> Bounds {
+  bounds_of(drawn_points(tab, selector))
+}
 
 fn point_in(pair: Str) -> Point? {
   (x, some(y)) = pair.cut(' ') else return none
