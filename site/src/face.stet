@@ -1,7 +1,7 @@
 // A face, and the child's corrections to the guess. The guess proposes, and this file decides.
 import json { Json }
 import ./geometry { Dot, Line, length_of, points_of }
-import ./guess { guess_parts }
+import ./guess { Guess, guess_parts }
 import ./snip { pieces_of }
 import ./stroke { Crayon, Part, Stroke }
 
@@ -139,7 +139,7 @@ pub fn Face.parts(self) -> List<Part> {
   }
 
   // Any other stroke is what it's guessed to be, but a guessed mouth gives way to a chosen one.
-  spec guessed = guess_parts(@strokes)
+  spec guessed = guess_parts(@strokes).parts
   spec has_chosen_mouth = any stroke in @strokes { stroke.correction == :mouth }
   claim every i, stroke in @strokes {
     if stroke.correction is none {
@@ -152,12 +152,19 @@ pub fn Face.parts(self) -> List<Part> {
     every j in 0..i { result[i] != :mouth or result[j] != :mouth }
   }
 
-  guesses = guess_parts(@strokes)
+  @corrected_guess().parts
+}
+
+// The guess, once the child's corrections have overruled it.
+pub fn Face.corrected_guess(self) -> Guess {
+  Guess { parts: guesses, head } = guess_parts(@strokes)
   mouth = @chosen_mouth() else guesses.find(:mouth)
-  List.filled_by(@strokes.size, i => {
+  parts = List.filled_by(@strokes.size, i => {
     @strokes[i].correction
       else if guesses[i] == :mouth and mouth != i { :other } else { guesses[i] }
   })
+
+  Guess { parts, head }
 }
 
 // The stroke that talks.

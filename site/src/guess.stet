@@ -8,23 +8,30 @@ import ./stroke { Part, Stroke }
 // All that the guess knows about a stroke.
 data Figure { index: Int, bounds: Bounds, is_ring: Bool, correction: Part? }
 
-// `pieces` is empty for a head that's one stroke.
-data Head { figure: Figure, pieces: List<Int> = [] }
+// `figure` is the whole head's, and `strokes` has the positions of the one or more that it's made
+// of.
+data Head { figure: Figure, strokes: List<Int> }
 
-pub fn guess_parts(strokes: [Stroke]) -> List<Part> {
-  claim result.size == strokes.size
+// What each stroke is, and the positions of the head's strokes, if there's a head.
+pub data Guess { parts: List<Part>, head: List<Int> }
+
+pub fn guess_parts(strokes: [Stroke]) -> Guess {
+  claim result.parts.size == strokes.size
 
   // There's one guess at the mouth, and it isn't wasted on a stroke that's known to be something
   // else.
-  claim every i in 0..result.size {
-    every j in 0..i { result[i] != :mouth or result[j] != :mouth }
+  claim every i in 0..result.parts.size {
+    every j in 0..i { result.parts[i] != :mouth or result.parts[j] != :mouth }
   }
 
   claim every i, stroke in strokes {
-    if stroke.correction is some(:eye | :brow | :other) { result[i] != :mouth }
+    if stroke.correction is some(:eye | :brow | :other) { result.parts[i] != :mouth }
   }
 
-  figures = List.filled_by(strokes.size, i => figure_of(i, strokes[i]))
+  figures = List.filled_by(strokes.size, i => {
+    figure_of(i, points_of(strokes[i].line), strokes[i].correction)
+  })
+
   head = find_head(strokes, figures)
   frame = head?.figure.bounds else bounds_of(strokes.flat_map(stroke => points_of(stroke.line)))
   var features = figures.filter(it => (head?.holds(it) else true) or it.correction is not none)
@@ -46,19 +53,13 @@ pub fn guess_parts(strokes: [Stroke]) -> List<Part> {
 
   prove every part in parts { part != :mouth }
   if find_mouth(features, eyes, frame) is some(mouth) { parts[mouth] = :mouth }
-  parts
+  Guess { parts, head: head?.strokes else [] }
 }
 
-fn figure_of(index: Int, stroke: Stroke) -> Figure {
-  claim result.index == index and result.correction == stroke.correction
+fn figure_of(index: Int, points: [Point], correction: Part?) -> Figure {
+  claim result.index == index and result.correction == correction
 
-  points = points_of(stroke.line)
-  Figure {
-    index,
-    bounds: bounds_of(points),
-    is_ring: is_ring(points),
-    correction: stroke.correction,
-  }
+  Figure { index, bounds: bounds_of(points), is_ring: is_ring(points), correction }
 }
 
 fn Figure.may_be(self, part: Part) -> Bool { (@correction else part) == part }
@@ -83,32 +84,26 @@ fn Figure.roundness(self) -> F64 { likeness(@bounds.width(), @bounds.height()) }
 // This is 1 for equal sizes, and falls toward 0. A crayon's own width counts, so a dot has a size.
 fn likeness(a: F64, b: F64) -> F64 { (min(a, b) + 10.0) / (max(a, b) + 10.0) }
 
-// The positions of the head's strokes, if it has more than one.
-pub fn pieces_of_head(strokes: [Stroke]) -> List<Int> {
-  figures = List.filled_by(strokes.size, i => figure_of(i, strokes[i]))
-  find_head(strokes, figures)?.pieces else []
-}
-
+// The head is the best of the outlines that several strokes make, and of the strokes by themselves.
 fn find_head(strokes: [Stroke], figures: [Figure]) -> Head? {
   joined = outlines_of(strokes)
-    .map(outline => head_from(outline, strokes))
-    .filter(it => head_score(it, figures) > 0 and not it.is_lips(figures))
+    .map(outline => Head.of_outline(outline, strokes))
+    .filter(it => it.score(figures) > 0 and not it.is_lips(figures))
 
   // A piece is no rival to the head that it's part of.
-  singles = figures.filter(it => not joined.any(head => head.pieces.has(it.index)))
-  heads = singles.map(figure => Head { figure }) + joined
-  head = try heads.max_by(it => head_score(it, figures))
-  if head_score(head, figures) > 0 { head } else { none }
+  singles = figures.filter(it => not joined.any(head => head.strokes.has(it.index)))
+  heads = singles.map(figure => Head { figure, strokes: [figure.index] }) + joined
+  head = try heads.max_by(it => it.score(figures))
+  if head.score(figures) > 0 { head } else { none }
 }
 
 // It goes by its longest piece's correction, since that's the one that a snipped mouth keeps.
-fn head_from(outline: Outline, strokes: [Stroke]) -> Head {
+fn Head.of_outline(outline: Outline, strokes: [Stroke]) -> Head {
   index = outline.pieces.max_by(i => length_of(points_of(strokes[i].line)))
     else panic("an outline has pieces")
-  (bounds, correction) = (bounds_of(outline.points), strokes[index].correction)
   Head {
-    figure: Figure { index, bounds, is_ring: is_ring(outline.points), correction },
-    pieces: outline.pieces,
+    figure: figure_of(index, outline.points, strokes[index].correction),
+    strokes: outline.pieces,
   }
 }
 
@@ -116,25 +111,24 @@ fn head_from(outline: Outline, strokes: [Stroke]) -> Head {
 fn Head.is_lips(self, figures: [Figure]) -> Bool {
   bounds = @figure.bounds
   bounds.width() > 1.5 * bounds.height()
-    and @pieces.all(i => figures[i].bounds.width() > 0.8 * bounds.width())
+    and @strokes.all(i => figures[i].bounds.width() > 0.8 * bounds.width())
     and figures.count(it => it.bounds.bottom < bounds.top) >= 2
 }
 
 fn Head.holds(self, other: Figure) -> Bool {
-  other.is_inside(@figure.bounds) and not @pieces.has(other.index)
+  other.is_inside(@figure.bounds) and not @strokes.has(other.index)
 }
 
 // A head goes round the other strokes, or is a ring that's too big to be anything else.
-fn head_score(head: Head, figures: [Figure]) -> Int {
-  figure = head.figure
-  span = figure.bounds.span()
-  if not figure.may_be(:other) or span < 120.0 or figure.roundness() < 0.5 { return 0 }
-  held = figures.count(other => head.holds(other))
-  if not figure.is_ring {
+fn Head.score(self, figures: [Figure]) -> Int {
+  span = @figure.bounds.span()
+  if not @figure.may_be(:other) or span < 120.0 or @figure.roundness() < 0.5 { return 0 }
+  held = figures.count(other => @holds(other))
+  if not @figure.is_ring {
     return if held >= 3 { held } else { 0 }
   }
 
-  others = figures.size - max(head.pieces.size, 1)
+  others = figures.size - @strokes.size
   if held >= min(3, others) or span >= 280.0 { 2 * held + 1 } else { 0 }
 }
 

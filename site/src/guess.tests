@@ -40,7 +40,7 @@ fn expect_recognized(face: [Drawn]) {
   for percent in [100, 120, 70, 50] {
     dice.shuffle(edit shuffled)
     strokes = shuffled.map(it => Stroke { line: scaled(it.line, percent) })
-    expect guess_parts(strokes) == shuffled.map(it => it.part)
+    expect guess_parts(strokes).parts == shuffled.map(it => it.part)
   }
 }
 
@@ -81,10 +81,20 @@ test "a head can be two halves, with other strokes drawn between them" {
   expect_recognized([top, bottom])
 }
 
+test "the guess says which strokes are the head, whether that's one, two or none" {
+  halves = [
+    other(bow((100.0, 300.0), (500.0, 300.0), -220.0)),
+    other(bow((104.0, 310.0), (494.0, 290.0), 220.0)),
+  ]
+
+  (outline, positions) = each<(List<Drawn>, List<Int>)>((head, [2]), (halves, [2, 3]), ([], []))
+  expect guess_parts((dots + outline + smile).map(it => Stroke { line: it.line })).head == positions
+}
+
 test "a big toothy grin in two strokes isn't taken for a head" {
   lips = [bow((170.0, 400.0), (430.0, 400.0), -50.0), bow((430.0, 400.0), (170.0, 400.0), 90.0)]
   teeth = [250, 300, 350].map(x => zigzag([(x, 365), (x, 400)]))
-  parts = guess_parts((rings.map(it => it.line) + lips + teeth).map(line => Stroke { line }))
+  parts = guess_parts((rings.map(it => it.line) + lips + teeth).map(line => Stroke { line })).parts
   expect parts[..2] == [:eye, :eye] and parts[2..4].has(:mouth)
 }
 
@@ -112,5 +122,5 @@ test "a face that's half drawn has no mouth yet" {
 test "a smile by itself can talk" { expect_recognized(smile) }
 
 test "any scribble gets at most one mouth" (strokes: List<Stroke>) {
-  expect guess_parts(strokes).count(part => part == :mouth) <= 1
+  expect guess_parts(strokes).parts.count(part => part == :mouth) <= 1
 }

@@ -1,12 +1,17 @@
 // Puts together strokes that go round something between them, as the pieces of a snipped head do.
 import ./geometry { Line, Point, degrees_turned, length_of, points_of }
+import ./snip { half_gap, shortest_piece }
 import ./stroke { Stroke }
 
-// One snip leaves a gap of 40, and three that are close together leave one of up to 140. These
-// allow for rounding.
-const snip_gap = 42.0
-const most_snipped = 145.0
-const most_pieces = 4
+const most_snips = 3
+const most_pieces = most_snips + 1
+
+// One snip's gap, and 2 for rounding its ends to whole dots.
+const snip_gap = 2.0 * half_gap + 2.0
+
+// All that the snips can take: their gaps, any scrap between two that's too short to keep, and 5
+// for rounding.
+const most_snipped = F64(most_snips) * 2.0 * half_gap + F64(most_snips - 1) * shortest_piece + 5.0
 
 // `pieces` has the strokes' positions, and `points` goes along all of them in turn.
 pub data Outline { pieces: List<Int>, points: List<Point> }
@@ -17,17 +22,17 @@ pub data Outline { pieces: List<Int>, points: List<Point> }
 data Run { from: Int, to: Int, start: Point, end: Point, ink: F64, gaps: F64, swept: F64 }
 
 // One run, or two that are its halves. `looseness` is the size of its gaps for the area inside it.
-data Loop { run: Run, other_half: Run? = none, turns_back: Bool = false, looseness: F64 }
+data Circuit { run: Run, other_half: Run? = none, turns_back: Bool = false, looseness: F64 }
 
-// The outlines that have more than one piece. The tightest loops get their strokes first, so a head
-// doesn't take in an ear or a hair that begins where it ends.
+// The outlines that have more than one piece. The tightest circuits get their strokes first, so a
+// head doesn't take in an ear or a hair that begins where it ends.
 pub fn outlines_of(strokes: [Stroke]) -> List<Outline> {
   runs = runs_of(strokes)
   open = runs.filter(run => not run.is_closed())
-  loops = runs.map(run => Loop { run, looseness: run.looseness() })
+  circuits = runs.map(run => Circuit { run, looseness: run.looseness() })
     + open.filter_map(run => run.with_other_half(open))
   var outlines = List<Outline>(), taken = Set<Int>()
-  for tightest in loops.sorted_by(it => it.looseness) {
+  for tightest in circuits.sorted_by(it => it.looseness) {
     pieces = tightest.run.pieces() + (tightest.other_half?.pieces() else [])
     if pieces.any(i => taken.has(i)) { continue }
     for i in pieces { taken.add(i) }
@@ -94,19 +99,19 @@ fn Run.is_closed(self) -> Bool { @all_gaps() < @ink / 4.0 }
 fn Run.area(self) -> F64 { (@swept + @end.across(@start)) / 2.0 }
 fn Run.looseness(self) -> F64 { @all_gaps() / max(@area().abs(), 1.0) }
 
-fn Run.with_other_half(self, runs: [Run]) -> Loop? {
+fn Run.with_other_half(self, runs: [Run]) -> Circuit? {
   later = runs[runs.partition_point(it => it.from < @to)..]
   later.filter_map(it => @joined_to(it)).min_by(it => it.looseness)
 }
 
-fn Run.joined_to(self, other: Run) -> Loop? {
+fn Run.joined_to(self, other: Run) -> Circuit? {
   turns_back = @end.distance_to(other.end) < @end.distance_to(other.start)
   half = if turns_back { other.reversed() } else { other }
   if max(@end.distance_to(half.start), half.end.distance_to(@start)) > most_snipped { return none }
 
   whole = @followed_by(half)
   if not (whole.is_closed() and @is_half_of(whole) and half.is_half_of(whole)) { return none }
-  Loop { run: self, other_half: other, turns_back, looseness: whole.looseness() }
+  Circuit { run: self, other_half: other, turns_back, looseness: whole.looseness() }
 }
 
 // It holds a fair share of the inside, which an ear or a smile doesn't.
@@ -114,7 +119,7 @@ fn Run.is_half_of(self, whole: Run) -> Bool {
   @area() * whole.area() > whole.area() * whole.area() / 8.0
 }
 
-fn Loop.points(self, strokes: [Stroke]) -> List<Point> {
+fn Circuit.points(self, strokes: [Stroke]) -> List<Point> {
   rest = @other_half.map(half => half.points(strokes)) else []
   @run.points(strokes) + (if @turns_back { rest.reversed() } else { rest })
 }

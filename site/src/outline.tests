@@ -13,6 +13,9 @@ import ./shapes { curls, zigzag }
 import ./speaker { Speaker }
 import ./stroke { Crayon }
 
+// README.md gives this limit.
+expect most_snipped == 145.0 and most_pieces == 4
+
 const features: List<Line> =
   eyes_and_brows + [zigzag([(300, 280), (280, 335), (320, 335)]), plain_smile]
 

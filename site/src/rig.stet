@@ -1,7 +1,7 @@
 // Turns a drawing into a puppet, by working out how each stroke moves when the face talks.
 import ./face { Face }
 import ./geometry { Bounds, Point, bounds_of, is_ring, points_of }
-import ./guess { pieces_of_head }
+import ./guess { Guess }
 import ./lips { Lips, Opening }
 import ./phonetics { Voice, onset_of }
 import ./score { Cue, Score }
@@ -22,10 +22,9 @@ pub fn limbs_of(face: Face) -> List<Limb> {
   // The stroke that talks moves as lips, and no other does.
   claim every i, limb in result { (limb.motion == :lips) == (face.mouth() == i) }
 
-  parts = face.parts()
+  Guess { parts, head } = face.corrected_guess()
   lines = face.strokes.map(stroke => points_of(stroke.line))
   mouth = if parts.find(:mouth) is some(index) { lines[index] } else { [] }
-  head = pieces_of_head(face.strokes)
   var eyes = List<Bounds>()
   for i, part in parts {
     if part == :eye { eyes.push(bounds_of(lines[i])) }
@@ -35,12 +34,22 @@ pub fn limbs_of(face: Face) -> List<Limb> {
     points: lines[i],
     crayon: face.strokes[i].crayon,
     part: parts[i],
-    motion: motion_of(lines[i], parts[i], mouth, eyes, head.has(i)),
+    motion: motion_of(lines[i], parts[i], mouth, eyes, is_piece_of_head(i, head)),
     is_ring: is_ring(lines[i]),
   })
 }
 
-fn motion_of(points: [Point], part: Part, mouth: [Point], eyes: [Bounds], is_head: Bool) -> Motion {
+// A short piece of the chin could pass for a lip or a tongue. A whole head is judged by its size
+// and its place, as any other stroke is.
+fn is_piece_of_head(index: Int, head: [Int]) -> Bool { head.size > 1 and head.has(index) }
+
+fn motion_of(
+  points: [Point],
+  part: Part,
+  mouth: [Point],
+  eyes: [Bounds],
+  is_head_piece: Bool,
+) -> Motion {
   bounds = bounds_of(points)
   match part {
     :mouth => :lips
@@ -48,7 +57,7 @@ fn motion_of(points: [Point], part: Part, mouth: [Point], eyes: [Bounds], is_hea
     :eye => :eyeball
     :brow if bounds.center().x < bounds_of(mouth).center().x => :left_brow
     :brow => :right_brow
-    :other if not is_head and is_attached(points, mouth) => :with_lips
+    :other if not is_head_piece and is_attached(points, mouth) => :with_lips
     :other => :with_chin
   }
 }

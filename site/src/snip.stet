@@ -1,8 +1,8 @@
 // Cuts a gap in a line. Distances are measured along it.
 import ./geometry { Dot, Line, Point, length_of, points_of }
 
-const half_gap = 20.0
-const shortest_piece = 10.0
+pub const half_gap = 20.0
+pub const shortest_piece = 10.0
 
 // What's left on each side of a gap at the place that's nearest to `tap`, or with none, halfway.
 pub fn pieces_of(line: Line, tap: Dot?) -> List<Line> {
