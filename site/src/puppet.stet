@@ -1,7 +1,8 @@
 // A face as it's shown, at rest or talking.
 import ./face { Face }
 import ./geometry { bounds_of }
-import ./lips { Lips, Opening }
+import ./lips { Lips }
+import ./opening { Opening, opened }
 import ./paper { path_of }
 import ./performance
 import ./play { Seat }
@@ -101,7 +102,7 @@ view Highlights(limbs: [Limb], paths: [Text]) {
 }
 
 view InsideOfMouth(lips: Lips, opening: Opening) {
-  (upper, lower) = lips.opened(opening)
+  (upper, lower) = opened(lips, opening)
   outline = path_of(upper + lower)
   bounds = bounds_of(upper + lower)
 

@@ -2,7 +2,8 @@
 import ./face { Face }
 import ./geometry { Bounds, Point, bounds_of, is_ring, points_of }
 import ./guess { Guess }
-import ./lips { Lips, Opening }
+import ./lips { Lips }
+import ./opening { Opening, carry, opened, push_chin }
 import ./phonetics { Voice, onset_of }
 import ./score { Cue, Score }
 import ./soundtrack { record }
@@ -74,11 +75,11 @@ fn is_attached(points: [Point], mouth: [Point]) -> Bool {
 pub fn Limb.posed(self, lips: Lips, opening: Opening) -> List<Point> {
   match @motion {
     :lips => {
-      (upper, lower) = lips.opened(opening)
+      (upper, lower) = opened(lips, opening)
       upper + lower
     }
-    :with_lips => lips.carry(@points, opening)
-    :with_chin => lips.push_chin(@points, opening)
+    :with_lips => carry(lips, @points, opening)
+    :with_chin => push_chin(lips, @points, opening)
     else => @points
   }
 }

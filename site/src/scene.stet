@@ -1,5 +1,5 @@
 // One line of the play and its reply: who says each, in what voice, and whose mouth moves.
-import ./lips { Opening }
+import ./opening { Opening }
 import ./phonetics { Voice }
 import ./play { Play, Seat }
 import ./reply { contrary_mood }

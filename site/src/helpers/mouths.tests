@@ -1,5 +1,14 @@
 // Measures what can be seen inside an open mouth.
-import ../geometry { Point, bounds_of, evenly_spaced }
+import ../geometry { Line, Point, bounds_of, evenly_spaced, points_of }
+import ../lips { Lips }
+import ../opening { Opening, opened }
+import ../syllable { MouthShape }
+
+// Once round a line that's wide open as a mouth.
+pub fn open_outline(line: Line, shape: MouthShape) -> List<Point> {
+  (upper, lower) = opened(Lips(points_of(line)), Opening { shape, openness: 1.0 })
+  upper + lower
+}
 
 // An upright stretch between one edge of an outline and the next.
 data Slit { middle: Point, height: F64, is_filled: Bool }
