@@ -1,5 +1,6 @@
 import test_tabs { css, open_tab }
-import ./helpers/questions { parts, words }
+import ./helpers/fake_speaker { FakeSpeaker, listen }
+import ./helpers/questions { is_talking, parts, words }
 
 with test_tabs
 
@@ -12,6 +13,15 @@ test "the page opens with a face and a line, and offers others" {
   expect parts(tab) == "other other other eye eye brow mouth" and words(tab, "#said") == first_line
   tab.click("Another line")
   expect words(tab, "#said") != first_line
+}
+
+test "the example in README.md works as it's shown" with Speaker = FakeSpeaker {} {
+  tab = open_tab("/")
+  tab.click("Say it!")
+  listen(200ms)
+  expect is_talking(tab) and tab.texts(css(".word.heard")) == ["ah"]
+  expect words(tab, "#said") == "ah bah kah ah oh moh koh ee oo ."
+  expect words(tab, "#reply") == "ah bah kah ah oh moh koh ee oo ?"
 }
 
 test "the face and the button are in view on a phone, a tablet and a laptop" {
